@@ -1,0 +1,20 @@
+# Notes
+
+## Open questions
+- **Can a school's clock be trusted?** Inventories are ordered by the time that the school's server
+  wrote on them. One that's dated in the future is refused, since it would shut out every real one
+  after it. A clock that has fallen back can't be told from a late inventory, so that school's
+  inventories are ignored until its clock is set.
+- **When is a delivery overdue?** The spec gives no time. It's 30 days after the route's last stop,
+  since no inventory can come back before the drive does.
+- **Does a school's disk ever fill?** The spec limits only the drive, so this assumes that it doesn't.
+
+## Rules that must always hold
+1. A drive is never given more than it can hold.
+2. A title that several stops need is on the drive once.
+3. An old inventory that arrives late never replaces a newer one.
+4. A school is never told to remove an edition until its own inventory shows a later edition
+   completely installed, so it always keeps a copy that works.
+5. Nothing is called confirmed unless the school's newest inventory shows it complete.
+6. A title that never arrives is sent again. It doesn't stay "probably delivered" forever.
+7. An urgent title never loses its place on the drive to one that isn't urgent.
