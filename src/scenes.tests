@@ -1,0 +1,27 @@
+// Helpers for the tests that run the real server on a simulated network, disk and clock.
+import json
+import server/scenarios { Reply, TestClient, as_user }
+import ./main
+
+const librarian_token = "token-of-the-librarian-for-tests"
+
+pub fn with_server(scene: fn()) {
+  scenarios.run(main.main, settings: ["LIBRARIAN_TOKENS=saraa:{librarian_token}"], scene)
+}
+
+pub fn librarian() -> TestClient {
+  as_user("saraa").with_header("authorization", "Bearer {librarian_token}")
+}
+
+pub fn title_json(name: Str, edition: Int, bytes: Int) -> Text {
+  json.object()
+    .put("name", name)
+    .put("edition", edition)
+    .put("bytes", bytes)
+    .put("sha256", edition.hex(64))
+    .finish()
+}
+
+pub fn expect_refusal(reply: Reply, status: Int, code: Str) {
+  expect reply.status() == status and reply.text_at("error") == code
+}

@@ -1,0 +1,28 @@
+// The stored data, and the rules that every change has to follow.
+import server/saved_state { Tx }
+import server/store
+import ./catalog { Title }
+
+pub type State { pub titles: store.Table<Text, Title> = store.Table() }
+
+pub State is store.Tables
+
+pub const database = saved_state.Database<State>.new()
+
+pub State is saved_state.Stored {
+  fn rules(before: State, after: State, edit tx: Tx) {
+    // A new table won't compile until it's listed here.
+    State { titles } = after
+
+    editions_only_rise = titles.all_changes(before.titles, (_, earlier, later) => {
+      was = earlier else return true
+      later is some(title) and was.may_become(title)
+    })
+
+    kept_editions = tx.keeps_rule("a published edition never changes", editions_only_rise)
+    proved require kept_editions
+
+    // The rest are quotas. They have a message, so a request that goes over one gets 409.
+    tx.guard_rule("titles", titles.size() <= 5_000, message: "the limit is 5,000 titles")
+  }
+}
