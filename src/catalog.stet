@@ -1,4 +1,4 @@
-// The titles that schools can be sent.
+// The titles that schools can be sent, and the collections that group them.
 import ./names { Name }
 
 const hex_digits = ascii_set("0123456789abcdef")
@@ -19,3 +19,5 @@ pub fn Title.may_become(self, next: Title) -> Bool {
   next.edition > @edition
     or (next.edition == @edition and next.bytes == @bytes and next.sha256 == @sha256)
 }
+
+pub data Collection { name: Name, titles: List<Text> }

@@ -8,11 +8,13 @@ import server/config
 import server/http
 import server/saved_state
 import ./access
+import ./collections
 import ./state { database }
 import ./titles
 
 fn add_routes(edit router: http.Router<Text>) {
   titles.add_routes(edit router)
+  collections.add_routes(edit router)
   router.health("/healthz", () => true)
 }
 

@@ -1,4 +1,5 @@
 // The ids and names that clients choose.
+import error
 
 const id_characters = ascii_set("abcdefghijklmnopqrstuvwxyz0123456789-_")
 
@@ -10,3 +11,8 @@ pub type Id = Text
 // A name is for people to read, and may be in any script.
 pub type Name = Text
   where not it.is_blank() and it.char_count() <= 200, "must be 1 to 200 characters"
+
+// The error for a field of a request's body whose id nothing has.
+pub fn unknown(field: Str) -> error.Error {
+  error.with_field(error.bad_request("nothing has this id", code: "unknown_id"), field)
+}

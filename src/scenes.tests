@@ -25,3 +25,7 @@ pub fn title_json(name: Str, edition: Int, bytes: Int) -> Text {
 pub fn expect_refusal(reply: Reply, status: Int, code: Str) {
   expect reply.status() == status and reply.text_at("error") == code
 }
+
+pub fn publish(title: Str, edition: Int, bytes: Int) {
+  expect librarian().put("/titles/{title}", title_json(title, edition, bytes)).status() == 200
+}

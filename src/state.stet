@@ -1,9 +1,12 @@
 // The stored data, and the rules that every change has to follow.
 import server/saved_state { Tx }
 import server/store
-import ./catalog { Title }
+import ./catalog { Collection, Title }
 
-pub type State { pub titles: store.Table<Text, Title> = store.Table() }
+pub type State {
+  pub titles: store.Table<Text, Title> = store.Table(),
+  pub collections: store.Table<Text, Collection> = store.Table(),
+}
 
 pub State is store.Tables
 
@@ -12,7 +15,7 @@ pub const database = saved_state.Database<State>.new()
 pub State is saved_state.Stored {
   fn rules(before: State, after: State, edit tx: Tx) {
     // A new table won't compile until it's listed here.
-    State { titles } = after
+    State { titles, collections } = after
 
     editions_only_rise = titles.all_changes(before.titles, (_, earlier, later) => {
       was = earlier else return true
@@ -24,5 +27,10 @@ pub State is saved_state.Stored {
 
     // The rest are quotas. They have a message, so a request that goes over one gets 409.
     tx.guard_rule("titles", titles.size() <= 5_000, message: "the limit is 5,000 titles")
+    tx.guard_rule(
+      "collections",
+      collections.size() <= 1_000,
+      message: "the limit is 1,000 collections",
+    )
   }
 }

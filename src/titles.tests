@@ -27,3 +27,15 @@ test "a title needs a librarian, a safe id, a name and a size" {
     expect librarian().put("/titles/math", title_json("Math", 1, 0)).status() == 400
   })
 }
+
+test "the catalog is listed in pages" {
+  with_server(() => {
+    for title in ["c", "a", "b"] { scenes.publish(title, 1, 50) }
+    first = librarian().get("/titles?limit=2")
+    expect first.int_at("items.size") == 2 and first.text_at("items.0.id") == "a"
+    last = librarian().get("/titles?limit=2&from={first.text_at("next")}")
+    expect last.text_at("items.0.id") == "c" and last.json_at("next") == "null"
+    expect librarian().get("/titles/b").int_at("bytes") == 50
+    expect librarian().get("/titles/d").status() == 404
+  })
+}
