@@ -9,12 +9,14 @@ import server/http
 import server/saved_state
 import ./access
 import ./collections
+import ./schools
 import ./state { database }
 import ./titles
 
 fn add_routes(edit router: http.Router<Text>) {
   titles.add_routes(edit router)
   collections.add_routes(edit router)
+  schools.add_routes(edit router)
   router.health("/healthz", () => true)
 }
 
@@ -26,7 +28,7 @@ pub fn main() {
   http_config = http.Config {
     max_body: 65_536,
     staff_role: access.librarian_role,
-    logged_params: ["id"],
+    logged_params: ["id", "school", "collection"],
   }
 
   // Check the settings first, since opening the data may upgrade it, and that can't be undone.

@@ -29,3 +29,16 @@ pub fn expect_refusal(reply: Reply, status: Int, code: Str) {
 pub fn publish(title: Str, edition: Int, bytes: Int) {
   expect librarian().put("/titles/{title}", title_json(title, edition, bytes)).status() == 200
 }
+
+pub fn add_collection(id: Str, titles: List<Text>) {
+  body = json.object().put("name", id).put("titles", titles).finish()
+  expect librarian().put("/collections/{id}", body).status() == 200
+}
+
+pub fn add_school(id: Str) {
+  expect librarian().put("/schools/{id}", json.object().put("name", id).finish()).status() == 200
+}
+
+pub fn assign(school: Str, collection: Str) {
+  expect librarian().put("/schools/{school}/collections/{collection}", `{}`).status() == 200
+}

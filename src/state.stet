@@ -2,10 +2,17 @@
 import server/saved_state { Tx }
 import server/store
 import ./catalog { Collection, Title }
+import ./names { Name }
+
+pub data Assignment { is_urgent: Bool }
+
+// `assignments` is by collection.
+pub data School { name: Name, assignments: Map<Text, Assignment> = Map() }
 
 pub type State {
   pub titles: store.Table<Text, Title> = store.Table(),
   pub collections: store.Table<Text, Collection> = store.Table(),
+  pub schools: store.Table<Text, School> = store.Table(),
 }
 
 pub State is store.Tables
@@ -15,7 +22,7 @@ pub const database = saved_state.Database<State>.new()
 pub State is saved_state.Stored {
   fn rules(before: State, after: State, edit tx: Tx) {
     // A new table won't compile until it's listed here.
-    State { titles, collections } = after
+    State { titles, collections, schools } = after
 
     editions_only_rise = titles.all_changes(before.titles, (_, earlier, later) => {
       was = earlier else return true
@@ -31,6 +38,12 @@ pub State is saved_state.Stored {
       "collections",
       collections.size() <= 1_000,
       message: "the limit is 1,000 collections",
+    )
+    tx.guard_rule("schools", schools.size() <= 5_000, message: "the limit is 5,000 schools")
+    tx.guard_rule(
+      "assignments",
+      schools.all_new_values(before.schools, school => school.assignments.size, n => n <= 100),
+      message: "the limit is 100 collections for each school",
     )
   }
 }
