@@ -8,6 +8,7 @@ import server/config
 import server/http
 import server/saved_state
 import ./access
+import ./access_keys
 import ./collections
 import ./schools
 import ./state { database }
@@ -17,6 +18,7 @@ fn add_routes(edit router: http.Router<Text>) {
   titles.add_routes(edit router)
   collections.add_routes(edit router)
   schools.add_routes(edit router)
+  access_keys.add_routes(edit router)
   router.health("/healthz", () => true)
 }
 

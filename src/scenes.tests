@@ -13,6 +13,22 @@ pub fn librarian() -> TestClient {
   as_user("saraa").with_header("authorization", "Bearer {librarian_token}")
 }
 
+fn key_holder(name: Str, key_json: Str) -> TestClient {
+  token = librarian().post("/keys", key_json).text_at("token")
+  as_user(name).with_header("authorization", "Bearer {token}")
+}
+
+pub fn courier(name: Str) -> TestClient {
+  key_holder(name, json.object().put("name", name).put("role", "courier").finish())
+}
+
+pub fn teacher(name: Str, school: Str) -> TestClient {
+  key_holder(
+    name,
+    json.object().put("name", name).put("role", "teacher").put("school", school).finish(),
+  )
+}
+
 pub fn title_json(name: Str, edition: Int, bytes: Int) -> Text {
   json.object()
     .put("name", name)

@@ -1,9 +1,9 @@
 // The routes for schools, and for the collections that librarians assign to them.
 import error
 import json { Json }
-import server/http { Request, Response }
+import server/http { Request, Response, SignedIn }
 import server/verbs { Verbs }
-import ./access { Librarian }
+import ./access { CourierOrLibrarian, Librarian }
 import ./names { Id, Name }
 import ./paging { Page, Wanted }
 import ./state { database, Assignment, School }
@@ -29,14 +29,14 @@ fn view(id: Str, school: School) -> SchoolView {
   SchoolView { id, name: school.name, collections }
 }
 
-fn list(_: Librarian, request: Request, wanted: Wanted) -> Page<SchoolView> {
+fn list(_: CourierOrLibrarian, request: Request, wanted: Wanted) -> Page<SchoolView> {
   database.read(request, state => {
     paging.reply(state.schools.all().page(wanted.from, wanted.limit, (id, row) => view(id, row)))
   })
 }
 
-fn show(_: Librarian, request: Request, school: Id) -> SchoolView {
-  database.read(request, state => view(school, error.found(state.schools.get(school))))
+fn show(caller: SignedIn<Text>, request: Request, school: Id) -> SchoolView {
+  database.read(request, state => view(school, access.school_to_read(state, caller, school)))
 }
 
 // Adds a school, or renames it.

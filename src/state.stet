@@ -1,4 +1,5 @@
 // The stored data, and the rules that every change has to follow.
+import error
 import server/saved_state { Tx }
 import server/store
 import ./catalog { Collection, Title }
@@ -9,10 +10,22 @@ pub data Assignment { is_urgent: Bool }
 // `assignments` is by collection.
 pub data School { name: Name, assignments: Map<Text, Assignment> = Map() }
 
+// A teacher belongs to one school.
+pub type Holder = courier | teacher(Text)
+
+// `hash` is the token's SHA-256. The token itself is never stored.
+pub data AccessKey { name: Name, holder: Holder, hash: Text }
+pub data KeyIndexes { hash: store.Index<Text> }
+
+pub KeyIndexes is store.Indexes<Text, AccessKey> {
+  fn add_keys(edit self, _id: Text, key: AccessKey) { @hash.add_unique(key.hash) }
+}
+
 pub type State {
   pub titles: store.Table<Text, Title> = store.Table(),
   pub collections: store.Table<Text, Collection> = store.Table(),
   pub schools: store.Table<Text, School> = store.Table(),
+  pub keys: store.Table<Text, AccessKey, store.InMemory, KeyIndexes> = store.Table(),
 }
 
 pub State is store.Tables
@@ -20,9 +33,15 @@ pub State is store.Tables
 pub const database = saved_state.Database<State>.new()
 
 pub State is saved_state.Stored {
+  // A key may be revoked while a request that used it is still running.
+  fn check_caller(self, user: saved_state.AppUser, _now: Moment) {
+    hash = user.key_hash else return
+    if @keys.count_by(it => it.hash, hash) == 0 { fail error.new(401, code: "key_revoked") }
+  }
+
   fn rules(before: State, after: State, edit tx: Tx) {
     // A new table won't compile until it's listed here.
-    State { titles, collections, schools } = after
+    State { titles, collections, schools, keys } = after
 
     editions_only_rise = titles.all_changes(before.titles, (_, earlier, later) => {
       was = earlier else return true
@@ -40,6 +59,7 @@ pub State is saved_state.Stored {
       message: "the limit is 1,000 collections",
     )
     tx.guard_rule("schools", schools.size() <= 5_000, message: "the limit is 5,000 schools")
+    tx.guard_rule("keys", keys.size() <= 100_000, message: "the limit is 100,000 keys")
     tx.guard_rule(
       "assignments",
       schools.all_new_values(before.schools, school => school.assignments.size, n => n <= 100),
