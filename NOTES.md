@@ -18,3 +18,9 @@
 5. Nothing is called confirmed unless the school's newest inventory shows it complete.
 6. A title that never arrives is sent again. It doesn't stay "probably delivered" forever.
 7. An urgent title never loses its place on the drive to one that isn't urgent.
+
+## Other rules
+- Each person has their own request for a title. A teacher withdraws only theirs, and a librarian
+  withdraws everyone's. Revoking a teacher's key leaves their requests, since the school still
+  wants those titles.
+- Taking back an assignment or a request stops a title being sent. It never has a school delete it.

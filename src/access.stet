@@ -6,7 +6,7 @@ import server/auth
 import server/config
 import server/http { SignedIn }
 import server/verbs
-import ./state { database, School, State }
+import ./state { database, AccessKey, School, State }
 
 const teacher_role = 0
 const courier_role = 1
@@ -35,13 +35,27 @@ pub fn sign_in(librarians: config.Tokens, request: http.SignInRequest) -> auth.S
   })
 }
 
+fn key_of(state: State, caller: SignedIn<Text>) -> AccessKey? {
+  state.keys.get(try caller.id.strip_prefix(holder_prefix))
+}
+
 fn teaches_at(state: State, caller: SignedIn<Text>, school: Str) -> Bool {
-  id = caller.id.strip_prefix(holder_prefix) else return false
-  state.keys.get(id)?.holder is some(:teacher(own)) and own == school
+  key_of(state, caller)?.holder is some(:teacher(own)) and own == school
 }
 
 // To a teacher, another school gets 404, as if it didn't exist.
 pub fn school_to_read(state: State, caller: SignedIn<Text>, school: Str) -> School {
   if caller.role < courier_role and not teaches_at(state, caller, school) { fail error.not_found() }
   error.found(state.schools.get(school))
+}
+
+// Returns the caller's name, if they may make and withdraw requests for this school.
+pub fn requester_name(state: State, caller: SignedIn<Text>, school: Str) -> Text {
+  if caller.role == courier_role { fail error.forbidden() }
+  _ = school_to_read(state, caller, school)
+  if key_of(state, caller) is some(key) { key.name } else { caller.id }
+}
+
+pub fn may_withdraw(caller: SignedIn<Text>, requester: Str) -> Bool {
+  caller.role == librarian_role or caller.id == requester
 }

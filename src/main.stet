@@ -10,6 +10,7 @@ import server/saved_state
 import ./access
 import ./access_keys
 import ./collections
+import ./requests
 import ./schools
 import ./state { database }
 import ./titles
@@ -19,6 +20,7 @@ fn add_routes(edit router: http.Router<Text>) {
   collections.add_routes(edit router)
   schools.add_routes(edit router)
   access_keys.add_routes(edit router)
+  requests.add_routes(edit router)
   router.health("/healthz", () => true)
 }
 
@@ -30,7 +32,7 @@ pub fn main() {
   http_config = http.Config {
     max_body: 65_536,
     staff_role: access.librarian_role,
-    logged_params: ["id", "school", "collection"],
+    logged_params: ["id", "school", "collection", "title"],
   }
 
   // Check the settings first, since opening the data may upgrade it, and that can't be undone.

@@ -2,13 +2,16 @@
 import error
 import server/saved_state { Tx }
 import server/store
-import ./catalog { Collection, Title }
+import ./catalog { Collection, Edition, Title }
 import ./names { Name }
 
 pub data Assignment { is_urgent: Bool }
 
 // `assignments` is by collection.
 pub data School { name: Name, assignments: Map<Text, Assignment> = Map() }
+
+// `edition` is the one that was current when the request was made.
+pub data TitleRequest { edition: Edition, is_urgent: Bool, by_name: Text, at: Moment }
 
 // A teacher belongs to one school.
 pub type Holder = courier | teacher(Text)
@@ -26,6 +29,9 @@ pub type State {
   pub collections: store.Table<Text, Collection> = store.Table(),
   pub schools: store.Table<Text, School> = store.Table(),
   pub keys: store.Table<Text, AccessKey, store.InMemory, KeyIndexes> = store.Table(),
+
+  // By school, title and requester.
+  pub requests: store.Table<(Text, Text, Text), TitleRequest> = store.Table(),
 }
 
 pub State is store.Tables
@@ -41,7 +47,7 @@ pub State is saved_state.Stored {
 
   fn rules(before: State, after: State, edit tx: Tx) {
     // A new table won't compile until it's listed here.
-    State { titles, collections, schools, keys } = after
+    State { titles, collections, schools, keys, requests } = after
 
     editions_only_rise = titles.all_changes(before.titles, (_, earlier, later) => {
       was = earlier else return true
@@ -64,6 +70,14 @@ pub State is saved_state.Stored {
       "assignments",
       schools.all_new_values(before.schools, school => school.assignments.size, n => n <= 100),
       message: "the limit is 100 collections for each school",
+    )
+    tx.guard_rule(
+      "requests",
+      requests.all_changes(
+        before.requests,
+        ((school, _, _), _, _) => requests.count_under(school) <= 10_000,
+      ),
+      message: "the limit is 10,000 requests for each school",
     )
   }
 }

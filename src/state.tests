@@ -36,3 +36,13 @@ test "the catalog has at most 5,000 titles" {
   expect is_allowed(state => for i in 1..5_000 { state.titles.put("{i}", title(1, 1)) })
   expect not is_allowed(state => for i in 1..5_001 { state.titles.put("{i}", title(1, 1)) })
 }
+
+fn add_requests(edit state: State, count: Int) {
+  asked = TitleRequest { edition: 1, is_urgent: false, by_name: "Oyuna", at: Moment.epoch() }
+  for i in 0..count { state.requests.put(("tsengel", "math", "{i}"), asked) }
+}
+
+test "a school has at most 10,000 requests" {
+  expect is_allowed(state => add_requests(edit state, 10_000))
+  expect not is_allowed(state => add_requests(edit state, 10_001))
+}
