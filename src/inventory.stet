@@ -1,0 +1,74 @@
+// What a school's server held at one moment, and what follows from that.
+
+// `editions` is by title and edition, and says whether that edition is completely installed.
+pub data Inventory { taken_at: Moment, editions: Map<(Text, Int), Bool> = Map() }
+
+// If an edition is listed twice and the lines disagree, it counts as incomplete.
+pub fn Inventory.add(edit self, title: Str, edition: Int, is_complete: Bool) {
+  key: (Text, Int) = (title, edition)
+  @editions[key] = is_complete and (@editions.get(key) else true)
+}
+
+pub fn Inventory.has_complete(self, title: Text, edition: Int) -> Bool {
+  claim result == (@editions.get((title, edition)) == true)
+
+  @editions.get((title, edition)) else false
+}
+
+// Returns the latest edition of each title that's completely installed.
+pub fn Inventory.latest_complete(self) -> Map<Text, Int> {
+  claim every title, edition in result { @editions.get((title, edition)) == true }
+
+  var latest = Map<Text, Int>()
+  for (title, edition), is_complete in @editions {
+    if is_complete and edition >= (latest.get(title) else edition) { latest[title] = edition }
+  }
+
+  latest
+}
+
+pub type Verdict = accepted | not_newer | dated_in_future
+
+// Says whether an inventory takes the place of the stored one. One from the future doesn't, since
+// it would shut out every real one until that date. Of two with the same time, the first stays.
+pub fn judge(taken_at: Moment, stored_at: Moment?, now: Moment) -> Verdict {
+  claim if result is :accepted and stored_at is some(stored) { taken_at > stored }
+  claim if result is :accepted { taken_at <= now }
+  claim if taken_at <= now and not (stored_at is some(stored) and stored >= taken_at) {
+    result is :accepted
+  }
+
+  if taken_at > now { return :dated_in_future }
+  if stored_at is some(stored) and taken_at <= stored { :not_newer } else { :accepted }
+}
+
+pub data Removal { title: Text, edition: Int, replaced_by: Int }
+
+// Returns the editions that the school can delete. A title that's only on its way replaces nothing.
+pub fn Inventory.removals(self) -> List<Removal> {
+  claim every removal in result {
+    removal.edition < removal.replaced_by
+      and @editions.get((removal.title, removal.replaced_by)) == true
+  }
+
+  // A school that does them all still has each replacement.
+  claim every removal in result {
+    every other in result {
+      other.title != removal.title or other.edition != removal.replaced_by
+    }
+  }
+
+  latest = @latest_complete()
+  var removals = List<Removal>()
+  for (title, edition), _ in @editions {
+    invariant every removal in removals {
+      removal.edition < removal.replaced_by and latest.get(removal.title) == removal.replaced_by
+    }
+
+    if latest.get(title) is some(replaced_by) and edition < replaced_by {
+      removals.push(Removal { title, edition, replaced_by })
+    }
+  }
+
+  removals
+}
