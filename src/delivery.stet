@@ -1,0 +1,65 @@
+// A drive's stop at a school, and how far its deliveries have got.
+import ./inventory { Removal }
+
+// `made` has the time by which the drive is known to have been there.
+pub type Visit = awaited | skipped | made(Moment)
+
+// `install` is the edition of each title. Only `visit` changes once the drive is packed.
+pub data Stop {
+  expected_at: Moment,
+  overdue_at: Moment,
+  install: Map<Text, Int>,
+  remove: List<Removal>,
+  visit: Visit = :awaited,
+}
+
+// How far a delivery has got, if no inventory has confirmed it. Later cases are more hopeful.
+pub type Progress = overdue | in_transit | probably_delivered
+
+// `seen_at` is when the school's newest inventory was taken. The answer is for a title that it
+// lacks, which only counts against the delivery if the drive had been there by then.
+pub fn Stop.progress(self, seen_at: Moment?, now: Moment) -> Progress {
+  // No school waits forever for a drive that's lost, passed it by or failed to install.
+  claim if now >= @overdue_at or @visit is :skipped { result is :overdue }
+  claim if @visit is :made(visited) and seen_at is some(seen) and seen >= visited {
+    result is :overdue
+  }
+
+  // Nothing is given up on while its drive is still on the way.
+  claim if @visit is :awaited and now < @expected_at < @overdue_at and (seen_at else now) <= now {
+    result is :in_transit
+  }
+
+  arrived_at = match @visit {
+    :awaited => @expected_at
+    :skipped => return :overdue
+    :made(visited) => visited
+  }
+
+  if now >= @overdue_at or (seen_at is some(seen) and seen >= arrived_at) { return :overdue }
+  if now < arrived_at { :in_transit } else { :probably_delivered }
+}
+
+pub data Delivery { trip: Text, progress: Progress, expected_at: Moment, overdue_at: Moment }
+
+// Of two that are overdue, the later trip is the one to show.
+fn Delivery.is_better_than(self, other: Delivery) -> Bool {
+  if @progress != other.progress { return Int(@progress) > Int(other.progress) }
+  if @progress is :overdue { @trip > other.trip } else { @expected_at < other.expected_at }
+}
+
+// The most hopeful delivery to one school of each title and edition.
+pub type Deliveries { best: Map<(Text, Int), Delivery> = Map() }
+
+pub fn Deliveries.new() -> Deliveries { Deliveries {} }
+
+pub fn Deliveries.add(edit self, trip: Str, stop: Stop, seen_at: Moment?, now: Moment) {
+  progress = stop.progress(seen_at, now)
+  delivery = Delivery { trip, progress, expected_at: stop.expected_at, overdue_at: stop.overdue_at }
+  for title, edition in stop.install {
+    edit best = @best.get_or_insert_by((title, edition), () => delivery)
+    if delivery.is_better_than(best) { best = delivery }
+  }
+}
+
+pub fn Deliveries.find(self, title: Text, edition: Int) -> Delivery? { @best.get((title, edition)) }
