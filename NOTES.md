@@ -24,3 +24,5 @@
   withdraws everyone's. Revoking a teacher's key leaves their requests, since the school still
   wants those titles.
 - Taking back an assignment or a request stops a title being sent. It never has a school delete it.
+- An urgent request stops being urgent once the school has the edition that was current when it was
+  made, or a later one. An urgent assignment stays urgent until a librarian changes it.

@@ -14,6 +14,7 @@ import ./requests
 import ./schools
 import ./state { database }
 import ./titles
+import ./tracking
 
 fn add_routes(edit router: http.Router<Text>) {
   titles.add_routes(edit router)
@@ -21,6 +22,7 @@ fn add_routes(edit router: http.Router<Text>) {
   schools.add_routes(edit router)
   access_keys.add_routes(edit router)
   requests.add_routes(edit router)
+  tracking.add_routes(edit router)
   router.health("/healthz", () => true)
 }
 

@@ -3,6 +3,8 @@ import error
 import server/saved_state { Tx }
 import server/store
 import ./catalog { Collection, Edition, Title }
+import ./delivery { Stop }
+import ./inventory { Inventory }
 import ./names { Name }
 
 pub data Assignment { is_urgent: Bool }
@@ -32,6 +34,12 @@ pub type State {
 
   // By school, title and requester.
   pub requests: store.Table<(Text, Text, Text), TitleRequest> = store.Table(),
+
+  // The newest of each school.
+  pub inventories: store.Table<Text, Inventory> = store.Table(),
+
+  // By school and trip.
+  pub stops: store.Table<(Text, Text), Stop> = store.Table(),
 }
 
 pub State is store.Tables
@@ -47,7 +55,7 @@ pub State is saved_state.Stored {
 
   fn rules(before: State, after: State, edit tx: Tx) {
     // A new table won't compile until it's listed here.
-    State { titles, collections, schools, keys, requests } = after
+    State { titles, collections, schools, keys, requests, inventories: _, stops: _ } = after
 
     editions_only_rise = titles.all_changes(before.titles, (_, earlier, later) => {
       was = earlier else return true
