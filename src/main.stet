@@ -10,11 +10,13 @@ import server/saved_state
 import ./access
 import ./access_keys
 import ./collections
+import ./drives
 import ./requests
 import ./schools
 import ./state { database }
 import ./titles
 import ./tracking
+import ./trips
 
 fn add_routes(edit router: http.Router<Text>) {
   titles.add_routes(edit router)
@@ -23,6 +25,8 @@ fn add_routes(edit router: http.Router<Text>) {
   access_keys.add_routes(edit router)
   requests.add_routes(edit router)
   tracking.add_routes(edit router)
+  drives.add_routes(edit router)
+  trips.add_routes(edit router)
   router.health("/healthz", () => true)
 }
 

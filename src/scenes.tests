@@ -58,3 +58,44 @@ pub fn add_school(id: Str) {
 pub fn assign(school: Str, collection: Str) {
   expect librarian().put("/schools/{school}/collections/{collection}", `{}`).status() == 200
 }
+
+// Adds a school, and assigns it a collection of these titles.
+pub fn want(school: Str, titles: List<Text>) {
+  add_school(school)
+  add_collection(school, titles)
+  assign(school, school)
+}
+
+pub fn add_drive(id: Str, capacity: Int) {
+  body = json.object().put("capacity", capacity).finish()
+  expect librarian().put("/drives/{id}", body).status() == 200
+}
+
+data StopJson is json.Json { school: Text, in_days: Int }
+
+// A route lists each school, and in how many days the drive gets there.
+pub fn trip_json(drive: Str, route: [(Str, Int)]) -> Text {
+  stops = route.map(((school, in_days)) => StopJson { school, in_days })
+  json.object().put("drive", drive).put("route", stops).finish()
+}
+
+pub fn try_to_send(drive: Str, route: [(Str, Int)]) -> Reply {
+  librarian().post("/trips", trip_json(drive, route))
+}
+
+pub fn send(drive: Str, route: [(Str, Int)]) -> Reply {
+  trip = try_to_send(drive, route)
+  expect trip.status() == 201
+  trip
+}
+
+// Returns the `title` of each item in one of a reply's lists.
+pub fn titles_in(reply: Reply, list: Str) -> List<Text> {
+  List.filled_by(reply.int_at("{list}.size"), i => reply.text_at("{list}.{i}.title"))
+}
+
+pub fn status_of(school: Str, title: Str) -> Text {
+  reply = librarian().get("/schools/{school}/status")
+  at = titles_in(reply, "titles").find(title) else panic("the school doesn't need that title")
+  reply.text_at("titles.{at}.status")
+}

@@ -2,10 +2,11 @@
 import error
 import server/saved_state { Tx }
 import server/store
-import ./catalog { Collection, Edition, Title }
+import ./catalog { ByteCount, Collection, Edition, Title }
 import ./delivery { Stop }
 import ./inventory { Inventory }
 import ./names { Name }
+import ./packing { Candidate, Load }
 
 pub data Assignment { is_urgent: Bool }
 
@@ -26,11 +27,34 @@ pub KeyIndexes is store.Indexes<Text, AccessKey> {
   fn add_keys(edit self, _id: Text, key: AccessKey) { @hash.add_unique(key.hash) }
 }
 
+pub data Drive { capacity: ByteCount }
+
+// `schools` is the route, and each of them has a Stop. `left_out` was due, but didn't fit.
+pub data Trip {
+  drive: Text,
+  packed_at: Moment,
+  schools: List<Text>,
+  load: Load,
+  left_out: List<Candidate>,
+  checked_in_at: Moment? = none,
+}
+
+pub data TripIndexes { drive_out: store.Index<Text> }
+
+// A drive is out on one trip at a time.
+pub TripIndexes is store.Indexes<Text, Trip> {
+  fn add_keys(edit self, _id: Text, trip: Trip) {
+    if trip.checked_in_at is none { @drive_out.add_unique(trip.drive) }
+  }
+}
+
 pub type State {
   pub titles: store.Table<Text, Title> = store.Table(),
   pub collections: store.Table<Text, Collection> = store.Table(),
   pub schools: store.Table<Text, School> = store.Table(),
   pub keys: store.Table<Text, AccessKey, store.InMemory, KeyIndexes> = store.Table(),
+  pub drives: store.Table<Text, Drive> = store.Table(),
+  pub trips: store.Table<Text, Trip, store.InMemory, TripIndexes> = store.Table(),
 
   // By school, title and requester.
   pub requests: store.Table<(Text, Text, Text), TitleRequest> = store.Table(),
@@ -46,6 +70,16 @@ pub State is store.Tables
 
 pub const database = saved_state.Database<State>.new()
 
+pub fn State.open_trip(self, drive: Str) -> Text? {
+  @trips.all_with_key(it => it.drive_out, drive).keys().first()
+}
+
+pub fn State.check_drive_is_home(self, drive: Str) {
+  if @trips.count_by(it => it.drive_out, drive) > 0 {
+    fail error.conflict("the drive is out on a trip, so check it in first", code: "drive_is_out")
+  }
+}
+
 pub State is saved_state.Stored {
   // A key may be revoked while a request that used it is still running.
   fn check_caller(self, user: saved_state.AppUser, _now: Moment) {
@@ -55,7 +89,17 @@ pub State is saved_state.Stored {
 
   fn rules(before: State, after: State, edit tx: Tx) {
     // A new table won't compile until it's listed here.
-    State { titles, collections, schools, keys, requests, inventories: _, stops: _ } = after
+    State {
+      titles,
+      collections,
+      schools,
+      keys,
+      drives,
+      trips: _,
+      requests,
+      inventories: _,
+      stops: _,
+    } = after
 
     editions_only_rise = titles.all_changes(before.titles, (_, earlier, later) => {
       was = earlier else return true
@@ -73,6 +117,7 @@ pub State is saved_state.Stored {
       message: "the limit is 1,000 collections",
     )
     tx.guard_rule("schools", schools.size() <= 5_000, message: "the limit is 5,000 schools")
+    tx.guard_rule("drives", drives.size() <= 5_000, message: "the limit is 5,000 drives")
     tx.guard_rule("keys", keys.size() <= 100_000, message: "the limit is 100,000 keys")
     tx.guard_rule(
       "assignments",

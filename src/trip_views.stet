@@ -1,0 +1,126 @@
+// What clients are shown of a trip.
+import json { Json }
+import ./delivery { Stop }
+import ./packing { Candidate }
+import ./state { State, Trip }
+
+pub data TripSummary is Json {
+  id: Text,
+  drive: Text,
+  schools: List<Text>,
+  packed_at: Moment,
+  checked_in_at: Moment?,
+}
+
+pub fn summary(id: Str, trip: Trip) -> TripSummary {
+  TripSummary {
+    id,
+    drive: trip.drive,
+    schools: trip.schools,
+    packed_at: trip.packed_at,
+    checked_in_at: trip.checked_in_at,
+  }
+}
+
+pub data FileView is Json { title: Text, edition: Int, bytes: Int, sha256: Text }
+
+fn file_view(packed: Candidate) -> FileView {
+  title = packed.title
+  FileView { title: packed.id, edition: title.edition, bytes: title.bytes, sha256: title.sha256 }
+}
+
+pub type Reason = no_room | larger_than_drive
+pub data LeftOutView is Json { title: Text, bytes: Int, urgent: Bool, reason: Reason }
+
+fn left_out_view(left: Candidate, capacity: Int) -> LeftOutView {
+  reason: Reason = if left.title.bytes > capacity { :larger_than_drive } else { :no_room }
+  LeftOutView { title: left.id, bytes: left.title.bytes, urgent: left.urgent_stops > 0, reason }
+}
+
+pub type VisitView = awaited | skipped | made
+
+pub data StopView is Json {
+  school: Text,
+  expected_at: Moment,
+  visit: VisitView,
+  installs: Int,
+  removals: Int,
+}
+
+fn stop_view(school: Str, stop: Stop) -> StopView {
+  visit: VisitView = match stop.visit {
+    :awaited => :awaited
+    :skipped => :skipped
+    :made(_) => :made
+  }
+
+  StopView {
+    school,
+    expected_at: stop.expected_at,
+    visit,
+    installs: stop.install.size,
+    removals: stop.remove.size,
+  }
+}
+
+pub data TripView is Json {
+  id: Text,
+  drive: Text,
+  packed_at: Moment,
+  checked_in_at: Moment?,
+  capacity: Int,
+  used_bytes: Int,
+  contents: List<FileView>,
+  left_out: List<LeftOutView>,
+  stops: List<StopView>,
+}
+
+pub fn whole(state: State, id: Str, trip: Trip) -> TripView {
+  stops = trip.schools.map(school => {
+    state.stops.read((school, id), stop => stop_view(school, stop)) else panic("a stop is missing")
+  })
+
+  TripView {
+    id,
+    drive: trip.drive,
+    packed_at: trip.packed_at,
+    checked_in_at: trip.checked_in_at,
+    capacity: trip.load.capacity,
+    used_bytes: trip.load.used_bytes(),
+    contents: trip.load.contents.map((_, packed) => file_view(packed)),
+    left_out: trip.left_out.map(left => left_out_view(left, trip.load.capacity)),
+    stops,
+  }
+}
+
+pub data RemovalView is Json { title: Text, edition: Int, replaced_by: Int }
+
+pub data Instructions is Json {
+  trip: Text,
+  school: Text,
+  steps: List<Text>,
+  install: List<FileView>,
+  remove: List<RemovalView>,
+}
+
+// The inventory behind a removal is weeks old by the time it's carried out, so the stop checks the
+// replacement again.
+const steps: List<Text> = [
+  "Install each file in `install` that isn't complete here, and check it against its sha256.",
+  "Delete each edition in `remove`, but only if its `replaced_by` edition is still complete here.",
+  "Take an inventory last, and save it on the drive.",
+]
+
+pub fn instructions(id: Str, trip: Trip, school: Str, stop: Stop) -> Instructions {
+  Instructions {
+    trip: id,
+    school,
+    steps,
+    install: stop.install.map((title, _) => file_view(trip.load.contents[title])),
+    remove: stop.remove.map(it => RemovalView {
+      title: it.title,
+      edition: it.edition,
+      replaced_by: it.replaced_by,
+    }),
+  }
+}

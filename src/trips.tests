@@ -1,0 +1,91 @@
+import tasks
+import server/scenarios { day, wait }
+import ./scenes {
+  add_drive, courier, expect_refusal, librarian, publish, send, status_of, titles_in, try_to_send,
+  want, with_server,
+}
+
+with scenarios
+
+test "a drive takes the urgent title and then the shared one, once, and says what's left out" {
+  with_server(() => {
+    for (title, bytes) in [("atlas", 30), ("exam", 40), ("films", 101), ("math", 50)] {
+      publish(title, 1, bytes)
+    }
+
+    want("tsengel", ["atlas", "math", "films"])
+    want("ulaanhus", ["math"])
+    expect librarian().put("/schools/ulaanhus/requests/exam", `{"urgent":true}`).status() == 200
+    add_drive("red", 100)
+
+    trip = send("red", [("tsengel", 2), ("ulaanhus", 5)])
+    expect titles_in(trip, "contents") == ["exam", "math"] and trip.int_at("used_bytes") == 90
+    expect titles_in(trip, "left_out") == ["atlas", "films"]
+    expect trip.text_at("left_out.0.reason") == "no_room"
+    expect trip.text_at("left_out.1.reason") == "larger_than_drive"
+
+    (bat, path) = (courier("bat"), "/trips/{trip.text_at("id")}")
+    expect bat.get(path).body == trip.body
+    expect titles_in(bat.get("{path}/stops/tsengel"), "install") == ["math"]
+    expect titles_in(bat.get("{path}/stops/ulaanhus"), "install") == ["exam", "math"]
+    expect bat.get("{path}/stops/elsewhere").status() == 404
+    expect bat.get("/trips").text_at("items.0.id") == bat.get("/drives/red").text_at("trip")
+  })
+}
+
+test "if a drive is never heard of again, its title is sent again when it's overdue" {
+  with_server(() => {
+    publish("math", 1, 50)
+    want("tsengel", ["math"])
+    for drive in ["red", "green", "blue"] { add_drive(drive, 100) }
+    _ = send("red", [("tsengel", 2)])
+    expect status_of("tsengel", "math") == "in_transit"
+
+    wait(day * 31)
+    expect status_of("tsengel", "math") == "probably_delivered"
+    expect titles_in(send("green", [("tsengel", 1)]), "contents").is_empty()
+
+    wait(day)
+    expect status_of("tsengel", "math") == "overdue"
+    expect titles_in(send("blue", [("tsengel", 1)]), "contents") == ["math"]
+    expect librarian().get("/trips").text_at("items.0.drive") == "blue"
+  })
+}
+
+test "a drive that's out can't be packed again or made smaller" {
+  with_server(() => {
+    want("tsengel", [])
+    add_drive("red", 100)
+    _ = send("red", [("tsengel", 2)])
+    expect_refusal(try_to_send("red", [("tsengel", 2)]), 409, "drive_is_out")
+    expect_refusal(librarian().put("/drives/red", `{"capacity":1}`), 409, "drive_is_out")
+    add_drive("red", 100)
+  })
+}
+
+test "a route has known schools, once each and in order, within half a year" {
+  with_server(() => {
+    for school in ["a", "b"] { want(school, []) }
+    add_drive("red", 100)
+    expect try_to_send("blue", [("a", 1)]).text_at("field") == "drive"
+    expect try_to_send("red", []).text_at("field") == "route"
+    expect try_to_send("red", [("a", 1), ("c", 2)]).text_at("field") == "route[1].school"
+    expect try_to_send("red", [("a", 1), ("a", 2)]).text_at("field") == "route[1].school"
+    expect try_to_send("red", [("a", 2), ("b", 1)]).text_at("field") == "route[1].in_days"
+    expect try_to_send("red", [("a", 181)]).text_at("field") == "route[0].in_days"
+    _ = send("red", [("a", 180), ("b", 180)])
+  })
+}
+
+test "when drives are packed at once, each leaves once, and only one takes the title" {
+  with_server(() => {
+    publish("math", 1, 50)
+    want("tsengel", ["math"])
+    drives: List<Text> = ["red", "red", "blue"]
+    for drive in drives { add_drive(drive, 100) }
+    replies =
+      simulate(only: [], () => tasks.map_index(3, i => try_to_send(drives[i], [("tsengel", 2)])))
+    expect replies.map(reply => reply.status()).sorted() == [201, 201, 409]
+    expect replies.count(reply => reply.status() == 201 and reply.int_at("contents.size") == 1) == 1
+  })
+}
