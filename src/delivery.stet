@@ -4,6 +4,13 @@ import ./inventory { Removal }
 // `made` has the time by which the drive is known to have been there.
 pub type Visit = awaited | skipped | made(Moment)
 
+// Returns the visit once a check-in has reported it. The inventory that the drive brought dates it,
+// unless that's from outside the trip, as when an old one was left on the drive.
+pub fn Visit.reported(self, taken_at: Moment?, packed_at: Moment, now: Moment) -> Visit {
+  visited = if taken_at is some(taken) and packed_at <= taken <= now { taken } else { now }
+  :made(if self is :made(earlier) { min(earlier, visited) } else { visited })
+}
+
 // `install` is the edition of each title. Only `visit` changes once the drive is packed.
 pub data Stop {
   expected_at: Moment,

@@ -9,6 +9,7 @@ import server/http
 import server/saved_state
 import ./access
 import ./access_keys
+import ./check_in
 import ./collections
 import ./drives
 import ./requests
@@ -27,6 +28,7 @@ fn add_routes(edit router: http.Router<Text>) {
   tracking.add_routes(edit router)
   drives.add_routes(edit router)
   trips.add_routes(edit router)
+  check_in.add_routes(edit router)
   router.health("/healthz", () => true)
 }
 

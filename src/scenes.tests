@@ -99,3 +99,22 @@ pub fn status_of(school: Str, title: Str) -> Text {
   at = titles_in(reply, "titles").find(title) else panic("the school doesn't need that title")
   reply.text_at("titles.{at}.status")
 }
+
+data ItemJson is json.Json { title: Text, edition: Int, complete: Bool }
+
+// A visit's JSON. Each item is a title, an edition and whether it's complete.
+pub fn visit(school: Str, taken_at: Moment, items: [(Str, Int, Bool)]) -> Text {
+  listed = items.map(((title, edition, complete)) => ItemJson { title, edition, complete })
+  inventory = json.object().put("taken_at", "{taken_at}").put("items", listed)
+  json.object().put("school", school).object("inventory", inventory).finish()
+}
+
+pub fn try_to_check_in(trip: Reply, visits: List<Text>) -> Reply {
+  librarian().post("/trips/{trip.text_at("id")}/check-in", `{"visits":[` + visits.join(",") + `]}`)
+}
+
+pub fn check_in(trip: Reply, visits: List<Text>) -> Reply {
+  reply = try_to_check_in(trip, visits)
+  expect reply.status() == 200
+  reply
+}

@@ -1,0 +1,123 @@
+import server/scenarios { Reply, day, wait }
+import ./scenes {
+  add_drive, check_in, expect_refusal, librarian, publish, send, status_of, titles_in,
+  try_to_check_in, visit, want, with_server,
+}
+
+with scenarios
+
+// Two schools want edition 2 of one title, and there are two drives.
+fn with_schools(scene: fn()) {
+  with_server(() => {
+    publish("math", 2, 50)
+    for school in ["tsengel", "ulaanhus"] { want(school, ["math"]) }
+    for drive in ["red", "blue"] { add_drive(drive, 100) }
+    scene()
+  })
+}
+
+fn instructions(trip: Reply, school: Str) -> Reply {
+  librarian().get("/trips/{trip.text_at("id")}/stops/{school}")
+}
+
+test "an old edition is removed only on the trip after its replacement is confirmed" {
+  with_schools(() => {
+    first = send("red", [("tsengel", 1)])
+    wait(day)
+    _ = check_in(first, [visit("tsengel", Clock.now(), [("math", 1, true), ("math", 2, false)])])
+    expect status_of("tsengel", "math") == "overdue"
+
+    second = send("red", [("tsengel", 1)])
+    expect titles_in(instructions(second, "tsengel"), "install") == ["math"]
+    expect titles_in(instructions(second, "tsengel"), "remove").is_empty()
+    wait(day)
+    _ = check_in(second, [visit("tsengel", Clock.now(), [("math", 1, true), ("math", 2, true)])])
+    expect status_of("tsengel", "math") == "confirmed"
+
+    last = instructions(send("red", [("tsengel", 1)]), "tsengel")
+    expect titles_in(last, "install").is_empty()
+    expect last.json_at("remove") == `[{"title":"math","edition":1,"replaced_by":2}]`
+
+    publish("math", 3, 50)
+    expect status_of("tsengel", "math") == "waiting"
+  })
+}
+
+test "a slow drive's older inventory doesn't replace a newer one" {
+  with_schools(() => {
+    (slow, fast) = (send("red", [("tsengel", 1)]), send("blue", [("tsengel", 2)]))
+    wait(day * 20)
+    _ = check_in(fast, [visit("tsengel", Clock.now() - day * 18, [("math", 2, true)])])
+    late = check_in(slow, [visit("tsengel", Clock.now() - day * 19, [])])
+    expect late.text_at("inventories.0.result") == "not_newer"
+    expect status_of("tsengel", "math") == "confirmed"
+  })
+}
+
+test "a title that a newer inventory no longer has is sent again" {
+  with_schools(() => {
+    for is_there in [true, false] {
+      trip = send("red", [("tsengel", 1)])
+      wait(day)
+      _ = check_in(trip, [visit("tsengel", Clock.now(), [("math", 2, is_there)])])
+    }
+
+    expect titles_in(send("red", [("tsengel", 1)]), "contents") == ["math"]
+  })
+}
+
+test "an inventory from the future is refused, and the rest of the check-in counts" {
+  with_schools(() => {
+    trip = send("red", [("tsengel", 1), ("ulaanhus", 2)])
+    wait(day * 2)
+    reply = check_in(trip, [
+      visit("tsengel", Clock.now() + day * 3650, [("math", 2, true)]),
+      visit("ulaanhus", Clock.now(), [("math", 2, true)]),
+    ])
+    expect reply.text_at("inventories.0.result") == "dated_in_future"
+    expect status_of("tsengel", "math") == "probably_delivered"
+    expect status_of("ulaanhus", "math") == "confirmed"
+  })
+}
+
+test "a skipped school is overdue, and one visited without an inventory probably has the title" {
+  with_schools(() => {
+    trip = send("red", [("tsengel", 5), ("ulaanhus", 6)])
+    expect check_in(trip, [`{"school":"tsengel"}`]).json_at("skipped") == `["ulaanhus"]`
+    expect status_of("tsengel", "math") == "probably_delivered"
+    expect status_of("ulaanhus", "math") == "overdue"
+  })
+}
+
+test "a lost drive that turns up still counts, and doesn't end its successor's trip" {
+  with_schools(() => {
+    lost = send("red", [("tsengel", 1)])
+    wait(day * 2)
+    _ = check_in(lost, [])
+    next = send("red", [("tsengel", 1)])
+    _ = check_in(lost, [visit("tsengel", Clock.now() - day, [("math", 2, true)])])
+    expect status_of("tsengel", "math") == "confirmed"
+    expect librarian().get("/drives/red").text_at("trip") == next.text_at("id")
+    expect check_in(lost, []).int_at("skipped.size") == 0
+  })
+}
+
+test "a detour's inventory counts, but its unpublished editions replace nothing" {
+  with_schools(() => {
+    items: List<(Str, Int, Bool)> = [("math", 2, true), ("math", 3, true), ("Наадам.mp4", 1, true)]
+    reply = check_in(send("red", [("tsengel", 1)]), [visit("ulaanhus", Clock.now(), items)])
+    expect reply.int_at("inventories.0.unknown_items") == 2
+    expect status_of("ulaanhus", "math") == "confirmed"
+    expect send("red", [("ulaanhus", 1)]).int_at("stops.0.removals") == 0
+  })
+}
+
+test "a check-in that names an unknown school saves nothing" {
+  with_schools(() => {
+    trip = send("red", [("tsengel", 1)])
+    visits: List<Text> = [visit("tsengel", Clock.now(), [("math", 2, true)]), `{"school":"x"}`]
+    expect_refusal(try_to_check_in(trip, visits), 400, "unknown_id")
+    expect status_of("tsengel", "math") == "in_transit"
+    expect librarian().post("/trips/x/check-in", `{"visits":[]}`).status() == 404
+  })
+}
