@@ -89,17 +89,8 @@ pub State is saved_state.Stored {
 
   fn rules(before: State, after: State, edit tx: Tx) {
     // A new table won't compile until it's listed here.
-    State {
-      titles,
-      collections,
-      schools,
-      keys,
-      drives,
-      trips: _,
-      requests,
-      inventories: _,
-      stops: _,
-    } = after
+    State { titles, collections, schools, keys, drives, trips, requests, inventories, stops } =
+      after
 
     editions_only_rise = titles.all_changes(before.titles, (_, earlier, later) => {
       was = earlier else return true
@@ -108,6 +99,42 @@ pub State is saved_state.Stored {
 
     kept_editions = tx.keeps_rule("a published edition never changes", editions_only_rise)
     proved require kept_editions
+
+    only_newer = inventories.all_changes(before.inventories, (_, earlier, later) => {
+      was = earlier else return true
+      later is some(inventory) and (inventory.taken_at > was.taken_at or inventory == was)
+    })
+
+    kept_newest = tx.keeps_rule("only a newer inventory replaces a school's inventory", only_newer)
+    proved require kept_newest
+
+    // A Load is never over the capacity that it was packed for, so that has to be its drive's.
+    load_fits = trips.all_changes(before.trips, (_, earlier, later) => {
+      trip = later else return false
+      if earlier is some(was) {
+        trip.drive == was.drive and trip.load == was.load
+      } else {
+        drives.get(trip.drive)?.capacity == trip.load.capacity
+      }
+    })
+
+    kept_load = tx.keeps_rule("a load is packed for its own drive, and never changes", load_fits)
+    proved require kept_load
+
+    removals_are_safe = stops.all_changes(before.stops, ((school, _), earlier, later) => {
+      stop = later else return true
+      if earlier is some(was) { return stop.remove == was.remove }
+      inventory = inventories.get(school)
+      stop.remove.all(removal => {
+        removal.edition < removal.replaced_by
+          and inventory is some(seen)
+          and seen.editions.get((removal.title, removal.replaced_by)) == true
+      })
+    })
+
+    kept_removals =
+      tx.keeps_rule("an edition is removed only once a later one is complete", removals_are_safe)
+    proved require kept_removals
 
     // The rest are quotas. They have a message, so a request that goes over one gets 409.
     tx.guard_rule("titles", titles.size() <= 5_000, message: "the limit is 5,000 titles")

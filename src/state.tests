@@ -1,6 +1,9 @@
 // These tests break each rule in `State.rules` on purpose. The routes never do, so nothing else
 // would notice if a rule were weakened or removed.
 
+import ./delivery { Visit }
+import ./inventory { Removal }
+
 fn title(edition: Int, bytes: Int) -> Title {
   Title { name: "Math", edition, bytes, sha256: "0".repeat(64) }
 }
@@ -8,7 +11,29 @@ fn title(edition: Int, bytes: Int) -> Title {
 fn sample() -> State {
   var state = State {}
   state.titles.put("math", title(2, 50))
+  state.inventories.put("tsengel", inventory_at(10h))
+  state.drives.put("red", Drive { capacity: 100 })
+  state.drives.put("blue", Drive { capacity: 200 })
+  state.trips.put("t1", trip("red", 100))
+  state.stops.put(("tsengel", "t1"), stop([]))
   state
+}
+
+// It has edition 2 complete, and part of edition 3.
+fn inventory_at(time: Duration) -> Inventory {
+  editions = Map<(Text, Int), Bool>.of_pairs([(("math", 2), true), (("math", 3), false)])
+  Inventory { taken_at: Moment.epoch() + time, editions }
+}
+
+fn trip(drive: Str, capacity: Int) -> Trip {
+  load = packing.pack(capacity, [])
+  Trip { drive, packed_at: Moment.epoch(), schools: [], load, left_out: [] }
+}
+
+// Each removal is an edition and its replacement.
+fn stop(removals: [(Int, Int)], visit: Visit = :awaited) -> Stop {
+  remove = removals.map(((edition, replaced_by)) => Removal { title: "math", edition, replaced_by })
+  Stop { expected_at: Moment.epoch(), overdue_at: Moment.epoch(), install: Map(), remove, visit }
 }
 
 // Returns whether the rules allow this edit of the sample.
@@ -30,6 +55,32 @@ test "a published edition never changes" {
   }))
 
   expect not is_allowed(state => state.titles.remove("math"))
+}
+
+test "only a newer inventory replaces a school's inventory" {
+  expect is_allowed(state => state.inventories.put("tsengel", inventory_at(11h)))
+  expect not is_allowed(state => state.inventories.put("tsengel", inventory_at(9h)))
+  expect not is_allowed(state => state.inventories.put("tsengel", Inventory {
+    taken_at: Moment.epoch() + 10h,
+  }))
+
+  expect not is_allowed(state => state.inventories.remove("tsengel"))
+}
+
+test "a load is packed for its own drive, and never changes" {
+  expect is_allowed(state => state.trips.put("t2", trip("blue", 200)))
+  expect not is_allowed(state => state.trips.put("t2", trip("blue", 201)))
+  expect not is_allowed(state => state.trips.put("t1", trip("red", 200)))
+  expect not is_allowed(state => state.trips.put("t1", trip("blue", 100)))
+}
+
+test "an edition is removed only once a later one is complete" {
+  expect is_allowed(state => state.stops.put(("tsengel", "t2"), stop([(1, 2)])))
+  expect is_allowed(state => state.stops.put(("tsengel", "t1"), stop([], :skipped)))
+  expect not is_allowed(state => state.stops.put(("tsengel", "t2"), stop([(2, 3)])))
+  expect not is_allowed(state => state.stops.put(("tsengel", "t2"), stop([(2, 2)])))
+  expect not is_allowed(state => state.stops.put(("ulaanhus", "t2"), stop([(1, 2)])))
+  expect not is_allowed(state => state.stops.put(("tsengel", "t1"), stop([(2, 3)])))
 }
 
 test "the catalog has at most 5,000 titles" {
