@@ -19,6 +19,10 @@ pub fn add_routes(edit router: http.Router<Text>) {
 data Item is Json { title: Text, edition: Int, complete: Bool }
 type Items = List<Item> where it.size <= 20_000, "must have at most 20,000 items"
 data InventoryInput is Json { taken_at: Moment, items: Items }
+
+// A change's time is in whole milliseconds, so a finer one could seem to be in its future.
+fn InventoryInput.time(self) -> Moment { Moment.from_ms(@taken_at.ms()) }
+
 data VisitInput is Json { school: Id, inventory: InventoryInput? }
 type Visits = List<VisitInput> where it.size <= 100, "must have at most 100 visits"
 data CheckInInput is Json { visits: Visits }
@@ -40,7 +44,7 @@ fn report(caller: CourierOrLibrarian, request: Request, id: Str, input: CheckInI
 
       // A school that's off the route has no stop, and only its inventory matters.
       _ = state.stops.update((visit.school, id), stop => {
-        stop.visit = stop.visit.reported(visit.inventory?.taken_at, trip.packed_at, tx.now)
+        stop.visit = stop.visit.reported(visit.inventory?.time(), trip.packed_at, tx.now)
       })
     }
 
@@ -52,7 +56,7 @@ fn report(caller: CourierOrLibrarian, request: Request, id: Str, input: CheckInI
 // Stores the inventory if it's the school's newest.
 fn receive(edit state: State, school: Str, sent: InventoryInput, now: Moment) -> InventoryResult {
   // An edition that was never published can't be vouched for, so it mustn't replace a real one.
-  var taken = Inventory { taken_at: sent.taken_at }, unknown_items = 0
+  var taken = Inventory { taken_at: sent.time() }, unknown_items = 0
   for item in sent.items {
     if state.titles.read(item.title, title => 1 <= item.edition <= title.edition) == true {
       taken.add(item.title, item.edition, item.complete)

@@ -80,6 +80,15 @@ test "an inventory from the future is refused, and the rest of the check-in coun
   })
 }
 
+test "an inventory from this very millisecond isn't from the future" {
+  with_schools(() => {
+    trip = send("red", [("tsengel", 1)])
+    taken_at = Moment.from_ms(Clock.now().ms()) + 999us
+    _ = check_in(trip, [visit("tsengel", taken_at, [("math", 2, true)])])
+    expect status_of("tsengel", "math") == "confirmed"
+  })
+}
+
 test "a skipped school is overdue, and one visited without an inventory probably has the title" {
   with_schools(() => {
     trip = send("red", [("tsengel", 5), ("ulaanhus", 6)])

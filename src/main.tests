@@ -1,0 +1,102 @@
+// Tests of the whole server: faults, access and generated requests.
+import tasks
+import server/access_test { Customer }
+import server/request_search
+import server/scenarios { Reply, day, wait }
+import ./scenes {
+  add_collection, add_drive, courier, librarian, publish, send, status_of, teacher, visit, want,
+  with_server,
+}
+
+with scenarios
+
+fn pack_once() -> Reply {
+  body = scenes.trip_json("red", [("tsengel", 1), ("ulaanhus", 2)])
+  librarian().with_header("idempotency-key", "k").post("/trips", body)
+}
+
+fn set_up_route() {
+  publish("math", 1, 50)
+  for school in ["tsengel", "ulaanhus"] { want(school, ["math"]) }
+  add_drive("red", 100)
+}
+
+test "whatever fails, a trip is saved whole or not at all, and a retry gets the same trip" {
+  with_server(() => {
+    set_up_route()
+    first = simulate(() => pack_once())
+    saved = librarian().get("/trips").int_at("items.size")
+    for school in ["tsengel", "ulaanhus"] {
+      expect status_of(school, "math") == if saved == 1 { "in_transit" } else { "waiting" }
+    }
+
+    retry = pack_once()
+    if first.end is :status(201) { expect saved == 1 and retry.body == first.body }
+    expect retry.status() == 201 and librarian().get("/trips").int_at("items.size") == 1
+  })
+}
+
+test "whatever fails, and in whatever order two drives check in, the newer inventory stays" {
+  with_server(() => {
+    set_up_route()
+    add_drive("blue", 100)
+    trips = [send("red", [("tsengel", 1)]), send("blue", [("tsengel", 2)])]
+    wait(day * 2)
+    visits = [
+      visit("tsengel", Clock.now() - day, []),
+      visit("tsengel", Clock.now(), [("math", 1, true)]),
+    ]
+    replies = simulate(() => tasks.map_index(2, i => scenes.try_to_check_in(trips[i], [visits[i]])))
+
+    // A courier who got no answer tries again.
+    for i in reverse 0..2 {
+      if replies[i].end is not :status(200) { _ = scenes.check_in(trips[i], [visits[i]]) }
+    }
+
+    expect status_of("tsengel", "math") == "confirmed"
+  })
+}
+
+// A customer is a school, with its teacher. It gets as far as having an old edition to remove.
+fn set_up_school(name: Str) -> Customer {
+  publish("math", 2, 50)
+  add_collection("grade-5", ["math"])
+  scenes.add_school(name)
+  scenes.assign(name, "grade-5")
+  add_drive(name, 100)
+  (own_teacher, bat) = (teacher(name, name), courier("courier"))
+  expect own_teacher.put("/schools/{name}/requests/math", `{"urgent":true}`).status() == 200
+  items: List<(Str, Int, Bool)> = [("math", 1, true), ("math", 2, true)]
+  _ = scenes.check_in(send(name, [(name, 1)]), [visit(name, Clock.now(), items)])
+  trip = send(name, [(name, 1)])
+  expect librarian().get("/trips/{trip.text_at("id")}/stops/{name}").int_at("remove.size") == 1
+
+  Customer {
+    people: [own_teacher],
+    staff: [librarian(), bat],
+    staff_only: [
+      "PUT /titles/*",
+      "PUT /collections/*",
+      "GET /schools",
+      "PUT /schools/:school",
+      "/schools/:school/collections/*",
+      "/status",
+      "/keys/*",
+      "/drives/*",
+      "/trips/*",
+    ],
+    refused: [(bat, "POST PUT DELETE /* except /trips/:id/check-in"), (bat, "/keys/*")],
+  }
+}
+
+test "each route keeps one school's teachers out of another's affairs" {
+  set_time_limit(5m)
+  access_test.run(with_server, set_up_school, [
+    :shared("GET /titles/*"),
+    :shared("GET /collections/*"),
+  ])
+}
+
+test "no sequence of requests breaks a rule" (seed: request_search.Seed) {
+  request_search.run(with_server, seed, set_up_school)
+}
