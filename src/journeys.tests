@@ -1,0 +1,124 @@
+// Plays the schools and couriers against the real server. The schools obey their instructions
+// blindly, installs fail, and drives are overtaken and lost.
+import server/scenarios { Reply, day, wait }
+import ./scenes {
+  add_drive, check_in, librarian, publish, send, status_of, titles_in, visit, want, with_server,
+}
+
+with scenarios
+
+type Book = math | atlas | poems
+type Place = tsengel | ulaanhus
+type Van = red | blue
+
+// Any two books fit on a drive, but not all three.
+const capacity = 100
+const book_bytes = 40
+
+type Step = revise(Book) | leave(Van, installs_work: Bool) | come_back(Van) | lose(Van) | month
+
+// A drive that has made its visits, and hasn't checked in.
+data Away { trip: Reply, visits: List<Text> }
+
+type World {
+  editions: Map<Book, Int> = Map(),
+  copies: Map<(Text, Text, Int), Bool> = Map(),  // whether each school's edition of a title works
+  away: Map<Van, Away> = Map(),
+}
+
+fn World.revise(edit self, book: Book) {
+  @editions.increment(book)
+  publish(book.name, @editions[book], book_bytes)
+}
+
+fn World.has(self, school: Text, title: Text, edition: Int) -> Bool {
+  @copies.get((school, title, edition)) == true
+}
+
+// Carries out one stop's instructions, and returns the visit's report.
+fn World.stop_at(edit self, school: Text, trip: Reply, installs_work: Bool) -> Text {
+  told = librarian().get("/trips/{trip.text_at("id")}/stops/{school}")
+  for i, title in titles_in(told, "install") {
+    edition = told.int_at("install.{i}.edition")
+    expect titles_in(trip, "contents").has(title)
+    if not @has(school, title, edition) { @copies[(school, title, edition)] = installs_work }
+  }
+
+  for i, title in titles_in(told, "remove") {
+    edition = told.int_at("remove.{i}.edition")
+    expect @copies.any(
+      ((at, other, later), works) => at == school and other == title and later > edition and works
+    )
+    _ = @copies.swap_remove((school, title, edition))
+  }
+
+  var items = List<(Str, Int, Bool)>()
+  for (at, title, edition), works in @copies {
+    if at == school { items.push((title, edition, works)) }
+  }
+
+  visit(school, Clock.now(), items)
+}
+
+fn World.leave(edit self, van: Van, installs_work: Bool) {
+  if @away.has(van) { return }
+  trip = send(van.name, Place.all.map(place => (place.name[..], 1)))
+  contents = titles_in(trip, "contents")
+  expect contents.size * book_bytes <= capacity and Set.of(contents).size == contents.size
+
+  wait(day)
+  var visits = List<Text>()
+  for place in Place.all { visits.push(@stop_at(place.name, trip, installs_work)) }
+  @away[van] = Away { trip, visits }
+}
+
+fn World.come_back(edit self, van: Van, has_inventories: Bool) {
+  away = @away.swap_remove(van) else return
+  _ = check_in(away.trip, if has_inventories { away.visits } else { [] })
+}
+
+fn World.take_step(edit self, step: Step) {
+  match step {
+    :revise(book) => @revise(book)
+    :leave(van, installs_work) => @leave(van, installs_work)
+    :come_back(van) => @come_back(van, has_inventories: true)
+    :lose(van) => @come_back(van, has_inventories: false)
+    :month => wait(day * 31)
+  }
+
+  for place in Place.all {
+    for book, edition in @editions {
+      if status_of(place.name, book.name) == "confirmed" {
+        expect @has(place.name, book.name, edition)
+      }
+    }
+  }
+}
+
+type Steps = List<Step> where it.size <= 20
+
+test "no school loses its working copy, and a few good trips leave just the latest editions" (
+  steps: Steps,
+) {
+  set_time_limit(120s)
+  with_server(() => {
+    var world = World {}
+    for book in Book.all { world.revise(book) }
+    for place in Place.all { want(place.name, ["math", "atlas", "poems"]) }
+    for van in Van.all { add_drive(van.name, capacity) }
+    for step in steps { world.take_step(step) }
+
+    // Two trips bring the three books, and a third removes what they replaced. The blue drive may
+    // still be away, so allow one more to find out what it failed to install.
+    world.take_step(:come_back(:red))
+    for _ in 0..4 {
+      world.take_step(:leave(:red, true))
+      world.take_step(:come_back(:red))
+    }
+
+    expect world.copies.size == 6
+    for place in Place.all {
+      for book in Book.all { expect status_of(place.name, book.name) == "confirmed" }
+    }
+  })
+}
