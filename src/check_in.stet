@@ -4,13 +4,12 @@ import json { Json }
 import server/http { Request, Response }
 import server/verbs { Verbs }
 import ./access { CourierOrLibrarian }
-import ./delivery { Stop }
 import ./inventory { Inventory, Verdict }
 import ./names { Id }
 import ./state { database, State, Trip }
 
 pub fn add_routes(edit router: http.Router<Text>) {
-  router.with(http.Options { max_body: 16 << 20, cpu: 2s }, group => {
+  router.with(http.Options { max_body: 16 << 20, cpu: 10s }, group => {
     group.write("POST /trips/:id/check-in", report)
   })
 }
@@ -43,9 +42,11 @@ fn report(caller: CourierOrLibrarian, request: Request, id: Str, input: CheckInI
       }
 
       // A school that's off the route has no stop, and only its inventory matters.
-      _ = state.stops.update((visit.school, id), stop => {
-        stop.visit = stop.visit.reported(visit.inventory?.time(), trip.packed_at, tx.now)
-      })
+      if trip.schools.has(visit.school) {
+        known = state.visit(visit.school, id)
+        made = known.reported(visit.inventory?.time(), trip.packed_at, tx.now)
+        state.visits.put((visit.school, id), made)
+      }
     }
 
     skipped = close(edit state, id, trip, tx.now)
@@ -74,13 +75,7 @@ fn receive(edit state: State, school: Str, sent: InventoryInput, now: Moment) ->
 fn close(edit state: State, id: Str, trip: Trip, now: Moment) -> List<Text> {
   if trip.checked_in_at is none { state.trips.put(id, Trip { ..trip, checked_in_at: now }) }
 
-  var skipped = List<Text>()
-  for school in trip.schools {
-    stop = state.stops.get((school, id)) else panic("a stop is missing")
-    if stop.visit is :made(_) { continue }
-    state.stops.put((school, id), Stop { ..stop, visit: :skipped })
-    skipped.push(school)
-  }
-
+  skipped = trip.schools.filter(school => state.visit(school, id) is not :made(_))
+  for school in skipped { state.visits.put((school, id), :skipped) }
   skipped
 }

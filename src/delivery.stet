@@ -11,13 +11,12 @@ pub fn Visit.reported(self, taken_at: Moment?, packed_at: Moment, now: Moment) -
   :made(if self is :made(earlier) { min(earlier, visited) } else { visited })
 }
 
-// `install` is the edition of each title. Only `visit` changes once the drive is packed.
+// `install` is the edition of each title.
 pub data Stop {
   expected_at: Moment,
   overdue_at: Moment,
   install: Map<Text, Int>,
   remove: List<Removal>,
-  visit: Visit = :awaited,
 }
 
 // How far a delivery has got, if no inventory has confirmed it. Later cases are more hopeful.
@@ -25,19 +24,19 @@ pub type Progress = overdue | in_transit | probably_delivered
 
 // `seen_at` is when the school's newest inventory was taken. The answer is for a title that it
 // lacks, which only counts against the delivery if the drive had been there by then.
-pub fn Stop.progress(self, seen_at: Moment?, now: Moment) -> Progress {
+pub fn Stop.progress(self, visit: Visit, seen_at: Moment?, now: Moment) -> Progress {
   // No school waits forever for a drive that's lost, passed it by or failed to install.
-  claim if now >= @overdue_at or @visit is :skipped { result is :overdue }
-  claim if @visit is :made(visited) and seen_at is some(seen) and seen >= visited {
+  claim if now >= @overdue_at or visit is :skipped { result is :overdue }
+  claim if visit is :made(visited) and seen_at is some(seen) and seen >= visited {
     result is :overdue
   }
 
   // Nothing is given up on while its drive is still on the way.
-  claim if @visit is :awaited and now < @expected_at < @overdue_at and (seen_at else now) <= now {
+  claim if visit is :awaited and now < @expected_at < @overdue_at and (seen_at else now) <= now {
     result is :in_transit
   }
 
-  arrived_at = match @visit {
+  arrived_at = match visit {
     :awaited => @expected_at
     :skipped => return :overdue
     :made(visited) => visited
@@ -60,8 +59,15 @@ pub type Deliveries { best: Map<(Text, Int), Delivery> = Map() }
 
 pub fn Deliveries.new() -> Deliveries { Deliveries {} }
 
-pub fn Deliveries.add(edit self, trip: Str, stop: Stop, seen_at: Moment?, now: Moment) {
-  progress = stop.progress(seen_at, now)
+pub fn Deliveries.add(
+  edit self,
+  trip: Str,
+  stop: Stop,
+  visit: Visit,
+  seen_at: Moment?,
+  now: Moment,
+) {
+  progress = stop.progress(visit, seen_at, now)
   delivery = Delivery { trip, progress, expected_at: stop.expected_at, overdue_at: stop.overdue_at }
   for title, edition in stop.install {
     edit best = @best.get_or_insert_by((title, edition), () => delivery)

@@ -1,44 +1,44 @@
 fn day(number: Int) -> Moment { Moment.epoch() + 24h * number }
 
-fn stop_on(expected: Int, visit: Visit = :awaited) -> Stop {
+fn stop_on(expected: Int) -> Stop {
   install = Map<Text, Int>.of_pairs([("math", 2)])
-  Stop { expected_at: day(expected), overdue_at: day(50), install, remove: [], visit }
+  Stop { expected_at: day(expected), overdue_at: day(50), install, remove: [] }
 }
 
 test "with no news, a title is in transit, then probably delivered, then overdue" {
-  expect stop_on(10).progress(none, day(10) - 1ms) == :in_transit
-  expect stop_on(10).progress(none, day(10)) == :probably_delivered
-  expect stop_on(10).progress(none, day(50) - 1ms) == :probably_delivered
-  expect stop_on(10).progress(none, day(50)) == :overdue
+  expect stop_on(10).progress(:awaited, none, day(10) - 1ms) == :in_transit
+  expect stop_on(10).progress(:awaited, none, day(10)) == :probably_delivered
+  expect stop_on(10).progress(:awaited, none, day(50) - 1ms) == :probably_delivered
+  expect stop_on(10).progress(:awaited, none, day(50)) == :overdue
 }
 
 test "an inventory counts against a delivery only if it was taken after the drive came" {
-  expect stop_on(10).progress(day(9), day(30)) == :probably_delivered
-  expect stop_on(10).progress(day(11), day(30)) == :overdue
+  expect stop_on(10).progress(:awaited, day(9), day(30)) == :probably_delivered
+  expect stop_on(10).progress(:awaited, day(11), day(30)) == :overdue
 
   // The courier was late, or early.
-  expect stop_on(10, :made(day(20))).progress(day(11), day(30)) == :probably_delivered
-  expect stop_on(10, :made(day(3))).progress(day(3), day(5)) == :overdue
-  expect stop_on(10, :made(day(3))).progress(none, day(5)) == :probably_delivered
+  expect stop_on(10).progress(:made(day(20)), day(11), day(30)) == :probably_delivered
+  expect stop_on(10).progress(:made(day(3)), day(3), day(5)) == :overdue
+  expect stop_on(10).progress(:made(day(3)), none, day(5)) == :probably_delivered
 }
 
 test "a stop that was skipped is overdue at once" {
-  expect stop_on(10, :skipped).progress(none, day(1)) == :overdue
+  expect stop_on(10).progress(:skipped, none, day(1)) == :overdue
 }
 
 test "of several drives with one title, the most hopeful counts" {
   var deliveries = Deliveries()
   steps = [
-    ("a", stop_on(1, :skipped), "a"),
-    ("b", stop_on(2, :skipped), "b"),
-    ("c", stop_on(20), "c"),
-    ("d", stop_on(10), "d"),
-    ("e", stop_on(15), "d"),
-    ("f", stop_on(3, :skipped), "d"),
-    ("g", stop_on(4), "g"),
+    ("a", stop_on(1), Visit.skipped, "a"),
+    ("b", stop_on(2), Visit.skipped, "b"),
+    ("c", stop_on(20), Visit.awaited, "c"),
+    ("d", stop_on(10), Visit.awaited, "d"),
+    ("e", stop_on(15), Visit.awaited, "d"),
+    ("f", stop_on(3), Visit.skipped, "d"),
+    ("g", stop_on(4), Visit.awaited, "g"),
   ]
-  for (trip, stop, best) in steps {
-    deliveries.add(trip, stop, none, day(5))
+  for (trip, stop, visit, best) in steps {
+    deliveries.add(trip, stop, visit, none, day(5))
     expect deliveries.find("math", 2)?.trip == best
   }
 

@@ -15,7 +15,8 @@ pub fn of_school(state: State, id: Str, school: School, now: Moment) -> List<Nee
   inventory = state.inventories.get(id)
   var deliveries = Deliveries()
   for row in state.stops.all().under(id) {
-    deliveries.add(row.key().1, row.value(), inventory?.taken_at, now)
+    trip = row.key().1
+    deliveries.add(trip, row.value(), state.visit(id, trip), inventory?.taken_at, now)
   }
 
   wanted = wanted_titles(state, id, school, inventory)

@@ -3,7 +3,7 @@ import error
 import server/saved_state { Tx }
 import server/store
 import ./catalog { ByteCount, Collection, Edition, Title }
-import ./delivery { Stop }
+import ./delivery { Stop, Visit }
 import ./inventory { Inventory }
 import ./names { Name }
 import ./packing { Candidate, Load }
@@ -62,13 +62,22 @@ pub type State {
   // The newest of each school.
   pub inventories: store.Table<Text, Inventory> = store.Table(),
 
-  // By school and trip.
+  // Both by school and trip. They're apart so that a check-in doesn't rewrite the instructions.
   pub stops: store.Table<(Text, Text), Stop> = store.Table(),
+  pub visits: store.Table<(Text, Text), Visit> = store.Table(),
+
+  // Goes up whenever a stop, a visit or an inventory changes, which puts a plan out of date.
+  pub delivery_revision: Int = 0,
 }
 
 pub State is store.Tables
 
 pub const database = saved_state.Database<State>.new()
+
+// A stop has no visit saved until its drive checks in.
+pub fn State.visit(self, school: Str, trip: Str) -> Visit {
+  @visits.get((school, trip)) else :awaited
+}
 
 pub fn State.open_trip(self, drive: Str) -> Text? {
   @trips.all_with_key(it => it.drive_out, drive).keys().first()
@@ -87,10 +96,28 @@ pub State is saved_state.Stored {
     if @keys.count_by(it => it.hash, hash) == 0 { fail error.new(401, code: "key_revoked") }
   }
 
+  fn add_to_change(before: State, edit after: State, edit _tx: Tx) {
+    is_unchanged = after.stops.all_changes(before.stops, (_, _, _) => false)
+      and after.visits.all_changes(before.visits, (_, _, _) => false)
+      and after.inventories.all_changes(before.inventories, (_, _, _) => false)
+    if not is_unchanged { after.delivery_revision += 1 }
+  }
+
   fn rules(before: State, after: State, edit tx: Tx) {
     // A new table won't compile until it's listed here.
-    State { titles, collections, schools, keys, drives, trips, requests, inventories, stops } =
-      after
+    State {
+      titles,
+      collections,
+      schools,
+      keys,
+      drives,
+      trips,
+      requests,
+      inventories,
+      stops,
+      visits: _,
+      delivery_revision: _,
+    } = after
 
     editions_only_rise = titles.all_changes(before.titles, (_, earlier, later) => {
       was = earlier else return true

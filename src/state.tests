@@ -1,7 +1,6 @@
 // These tests break each rule in `State.rules` on purpose. The routes never do, so nothing else
 // would notice if a rule were weakened or removed.
 
-import ./delivery { Visit }
 import ./inventory { Removal }
 
 fn title(edition: Int, bytes: Int) -> Title {
@@ -31,9 +30,9 @@ fn trip(drive: Str, capacity: Int) -> Trip {
 }
 
 // Each removal is an edition and its replacement.
-fn stop(removals: [(Int, Int)], visit: Visit = :awaited) -> Stop {
+fn stop(removals: [(Int, Int)]) -> Stop {
   remove = removals.map(((edition, replaced_by)) => Removal { title: "math", edition, replaced_by })
-  Stop { expected_at: Moment.epoch(), overdue_at: Moment.epoch(), install: Map(), remove, visit }
+  Stop { expected_at: Moment.epoch(), overdue_at: Moment.epoch(), install: Map(), remove }
 }
 
 // Returns whether the rules allow this edit of the sample.
@@ -76,7 +75,11 @@ test "a load is packed for its own drive, and never changes" {
 
 test "an edition is removed only once a later one is complete" {
   expect is_allowed(state => state.stops.put(("tsengel", "t2"), stop([(1, 2)])))
-  expect is_allowed(state => state.stops.put(("tsengel", "t1"), stop([], :skipped)))
+  expect is_allowed(state => state.stops.put(("tsengel", "t1"), Stop {
+    ..stop([]),
+    overdue_at: Moment.epoch() + 1h,
+  }))
+
   expect not is_allowed(state => state.stops.put(("tsengel", "t2"), stop([(2, 3)])))
   expect not is_allowed(state => state.stops.put(("tsengel", "t2"), stop([(2, 2)])))
   expect not is_allowed(state => state.stops.put(("ulaanhus", "t2"), stop([(1, 2)])))

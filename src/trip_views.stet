@@ -1,6 +1,6 @@
 // What clients are shown of a trip.
 import json { Json }
-import ./delivery { Stop }
+import ./delivery { Stop, Visit }
 import ./packing { Candidate }
 import ./state { State, Trip }
 
@@ -47,8 +47,8 @@ pub data StopView is Json {
   removals: Int,
 }
 
-fn stop_view(school: Str, stop: Stop) -> StopView {
-  visit: VisitView = match stop.visit {
+fn stop_view(school: Str, stop: Stop, outcome: Visit) -> StopView {
+  visit: VisitView = match outcome {
     :awaited => :awaited
     :skipped => :skipped
     :made(_) => :made
@@ -77,7 +77,9 @@ pub data TripView is Json {
 
 pub fn whole(state: State, id: Str, trip: Trip) -> TripView {
   stops = trip.schools.map(school => {
-    state.stops.read((school, id), stop => stop_view(school, stop)) else panic("a stop is missing")
+    visit = state.visit(school, id)
+    state.stops.read((school, id), stop => stop_view(school, stop, visit))
+      else panic("a stop is missing")
   })
 
   TripView {

@@ -16,7 +16,7 @@ pub fn add_routes(edit router: http.Router<Text>) {
   router.read("GET /trips", list)
   router.read("GET /trips/:id", show)
   router.read("GET /trips/:id/stops/:school", instructions)
-  router.write("POST /trips", pack)
+  router.with(http.Options { cpu: 10s }, group => group.write("POST /trips", pack))
 }
 
 // The newest is first.
@@ -45,13 +45,24 @@ data StopInput is Json { school: Id, in_days: Days }
 type Route = List<StopInput> where 1 <= it.size <= 30, "must have 1 to 30 stops"
 data TripInput is Json { drive: Id, route: Route }
 
-// This plans and saves in one change, so two drives that are packed at once see each other's
-// titles.
 fn pack(caller: Librarian, request: Request, input: TripInput) -> Response {
+  // Finding the schools' needs can take a second, so it's done before the change, which would hold
+  // up other writes.
+  now = Clock.now()
+  (revision, draft) =
+    database.read(request, state => (state.delivery_revision, legs(state, input.route, now)))
+
   database.write(request, caller, (state, tx) => {
     drive = state.drives.get(input.drive) else fail names.unknown("drive")
     state.check_drive_is_home(input.drive)
-    route = legs(state, input.route, tx.now)
+
+    // If another drive has left or come back since, look again, or both might take the same titles.
+    route = if state.delivery_revision == revision {
+      draft
+    } else {
+      legs(state, input.route, tx.now)
+    }
+
     candidates = planning.candidates(route)
     load = packing.pack(drive.capacity, candidates)
 

@@ -1,0 +1,124 @@
+// Runs the built server at its limits: a full catalog with the longest ids, and the longest route,
+// whose schools each have every collection and the largest inventory. Then it kills the server, and
+// checks that the trip is really on the disk.
+import error
+import exec
+import json { Json }
+import settings
+import tasks
+import web
+
+const token = "token-of-the-librarian-for-tests"
+const title_count = 5_000
+const collection_count = 100
+const stop_count = 30
+const item_count = 20_000
+const last_edition = 1_000_000_000
+
+data StopJson is Json { school: Text, in_days: Int }
+data ItemJson is Json { title: Text, edition: Int, complete: Bool }
+data InventoryJson is Json { taken_at: Moment, items: List<ItemJson> }
+data VisitJson is Json { school: Text, inventory: InventoryJson }
+
+// Starts the server, and waits until it says that it's ready.
+fn start() -> exec.Child {
+  program = settings.program("PROGRAM") else panic("PROGRAM isn't set")
+  options = exec.Start {
+    output: :pipe,
+    error: :inherit,
+    overrides: exec.any_environment(),
+    env: [exec.Variable { name: "LIBRARIAN_TOKENS", value: "saraa:{token}" }],
+  }
+
+  :started(server) = exec.start(program, options) else panic("the server didn't start")
+  if Exec.stream(server, :output)?.next() is none { panic("the server didn't start") }
+  server
+}
+
+fn long_id(number: Int) -> Text { number.zero_pad(64) }
+
+fn put(api: web.Client, path: Url, body: Str) {
+  _ = api.request(path, web.Request { method: "PUT", body: :bytes("application/json", body) })
+}
+
+fn timed(what: Str, call: fn() -> json.Tree fails error.Error) -> json.Tree {
+  began = Clock.monotonic()
+  reply = call()
+  Console.print("{what}: {Clock.monotonic() - began}")
+  reply
+}
+
+fn check(what: Str, found: Int, expected: Int) {
+  if found != expected { panic("{what}: found {found}, but expected {expected}") }
+}
+
+fn set_up(api: web.Client) {
+  title = json.object()
+    .put("name", "ө".repeat(200))
+    .put("edition", last_edition)
+    .put("bytes", 200_000_000_000)
+    .put("sha256", "0".repeat(64))
+    .finish()
+  _ = tasks.map_index(title_count, i => put(api, "/titles/{long_id(i)}", title))
+
+  collection =
+    json.object().put("name", "All").put("titles", List.filled_by(title_count, long_id)).finish()
+  for i in 0..collection_count { put(api, "/collections/{long_id(i)}", collection) }
+
+  _ = tasks.map_index(stop_count, school => {
+    put(api, "/schools/{long_id(school)}", `{"name":"School"}`)
+    for i in 0..collection_count {
+      put(api, "/schools/{long_id(school)}/collections/{long_id(i)}", `{}`)
+    }
+  })
+
+  put(api, "/drives/red", `{"capacity":1000000000000000}`)
+}
+
+fn pack(api: web.Client) -> json.Tree {
+  route = List.filled_by(stop_count, i => StopJson { school: long_id(i), in_days: i })
+  body = json.object().put("drive", "red").put("route", route).finish()
+  timed("pack", () => api.post_json<json.Tree>("/trips", body))
+}
+
+// Every school has old editions of one title, which makes for the most removals. That takes several
+// check-ins of nearly 16 MiB.
+fn check_in(api: web.Client, trip: Str) {
+  items = List.filled_by(item_count, i => {
+    ItemJson { title: long_id(0), edition: last_edition - 1 - i, complete: true }
+  })
+
+  inventory = InventoryJson { taken_at: Clock.now(), items }
+  for first in 0..stop_count by 7 {
+    count = min(7, stop_count - first)
+    visits = List.filled_by(count, i => VisitJson { school: long_id(first + i), inventory })
+    body = json.object().put("visits", visits).finish()
+    _ = timed("check in", () => api.post_json<json.Tree>("/trips/{trip}/check-in", body))
+  }
+}
+
+fn main() {
+  url = settings.url("URL") else panic("URL isn't set")
+  api = web.Client { site: web.site(url), auth: web.bearer_from_secret(token, url), timeout: 60s }
+  var server = start()
+  set_up(api)
+  check_in(api, pack(api).at("id").text())
+
+  trip = pack(api)
+  check("titles packed", trip.at("contents").items().count(), title_count)
+  check("bytes packed", trip.at("used_bytes").int(), 1_000_000_000_000_000)
+  overview = timed("overview", () => api.get_json<json.Tree>("/status"))
+  check("schools", overview.at("items").items().count(), stop_count)
+
+  _ = exec.stop(server, :kill, 0s)
+  server = start()
+  (id, last) = (trip.at("id").text(), long_id(stop_count - 1))
+  told = timed("instructions", () => api.get_json<json.Tree>("/trips/{id}/stops/{last}"))
+  check("installs", told.at("install").items().count(), title_count)
+  check("removals", told.at("remove").items().count(), item_count - 1)
+  status = timed("status", () => api.get_json<json.Tree>("/schools/{last}/status"))
+  check("in transit", status.at("counts").at("in_transit").int(), title_count)
+  check_in(api, id)
+
+  if exec.stop(server, :term, 20s) is not :exited(0) { panic("the server didn't stop cleanly") }
+}
