@@ -26,3 +26,18 @@
 - Taking back an assignment or a request stops a title being sent. It never has a school delete it.
 - An urgent request stops being urgent once the school has the edition that was current when it was
   made, or a later one. An urgent assignment stays urgent until a librarian changes it.
+- Of two inventories with the same time, to the millisecond, the first to arrive stays.
+- An inventory is the school's whole list, so a title that it omits is missing. An item that the
+  catalog doesn't have, or whose edition isn't published yet, is ignored: it's never removed and
+  replaces nothing. An edition that's listed as both complete and incomplete is incomplete.
+- An inventory from a school that's off the route counts like any other.
+- If the inventory that a drive brings is from before it was packed, or from the future, the visit
+  counts as one without an inventory.
+- Removal takes a second trip: the drive that brings an edition never removes the one before. Old
+  editions are removed even if the title is no longer assigned. Every drive that stops there repeats
+  a removal until an inventory shows it done.
+- If a title is on a drive anyway, every stop that wants it and hasn't confirmed it installs it.
+- A title is never split between drives. One that's larger than the drive is listed as left out.
+- A drive with nothing to carry can still go, to remove old editions and collect inventories.
+- A drive that's out can't be packed again or given another capacity. A route has a school once.
+- Titles, collections, schools, drives and trips are never deleted.
