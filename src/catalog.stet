@@ -16,6 +16,10 @@ pub data Title { name: Name, edition: Edition, bytes: ByteCount, sha256: Checksu
 
 // Inventories name a file by its edition, so a number can never come to mean another file.
 pub fn Title.may_become(self, next: Title) -> Bool {
+  // The stored rule and the route both call this, so only these would notice a mistake in it.
+  claim if result { next.edition >= @edition }
+  claim if result and (next.bytes != @bytes or next.sha256 != @sha256) { next.edition != @edition }
+
   next.edition > @edition
     or (next.edition == @edition and next.bytes == @bytes and next.sha256 == @sha256)
 }
