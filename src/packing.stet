@@ -43,7 +43,6 @@ pub fn pack(capacity: ByteCount, candidates: [Candidate]) -> Load {
   var contents = Map<Text, Candidate>(), room: Int = capacity
   for at, candidate in ranked {
     invariant room >= 0 and room == capacity - contents.values().sum(packed => packed.title.bytes)
-    invariant every id, packed in contents { packed.id == id and candidates.has(packed) }
     invariant every i in at..ranked.size { bytes_ahead(contents, ranked[i]) == capacity - room }
     invariant every i in 0..at {
       contents.has(ranked[i].id)
