@@ -3,8 +3,8 @@
 ## Open questions
 - **Can a school's clock be trusted?** Inventories are ordered by the time that the school's server
   wrote on them. One that's dated in the future is refused, since it would shut out every real one
-  after it. A clock that has fallen back can't be told from a late inventory, so that school's
-  inventories are ignored until its clock is set.
+  after it. It can be sent again once that time has come. A clock that has fallen back can't be told
+  from a late inventory, so that school's inventories are ignored until its clock is set.
 - **When is a delivery overdue?** The spec gives no time. It's 30 days after the route's last stop,
   since no inventory can come back before the drive does.
 - **Does a school's disk ever fill?** The spec limits only the drive, so this assumes that it doesn't.

@@ -48,9 +48,13 @@ test "whatever fails, and in whatever order two drives check in, the newer inven
     ]
     replies = simulate(() => tasks.map_index(2, i => scenes.try_to_check_in(trips[i], [visits[i]])))
 
-    // A courier who got no answer tries again.
+    // A courier tries again if they got no answer, or if the server's clock was set back to before
+    // their inventory, which it can't tell from a school's clock that's ahead.
+    wait(day)
     for i in reverse 0..2 {
-      if replies[i].end is not :status(200) { _ = scenes.check_in(trips[i], [visits[i]]) }
+      is_settled = replies[i].end is :status(200)
+        and replies[i].text_at("inventories.0.result") != "dated_in_future"
+      if not is_settled { _ = scenes.check_in(trips[i], [visits[i]]) }
     }
 
     expect status_of("tsengel", "math") == "confirmed"
