@@ -72,6 +72,19 @@ pub type State {
 
 pub State is store.Tables
 
+// Every drive that's out can hold what its trip carries. The rules prove that each change keeps
+// this true.
+spec fn State.loads_fit(self) -> Bool {
+  every id: Text {
+    if @trips.row(id) is some(trip) and trip.checked_in_at is none {
+      @drives.row(trip.drive) is some(drive)
+        and trip.load.contents.values().sum(packed => packed.title.bytes) <= drive.capacity
+    }
+  }
+}
+
+pub proof fn loads_fit_at_first() { claim State {}.loads_fit() }
+
 pub const database = saved_state.Database<State>.new()
 
 // A stop has no visit saved until its drive checks in.
@@ -147,6 +160,28 @@ pub State is saved_state.Stored {
 
     kept_load = tx.keeps_rule("a load is packed for its own drive, and never changes", load_fits)
     proved require kept_load
+
+    // A load could also be put over its drive's capacity by shrinking the drive, or by sending an
+    // old trip out again after that.
+    capacity_is_fixed = drives.all_changes(before.drives, (id, earlier, later) => {
+      earlier is none
+        or later?.capacity == earlier?.capacity
+        or trips.count_by(it => it.drive_out, id) == 0
+    })
+
+    kept_capacity = tx.keeps_rule("a drive that's out keeps its capacity", capacity_is_fixed)
+    proved require kept_capacity
+
+    trips_stay_ended = trips.all_changes(before.trips, (_, earlier, later) => {
+      earlier?.checked_in_at is none or later?.checked_in_at is not none
+    })
+
+    kept_ended = tx.keeps_rule("a trip that has checked in never goes out again", trips_stay_ended)
+    proved require kept_ended
+
+    if not tx.skips_proof {
+      proved require if before.loads_fit() { after.loads_fit() }
+    }
 
     removals_are_safe = stops.all_changes(before.stops, ((school, _), earlier, later) => {
       stop = later else return true

@@ -13,6 +13,9 @@ fn sample() -> State {
   state.inventories.put("tsengel", inventory_at(10h))
   state.drives.put("red", Drive { capacity: 100 })
   state.drives.put("blue", Drive { capacity: 200 })
+
+  // The blue drive has been made smaller since it came back.
+  state.trips.put("t0", Trip { ..trip("blue", 300), checked_in_at: Moment.epoch() })
   state.trips.put("t1", trip("red", 100))
   state.stops.put(("tsengel", "t1"), stop([]))
   state
@@ -71,6 +74,24 @@ test "a load is packed for its own drive, and never changes" {
   expect not is_allowed(state => state.trips.put("t2", trip("blue", 201)))
   expect not is_allowed(state => state.trips.put("t1", trip("red", 200)))
   expect not is_allowed(state => state.trips.put("t1", trip("blue", 100)))
+}
+
+fn check_in(edit state: State, id: Str) {
+  expect state.trips.update(id, trip => trip.checked_in_at = Moment.epoch())
+}
+
+test "a drive that's out keeps its capacity" {
+  expect is_allowed(state => state.drives.put("blue", Drive { capacity: 1 }))
+  expect not is_allowed(state => state.drives.put("red", Drive { capacity: each(99, 101) }))
+  expect not is_allowed(state => state.drives.remove("red"))
+  expect is_allowed(state => {
+    check_in(edit state, "t1")
+    state.drives.put("red", Drive { capacity: 99 })
+  })
+}
+
+test "a trip that has checked in never goes out again" {
+  expect not is_allowed(state => state.trips.put("t0", trip("blue", 300)))
 }
 
 test "an edition is removed only once a later one is complete" {
