@@ -2,8 +2,10 @@
 import error
 import json { Json }
 import server/http { Request, Response }
+import server/store
 import server/verbs { Verbs }
 import ./access { CourierOrLibrarian }
+import ./catalog { Title }
 import ./inventory { Inventory, Verdict }
 import ./names { Id }
 import ./state { database, State, Trip }
@@ -30,45 +32,117 @@ data CheckInInput is Json { visits: Visits }
 data InventoryResult is Json { school: Text, result: Verdict, unknown_items: Int }
 data CheckInView is Json { inventories: List<InventoryResult>, skipped: List<Text> }
 
-// A trip may be checked in again, as when a drive that was given up for lost turns up.
 fn report(caller: CourierOrLibrarian, request: Request, id: Str, input: CheckInInput) -> Response {
   database.write(request, caller.caller, (state, tx) => {
-    trip = error.found(state.trips.get(id))
-    var inventories = List<InventoryResult>()
-    for at, visit in input.visits {
-      if not state.schools.has(visit.school) { fail names.unknown("visits[{at}].school") }
-      if visit.inventory is some(sent) {
-        inventories.push(receive(edit state, visit.school, sent, tx.now))
-      }
+    http.json_of(200, record(edit state, id, input.visits, tx.now))
+  })
+}
 
-      // A school that's off the route has no stop, and only its inventory matters.
-      if trip.schools.has(visit.school) {
-        known = state.visit(visit.school, id)
-        made = known.reported(visit.inventory?.time(), trip.packed_at, tx.now)
-        state.visits.put((visit.school, id), made)
+spec fn is_published(titles: store.Table<Text, Title>, title: Text, edition: Int) -> Bool {
+  titles.row(title) is some(current) and 1 <= edition <= current.edition
+}
+
+// Whether `kept` has just the published editions among these items, and calls one complete exactly
+// when every item for it does.
+spec fn has_items(kept: Inventory, items: [Item], titles: store.Table<Text, Title>) -> Bool {
+  every key: (Text, Int) {
+    kept.editions.has(key)
+        == (is_published(titles, key.0, key.1)
+          and any item in items { item.title == key.0 and item.edition == key.1 })
+      and if kept.editions.get(key) is some(is_complete) {
+        is_complete == every item in items {
+          if item.title == key.0 and item.edition == key.1 { item.complete }
+        }
+      }
+  }
+}
+
+// Whether `kept` is the inventory that was sent, under its own time to the millisecond.
+spec fn is_copy_of(
+  kept: Inventory,
+  sent: InventoryInput,
+  titles: store.Table<Text, Title>,
+) -> Bool {
+  0ms <= sent.taken_at - kept.taken_at < 1ms and has_items(kept, sent.items, titles)
+}
+
+// A trip may be checked in again, as when a drive that was given up for lost turns up.
+fn record(edit state: State, id: Str, visits: [VisitInput], now: Moment) -> CheckInView {
+  claim succeeds
+    == (old state.trips.has(id) and every visit in visits { old state.schools.has(visit.school) })
+
+  // A school's inventory is left alone, or becomes one that was sent for that school.
+  claim every school: Text {
+    identical(state.inventories.row(school), (old state).inventories.row(school))
+      or (state.inventories.row(school) is some(kept) and any visit in visits {
+        visit.school == school
+          and visit.inventory is some(sent)
+          and is_copy_of(kept, sent, state.titles)
+      })
+  }
+
+  // It ends up at least as new as each one that was sent, unless that's dated in the future.
+  claim if succeeds {
+    every visit in visits {
+      if visit.inventory is some(sent) and sent.taken_at <= now {
+        state.inventories.row(visit.school) is some(kept) and sent.taken_at - kept.taken_at < 1ms
       }
     }
+  }
 
-    skipped = close(edit state, id, trip, tx.now)
-    http.json_of(200, CheckInView { inventories, skipped })
-  })
+  trip = error.found(state.trips.get(id))
+  var inventories = List<InventoryResult>()
+  for at, visit in visits {
+    if not state.schools.has(visit.school) { fail names.unknown("visits[{at}].school") }
+    if visit.inventory is some(sent) {
+      inventories.push(receive(edit state, visit.school, sent, now))
+    }
+
+    // A school that's off the route has no stop, and only its inventory matters.
+    if trip.schools.has(visit.school) {
+      known = state.visit(visit.school, id)
+      made = known.reported(visit.inventory?.time(), trip.packed_at, now)
+      state.visits.put((visit.school, id), made)
+    }
+  }
+
+  skipped = close(edit state, id, trip, now)
+  CheckInView { inventories, skipped }
 }
 
 // Stores the inventory if it's the school's newest.
 fn receive(edit state: State, school: Str, sent: InventoryInput, now: Moment) -> InventoryResult {
-  // An edition that was never published can't be vouched for, so it mustn't replace a real one.
-  var taken = Inventory { taken_at: sent.time() }, unknown_items = 0
-  for item in sent.items {
-    if state.titles.read(item.title, title => 1 <= item.edition <= title.edition) == true {
+  claim if result.result is :accepted {
+    state.inventories.row(school) is some(kept)
+      and is_copy_of(kept, sent, state.titles)
+      and kept.taken_at <= now
+  } else {
+    identical(state, old state)
+  }
+
+  (taken, unknown_items) = read_inventory(sent, state.titles)
+  verdict = inventory.judge(taken.taken_at, state.inventories.get(school)?.taken_at, now)
+  if verdict is :accepted { state.inventories.put(school, taken) }
+  InventoryResult { school, result: verdict, unknown_items }
+}
+
+// Returns the inventory to store, and how many items it leaves out. An edition that was never
+// published can't be vouched for, so it mustn't replace a real one.
+fn read_inventory(sent: InventoryInput, titles: store.Table<Text, Title>) -> (Inventory, Int) {
+  claim is_copy_of(result.0, sent, titles)
+
+  var taken = Inventory(sent.time()), unknown_items = 0
+  for at, item in sent.items {
+    invariant has_items(taken, sent.items[..at], titles)
+
+    if titles.read(item.title, title => 1 <= item.edition <= title.edition) == true {
       taken.add(item.title, item.edition, item.complete)
     } else {
       unknown_items += 1
     }
   }
 
-  verdict = inventory.judge(taken.taken_at, state.inventories.get(school)?.taken_at, now)
-  if verdict is :accepted { state.inventories.put(school, taken) }
-  InventoryResult { school, result: verdict, unknown_items }
+  (taken, unknown_items)
 }
 
 // Frees the drive. Returns the schools on its route that no check-in has said that it visited.

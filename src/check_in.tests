@@ -54,6 +54,21 @@ test "a slow drive's older inventory doesn't replace a newer one" {
   })
 }
 
+test "of two inventories in one check-in, the later is kept, under the time that it was taken" {
+  with_schools(() => {
+    trip = send("red", [("tsengel", 1)])
+    wait(day * 9)
+    taken_at = Moment.from_ms(Clock.now().ms()) - day * 5
+    visits: List<Text> = [
+      visit("tsengel", taken_at - 1ms, [("math", 2, true)]),
+      visit("tsengel", taken_at, [("math", 2, false)]),
+    ]
+    _ = check_in(trip, each(visits, visits.reversed()))
+    expect librarian().get("/schools/tsengel/status").text_at("inventory_taken_at") == "{taken_at}"
+    expect status_of("tsengel", "math") == "overdue"
+  })
+}
+
 test "a title that a newer inventory no longer has is sent again" {
   with_schools(() => {
     for is_there in [true, false] {

@@ -1,7 +1,17 @@
 // What a school's server held at one moment, and what follows from that.
+import server/store
 
 // `editions` is by title and edition, and says whether that edition is completely installed.
-pub data Inventory { taken_at: Moment, editions: Map<(Text, Int), Bool> = Map() }
+// package.stet lets only a check-in make or add to one, so no other route can vouch for a school.
+pub type Inventory {
+  pub readonly taken_at: Moment,
+  pub readonly editions: Map<(Text, Int), Bool> = Map(),
+}
+
+pub Inventory is store.Row
+pub Inventory is Equal
+
+pub fn Inventory.new(taken_at: Moment) -> Inventory { Inventory { taken_at } }
 
 // If an edition is listed twice and the lines disagree, it counts as incomplete.
 pub fn Inventory.add(edit self, title: Str, edition: Int, is_complete: Bool) {

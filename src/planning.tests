@@ -41,7 +41,7 @@ test "a stop installs what's on the drive, unless it's confirmed there" {
 
 test "the drive that brings a new edition doesn't have the old one removed" {
   here = leg(1, [need("math", :waiting)])
-  var inventory = Inventory { taken_at: day(0) }
+  var inventory = Inventory(day(0))
   inventory.add("math", 1, true)
   stop = stop_for(here, packing.pack(10, candidates([here])), inventory, day(1))
   expect stop.install.get("math") == 2 and stop.remove.is_empty()

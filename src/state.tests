@@ -23,8 +23,10 @@ fn sample() -> State {
 
 // It has edition 2 complete, and part of edition 3.
 fn inventory_at(time: Duration) -> Inventory {
-  editions = Map<(Text, Int), Bool>.of_pairs([(("math", 2), true), (("math", 3), false)])
-  Inventory { taken_at: Moment.epoch() + time, editions }
+  var inventory = Inventory(Moment.epoch() + time)
+  inventory.add("math", 2, true)
+  inventory.add("math", 3, false)
+  inventory
 }
 
 fn trip(drive: Str, capacity: Int) -> Trip {
@@ -62,10 +64,7 @@ test "a published edition never changes" {
 test "only a newer inventory replaces a school's inventory" {
   expect is_allowed(state => state.inventories.put("tsengel", inventory_at(11h)))
   expect not is_allowed(state => state.inventories.put("tsengel", inventory_at(9h)))
-  expect not is_allowed(state => state.inventories.put("tsengel", Inventory {
-    taken_at: Moment.epoch() + 10h,
-  }))
-
+  expect not is_allowed(state => state.inventories.put("tsengel", Inventory(Moment.epoch() + 10h)))
   expect not is_allowed(state => state.inventories.remove("tsengel"))
 }
 
