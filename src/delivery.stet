@@ -36,6 +36,12 @@ pub fn Stop.progress(self, visit: Visit, seen_at: Moment?, now: Moment) -> Progr
     result is :in_transit
   }
 
+  // Nor is it given up on for any other reason, or called delivered before the drive is due.
+  spec due_at = if visit is :made(visited) { visited } else { @expected_at }
+  claim (result is :overdue)
+    == (now >= @overdue_at or visit is :skipped or (seen_at is some(seen) and seen >= due_at))
+  claim if result is not :overdue { (result is :probably_delivered) == (now >= due_at) }
+
   arrived_at = match visit {
     :awaited => @expected_at
     :skipped => return :overdue
@@ -48,6 +54,23 @@ pub fn Stop.progress(self, visit: Visit, seen_at: Moment?, now: Moment) -> Progr
 
 pub data Delivery { trip: Text, progress: Progress, expected_at: Moment, overdue_at: Moment }
 
+// Whether this is where that stop's delivery stands.
+pub spec fn Delivery.is_of(self, stop: Stop, visit: Visit, seen_at: Moment?, now: Moment) -> Bool {
+  @progress == stop.progress(visit, seen_at, now)
+    and @expected_at == stop.expected_at
+    and @overdue_at == stop.overdue_at
+}
+
+// Whether this has got at least as far as another delivery, or will get there no later.
+pub spec fn Delivery.is_as_hopeful_as(self, progress: Progress, expected_at: Moment) -> Bool {
+  match progress {
+    :overdue => true
+    :in_transit =>
+      @progress is :probably_delivered or (@progress is :in_transit and @expected_at <= expected_at)
+    :probably_delivered => @progress is :probably_delivered
+  }
+}
+
 // Of two that are overdue, the later trip is the one to show.
 fn Delivery.is_better_than(self, other: Delivery) -> Bool {
   if @progress != other.progress { return Int(@progress) > Int(other.progress) }
@@ -55,7 +78,7 @@ fn Delivery.is_better_than(self, other: Delivery) -> Bool {
 }
 
 // The most hopeful delivery to one school of each title and edition.
-pub type Deliveries { best: Map<(Text, Int), Delivery> = Map() }
+pub type Deliveries { pub readonly best: Map<(Text, Int), Delivery> = Map() }
 
 pub fn Deliveries.new() -> Deliveries { Deliveries {} }
 
@@ -67,9 +90,38 @@ pub fn Deliveries.add(
   seen_at: Moment?,
   now: Moment,
 ) {
+  // Each edition that the stop installs ends up with this delivery or the one that it had,
+  // whichever is more hopeful. The others are left alone.
+  claim every key: (Text, Int) {
+    if stop.install.get(key.0) == key.1 {
+      @best.get(key) is some(chosen)
+        and ((old @best).get(key) == chosen
+          or (chosen.trip == trip and chosen.is_of(stop, visit, seen_at, now)))
+        and chosen.is_as_hopeful_as(stop.progress(visit, seen_at, now), stop.expected_at)
+        and if (old @best).get(key) is some(was) {
+          chosen.is_as_hopeful_as(was.progress, was.expected_at)
+        }
+    } else {
+      @best.get(key) == (old @best).get(key)
+    }
+  }
+
   progress = stop.progress(visit, seen_at, now)
   delivery = Delivery { trip, progress, expected_at: stop.expected_at, overdue_at: stop.overdue_at }
   for title, edition in stop.install {
+    invariant every key: (Text, Int) {
+      if stop.install.get(key.0) == key.1 and not _rest.has(key.0) {
+        @best.get(key)
+          == if (old @best).get(key) is some(was) and not delivery.is_better_than(was) {
+            was
+          } else {
+            delivery
+          }
+      } else {
+        @best.get(key) == (old @best).get(key)
+      }
+    }
+
     edit best = @best.get_or_insert_by((title, edition), () => delivery)
     if delivery.is_better_than(best) { best = delivery }
   }

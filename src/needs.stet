@@ -13,17 +13,70 @@ pub data Need { id: Text, title: Title, is_urgent: Bool, status: Status, deliver
 // Returns the school's needs, in the order of their ids.
 pub fn of_school(state: State, id: Str, school: School, now: Moment) -> List<Need> {
   inventory = state.inventories.get(id)
-  var deliveries = Deliveries()
-  for row in state.stops.all().under(id) {
-    trip = row.key().1
-    deliveries.add(trip, row.value(), state.visit(id, trip), inventory?.taken_at, now)
-  }
-
+  deliveries = deliveries_to(state, id, inventory?.taken_at, now)
   wanted = wanted_titles(state, id, school, inventory)
   wanted.keys().sorted().map(title_id => {
     title = state.titles.get(title_id) else panic("titles are never removed")
     need(title_id, title, wanted[title_id], inventory, deliveries.find(title_id, title.edition))
   })
+}
+
+// Whether `chosen` is the most hopeful of the stops at this school that install this edition, or is
+// none because there's no such stop.
+spec fn is_best_delivery(
+  chosen: Delivery?,
+  state: State,
+  school: Str,
+  key: (Text, Int),
+  seen_at: Moment?,
+  now: Moment,
+) -> Bool {
+  (if chosen is some(best) {
+    state.stops.row((school, best.trip)) is some(stop)
+      and stop.install.get(key.0) == key.1
+      and best.is_of(stop, state.visit(school, best.trip), seen_at, now)
+  })
+    and every trip: Text {
+      if state.stops.row((school, trip)) is some(stop) and stop.install.get(key.0) == key.1 {
+        chosen is some(best)
+          and best.is_as_hopeful_as(
+            stop.progress(state.visit(school, trip), seen_at, now),
+            stop.expected_at,
+          )
+      }
+    }
+}
+
+fn deliveries_to(state: State, school: Str, seen_at: Moment?, now: Moment) -> Deliveries {
+  claim every key: (Text, Int) {
+    is_best_delivery(result.best.get(key), state, school, key, seen_at, now)
+  }
+
+  var deliveries = Deliveries()
+  for row in state.stops.all().under(school) {
+    invariant every key, best in deliveries.best {
+      state.stops.row((school, best.trip)) is some(stop)
+        and stop.install.get(key.0) == key.1
+        and best.is_of(stop, state.visit(school, best.trip), seen_at, now)
+    }
+
+    invariant every trip: Text, key: (Text, Int) {
+      if state.stops.row((school, trip)) is some(stop)
+          and stop.install.get(key.0) == key.1
+          and not _rest.rows_left().has((school, trip)) {
+        deliveries.best.get(key) is some(best)
+          and best.is_as_hopeful_as(
+            stop.progress(state.visit(school, trip), seen_at, now),
+            stop.expected_at,
+          )
+      }
+    }
+
+    trip = row.key().1
+    deliveries.add(trip, row.value(), state.visit(school, trip), seen_at, now)
+  }
+
+  deliveries
 }
 
 // Returns whether each title that the school should have is urgent.
