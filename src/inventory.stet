@@ -28,6 +28,9 @@ pub fn Inventory.has_complete(self, title: Text, edition: Int) -> Bool {
 // Returns the latest edition of each title that's completely installed.
 pub fn Inventory.latest_complete(self) -> Map<Text, Int> {
   claim every title, edition in result { @editions.get((title, edition)) == true }
+  claim every (title, edition), is_complete in @editions {
+    if is_complete { result.get(title) is some(latest) and latest >= edition }
+  }
 
   var latest = Map<Text, Int>()
   for (title, edition), is_complete in @editions {
