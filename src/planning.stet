@@ -11,9 +11,12 @@ const time_to_return = 24h * 30
 pub data Leg { school: Text, expected_at: Moment, needs: List<Need> }
 
 // Whether a need earns a title room on a drive that would get there at `expected_at`.
-fn is_due(need: Need, expected_at: Moment) -> Bool {
+pub fn is_due(need: Need, expected_at: Moment) -> Bool {
   claim if need.status is :waiting | :overdue { result }
   claim if need.status is :confirmed | :probably_delivered { not result }
+  claim if need.status is :in_transit {
+    result == (need.is_urgent and need.delivery is some(other) and expected_at < other.expected_at)
+  }
 
   match need.status {
     :waiting | :overdue => true
@@ -23,22 +26,121 @@ fn is_due(need: Need, expected_at: Moment) -> Bool {
   }
 }
 
+// How many of these needs make the title due. A school has at most one for each title.
+spec fn count_due(needs: [Need], expected_at: Moment, id: Text, only_urgent: Bool) -> Int {
+  needs.count(
+    need => need.id == id and is_due(need, expected_at) and (need.is_urgent or not only_urgent)
+  )
+}
+
+pub spec fn stops_due(route: [Leg], id: Text, only_urgent: Bool) -> Int {
+  route.sum(leg => count_due(leg.needs, leg.expected_at, id, only_urgent))
+}
+
+spec fn is_due_at(leg: Leg, candidate: Candidate) -> Bool {
+  any need in leg.needs {
+    need.id == candidate.id and need.title == candidate.title and is_due(need, leg.expected_at)
+  }
+}
+
+// Whether a candidate is a title that's due on the route, with the right counts.
+pub spec fn is_demanded(candidate: Candidate, route: [Leg]) -> Bool {
+  candidate.stops == stops_due(route, candidate.id, only_urgent: false)
+    and candidate.urgent_stops == stops_due(route, candidate.id, only_urgent: true)
+    and any leg in route { is_due_at(leg, candidate) }
+}
+
 // Returns one candidate for each title that's due anywhere on the route, in the order of their ids.
 pub fn candidates(route: [Leg]) -> List<Candidate> {
-  var by_id = Map<Text, Candidate>()
-  for leg in route {
-    for need in leg.needs {
-      if not is_due(need, leg.expected_at) { continue }
-      edit candidate = by_id.get_or_insert_by(need.id, () => {
-        Candidate { id: need.id, title: need.title, stops: 0, urgent_stops: 0 }
-      })
+  claim every candidate in result { is_demanded(candidate, route) }
+  claim every j in 0..result.size {
+    every i in 0..j { result[i].id != result[j].id }
+  }
 
-      candidate.stops += 1
-      if need.is_urgent { candidate.urgent_stops += 1 }
+  // No title that's due is dropped, or loses its urgency.
+  claim every leg in route {
+    every need in leg.needs {
+      if is_due(need, leg.expected_at) {
+        any candidate in result {
+          candidate.id == need.id and (candidate.urgent_stops > 0 or not need.is_urgent)
+        }
+      }
     }
   }
 
+  var by_id = Map<Text, Candidate>()
+  for at, leg in route {
+    invariant every id: Text, only_urgent: Bool {
+      counted(by_id, id, only_urgent) == stops_due(route[..at], id, only_urgent)
+    }
+
+    invariant every id, candidate in by_id {
+      candidate.id == id and any done in route { is_due_at(done, candidate) }
+    }
+
+    invariant every done in route[..at] { has_all_due(by_id, done) }
+
+    add_demand(edit by_id, leg)
+  }
+
+  prove every id, candidate in by_id {
+    counted(by_id, id, false) == candidate.stops
+      and counted(by_id, id, true) == candidate.urgent_stops
+  }
+
   by_id.values().sorted_by(candidate => candidate.id[..])
+}
+
+spec fn has_all_due(by_id: Map<Text, Candidate>, leg: Leg) -> Bool {
+  every need in leg.needs {
+    if is_due(need, leg.expected_at) {
+      by_id.get(need.id) is some(candidate) and (candidate.urgent_stops > 0 or not need.is_urgent)
+    }
+  }
+}
+
+spec fn counted(by_id: Map<Text, Candidate>, id: Text, only_urgent: Bool) -> Int {
+  candidate = by_id.get(id) else return 0
+  if only_urgent { candidate.urgent_stops } else { candidate.stops }
+}
+
+// Whether each candidate is the title that it was before, or is new and due at this school.
+spec fn has_no_strays(by_id: Map<Text, Candidate>, before: Map<Text, Candidate>, leg: Leg) -> Bool {
+  every id: Text {
+    match (before.get(id), by_id.get(id)) {
+      (some(was), some(candidate)) => candidate.id == was.id and candidate.title == was.title
+      (none, some(candidate)) => candidate.id == id and is_due_at(leg, candidate)
+      (was, none) => was is none
+    }
+  }
+}
+
+// Counts one more stop for each title that's due at this school.
+fn add_demand(edit by_id: Map<Text, Candidate>, leg: Leg) {
+  claim every id: Text, only_urgent: Bool {
+    counted(by_id, id, only_urgent)
+      == counted(old by_id, id, only_urgent)
+        + count_due(leg.needs, leg.expected_at, id, only_urgent)
+  }
+
+  claim has_all_due(by_id, leg) and has_no_strays(by_id, old by_id, leg)
+
+  for at, need in leg.needs {
+    invariant has_no_strays(by_id, old by_id, leg)
+    invariant every id: Text, only_urgent: Bool {
+      counted(by_id, id, only_urgent)
+        == counted(old by_id, id, only_urgent)
+          + count_due(leg.needs[..at], leg.expected_at, id, only_urgent)
+    }
+
+    if not is_due(need, leg.expected_at) { continue }
+    edit candidate = by_id.get_or_insert_by(need.id, () => {
+      Candidate { id: need.id, title: need.title, stops: 0, urgent_stops: 0 }
+    })
+
+    candidate.stops += 1
+    if need.is_urgent { candidate.urgent_stops += 1 }
+  }
 }
 
 // Writes a stop's instructions. If a title is on the drive anyway, a school that hasn't confirmed
