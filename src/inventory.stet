@@ -71,6 +71,15 @@ pub fn Inventory.removals(self) -> List<Removal> {
     }
   }
 
+  // None that has a complete successor is kept.
+  claim every (title, edition), _ in @editions {
+    if any (other, later), is_complete in @editions {
+      other == title and later > edition and is_complete
+    } {
+      any removal in result { removal.title == title and removal.edition == edition }
+    }
+  }
+
   latest = @latest_complete()
   var removals = List<Removal>()
   for (title, edition), _ in @editions {

@@ -143,18 +143,32 @@ fn add_demand(edit by_id: Map<Text, Candidate>, leg: Leg) {
   }
 }
 
+// Whether a stop installs just the titles on the drive that its school wants and hasn't confirmed,
+// in the editions that were packed.
+pub spec fn installs_needs(stop: Stop, leg: Leg, load: Load) -> Bool {
+  (every title, edition in stop.install {
+    load.contents.get(title)?.title.edition == edition
+      and any need in leg.needs { need.id == title and need.status is not :confirmed }
+  })
+    and every need in leg.needs {
+      if need.status is not :confirmed and load.contents.has(need.id) { stop.install.has(need.id) }
+    }
+}
+
 // Writes a stop's instructions. If a title is on the drive anyway, a school that hasn't confirmed
 // it installs it too, in case its own delivery fails. That takes no more room.
 pub fn stop_for(leg: Leg, load: Load, inventory: Inventory?, last_stop_at: Moment) -> Stop {
-  claim every title, edition in result.install {
-    load.contents.get(title)?.title.edition == edition
-  }
+  claim installs_needs(result, leg, load)
+  claim result.expected_at == leg.expected_at and result.overdue_at == last_stop_at + 24h * 30
 
   claim every removal in result.remove {
     removal.edition < removal.replaced_by
       and inventory is some(seen)
       and seen.editions.get((removal.title, removal.replaced_by)) == true
   }
+
+  // Every edition that has been replaced is removed.
+  claim if inventory is some(seen) { result.remove == seen.removals() }
 
   var install = Map<Text, Int>()
   for need in leg.needs {
