@@ -25,8 +25,13 @@ spec fn is_as_pressing(a: Candidate, b: Candidate) -> Bool {
 }
 
 // The room taken by the titles that have at least as good a claim to it as `left`.
-spec fn bytes_ahead(contents: Map<Text, Candidate>, left: Candidate) -> Int {
+pub spec fn bytes_ahead(contents: Map<Text, Candidate>, left: Candidate) -> Int {
   contents.values().sum(packed => if is_as_pressing(packed, left) { packed.title.bytes } else { 0 })
+}
+
+// The room taken by the titles that some school needs urgently.
+pub spec fn urgent_bytes(contents: Map<Text, Candidate>) -> Int {
+  contents.values().sum(packed => if packed.urgent_stops > 0 { packed.title.bytes } else { 0 })
 }
 
 // Takes the titles in order of rank, and passes over one only if it doesn't fit.
@@ -37,6 +42,13 @@ pub fn pack(capacity: ByteCount, candidates: [Candidate]) -> Load {
   // A title that's left behind wouldn't fit even if every less pressing one were taken off.
   claim every left in candidates {
     result.contents.has(left.id) or bytes_ahead(result.contents, left) + left.title.bytes > capacity
+  }
+
+  // An urgent title never loses its place to one that isn't urgent.
+  claim every left in candidates {
+    if left.urgent_stops > 0 and not result.contents.has(left.id) {
+      urgent_bytes(result.contents) + left.title.bytes > capacity
+    }
   }
 
   ranked = candidates.sorted_by(candidate => candidate.rank())

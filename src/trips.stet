@@ -4,9 +4,10 @@ import json { Json }
 import server/http { Request, Response }
 import server/verbs { Verbs }
 import ./access { CourierOrLibrarian, Librarian }
+import ./catalog { ByteCount }
 import ./names { Id }
 import ./needs
-import ./packing
+import ./packing { Load }
 import ./paging { Page, Wanted }
 import ./planning { Leg }
 import ./state { database, State, Trip }
@@ -63,30 +64,107 @@ fn pack(caller: Librarian, request: Request, input: TripInput) -> Response {
       legs(state, input.route, tx.now)
     }
 
-    candidates = planning.candidates(route)
-    load = packing.pack(drive.capacity, candidates)
-
     id = tx.new_id()
-    last_stop_at = route[route.size - 1].expected_at
-    for leg in route {
-      stop = planning.stop_for(leg, load, state.inventories.get(leg.school), last_stop_at)
-      state.stops.insert((leg.school, id), stop)
-    }
-
-    trip = Trip {
-      drive: input.drive,
-      packed_at: tx.now,
-      schools: route.map(leg => leg.school),
-      left_out: candidates.filter(candidate => not load.contents.has(candidate.id)),
-      load,
-    }
-
-    state.trips.insert(id, trip)
+    trip = save(edit state, id, input.drive, drive.capacity, route, tx.now)
     http.json_of(201, trip_views.whole(state, id, trip))
   })
 }
 
+// Whether the school's stop on this trip installs what it needs of the load, and is overdue 30 days
+// after the route's last stop.
+spec fn has_stop(state: State, id: Str, leg: Leg, load: Load, last_stop_at: Moment) -> Bool {
+  state.stops.row((leg.school, id)) is some(stop)
+    and planning.installs_needs(stop, leg, load)
+    and stop.expected_at == leg.expected_at
+    and stop.overdue_at == last_stop_at + 24h * 30
+}
+
+// Packs the drive for the route, and stores the trip and its stops.
+fn save(
+  edit state: State,
+  id: Str,
+  drive: Str,
+  capacity: ByteCount,
+  route: [Leg],
+  now: Moment,
+) -> Trip {
+  require not route.is_empty()
+  claim identical(state.trips.row(id), some(result))
+  claim result.schools == route.map(leg => leg.school)
+  claim every leg in route {
+    has_stop(state, id, leg, result.load, route[route.size - 1].expected_at)
+  }
+
+  // Only what's due is packed. What's left out wouldn't fit even without the less pressing titles.
+  claim every _, packed in result.load.contents { planning.is_demanded(packed, route) }
+  claim every left in result.left_out {
+    planning.is_demanded(left, route)
+      and not result.load.contents.has(left.id)
+      and packing.bytes_ahead(result.load.contents, left) + left.title.bytes > capacity
+  }
+
+  // A school where a title is due is told to install it, or else it's listed as left out. If it's
+  // urgent there, that's only because other urgent titles leave no room for it.
+  claim every leg in route {
+    every need in leg.needs {
+      if planning.is_due(need, leg.expected_at) {
+        (state.stops.row((leg.school, id)) is some(stop) and stop.install.has(need.id))
+          or any left in result.left_out {
+            left.id == need.id
+              and if need.is_urgent {
+                packing.urgent_bytes(result.load.contents) + left.title.bytes > capacity
+              }
+          }
+      }
+    }
+  }
+
+  candidates = planning.candidates(route)
+  load = packing.pack(capacity, candidates)
+
+  last_stop_at = route[route.size - 1].expected_at
+  for at, leg in route {
+    invariant every done in route[..at] { has_stop(state, id, done, load, last_stop_at) }
+
+    stop = planning.stop_for(leg, load, state.inventories.get(leg.school), last_stop_at)
+    state.stops.insert((leg.school, id), stop)
+  }
+
+  trip = Trip {
+    drive,
+    packed_at: now,
+    schools: route.map(leg => leg.school),
+    left_out: candidates.filter(candidate => not load.contents.has(candidate.id)),
+    load,
+  }
+
+  state.trips.insert(id, trip)
+  trip
+}
+
+spec fn is_leg_for(leg: Leg, stop: StopInput, state: State, now: Moment) -> Bool {
+  leg.school == stop.school
+    and leg.expected_at == now + 24h * stop.in_days
+    and state.schools.row(stop.school) is some(school)
+    and needs.are_needs_of(leg.needs, state, stop.school, school, now)
+}
+
+// Whether the schools are known, each is there once, and the days never go back.
+spec fn is_valid_route(state: State, stops: [StopInput]) -> Bool {
+  every j in 0..stops.size {
+    state.schools.row(stops[j].school) is not none and every i in 0..j {
+      stops[i].school != stops[j].school and stops[i].in_days <= stops[j].in_days
+    }
+  }
+}
+
 fn legs(state: State, stops: [StopInput], now: Moment) -> List<Leg> {
+  claim succeeds == is_valid_route(state, stops)
+  claim if succeeds {
+    result.size == stops.size
+      and every i in 0..stops.size { is_leg_for(result[i], stops[i], state, now) }
+  }
+
   var route = List<Leg>()
   for at, stop in stops {
     school = state.schools.get(stop.school) else fail names.unknown("route[{at}].school")
