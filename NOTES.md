@@ -37,6 +37,8 @@
   editions are removed even if the title is no longer assigned. Every drive that stops there repeats
   a removal until an inventory shows it done.
 - If a title is on a drive anyway, every stop that wants it and hasn't confirmed it installs it.
+- A drive is packed for the needs as they are when its trip is saved, including any request that was
+  made while it was being packed.
 - A title is never split between drives. One that's larger than the drive is listed as left out.
 - A drive with nothing to carry can still go, to remove old editions and collect inventories.
 - A drive that's out can't be packed again or given another capacity. A route has a school once.

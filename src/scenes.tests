@@ -55,8 +55,16 @@ pub fn add_school(id: Str) {
   expect librarian().put("/schools/{id}", json.object().put("name", id).finish()).status() == 200
 }
 
-pub fn assign(school: Str, collection: Str) {
-  expect librarian().put("/schools/{school}/collections/{collection}", `{}`).status() == 200
+fn urgency_json(is_urgent: Bool) -> Text { json.object().put("urgent", is_urgent).finish() }
+
+pub fn assign(school: Str, collection: Str, is_urgent: Bool = false) {
+  body = urgency_json(is_urgent)
+  expect librarian().put("/schools/{school}/collections/{collection}", body).status() == 200
+}
+
+pub fn request(school: Str, title: Str, is_urgent: Bool) {
+  body = urgency_json(is_urgent)
+  expect librarian().put("/schools/{school}/requests/{title}", body).status() == 200
 }
 
 // Adds a school, and assigns it a collection of these titles.

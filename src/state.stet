@@ -66,11 +66,11 @@ pub type State {
   pub stops: store.Table<(Text, Text), Stop> = store.Table(),
   pub visits: store.Table<(Text, Text), Visit> = store.Table(),
 
-  // Goes up whenever a stop, a visit or an inventory changes, which puts a plan out of date.
-  pub delivery_revision: Int = 0,
+  // Goes up with any change to what a school needs or has been sent, which puts a plan out of date.
+  pub needs_revision: Int = 0,
 }
 
-pub State is store.Tables
+pub State is store.Tables { needs_revision as "delivery_revision" }
 
 // Every drive that's out can hold what its trip carries. The rules prove that each change keeps
 // this true.
@@ -102,6 +102,17 @@ pub fn State.check_drive_is_home(self, drive: Str) {
   }
 }
 
+// Whether nothing has changed in the tables that a school's needs are worked out from.
+fn State.has_same_needs(self, before: State) -> Bool {
+  @titles.all_changes(before.titles, (_, _, _) => false)
+    and @collections.all_changes(before.collections, (_, _, _) => false)
+    and @schools.all_changes(before.schools, (_, _, _) => false)
+    and @requests.all_changes(before.requests, (_, _, _) => false)
+    and @stops.all_changes(before.stops, (_, _, _) => false)
+    and @visits.all_changes(before.visits, (_, _, _) => false)
+    and @inventories.all_changes(before.inventories, (_, _, _) => false)
+}
+
 pub State is saved_state.Stored {
   // A key may be revoked while a request that used it is still running.
   fn check_caller(self, user: saved_state.AppUser, _now: Moment) {
@@ -110,14 +121,11 @@ pub State is saved_state.Stored {
   }
 
   fn add_to_change(before: State, edit after: State, edit _tx: Tx) {
-    is_unchanged = after.stops.all_changes(before.stops, (_, _, _) => false)
-      and after.visits.all_changes(before.visits, (_, _, _) => false)
-      and after.inventories.all_changes(before.inventories, (_, _, _) => false)
-    if not is_unchanged { after.delivery_revision += 1 }
+    if not after.has_same_needs(before) { after.needs_revision += 1 }
   }
 
   fn rules(before: State, after: State, edit tx: Tx) {
-    // A new table won't compile until it's listed here.
+    // A new table won't compile until it's listed here. It may belong in `has_same_needs` too.
     State {
       titles,
       collections,
@@ -129,7 +137,7 @@ pub State is saved_state.Stored {
       inventories,
       stops,
       visits: _,
-      delivery_revision: _,
+      needs_revision: _,
     } = after
 
     editions_only_rise = titles.all_changes(before.titles, (_, earlier, later) => {

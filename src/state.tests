@@ -120,3 +120,22 @@ test "a school has at most 10,000 requests" {
   expect is_allowed(state => add_requests(edit state, 10_000))
   expect not is_allowed(state => add_requests(edit state, 10_001))
 }
+
+test "any change to what a school needs or has been sent puts a plan out of date" {
+  before = sample()
+  var after = copy before
+  after.drives.put("green", Drive { capacity: 1 })
+  expect after.has_same_needs(before)
+
+  match each(0..7) {
+    0 => after.titles.put("math", title(3, 50))
+    1 => after.collections.put("exams", Collection { name: "Exams", titles: [] })
+    2 => after.schools.put("tsengel", School { name: "Tsengel" })
+    3 => add_requests(edit after, 1)
+    4 => after.stops.put(("tsengel", "t2"), stop([]))
+    5 => after.visits.put(("tsengel", "t1"), :skipped)
+    else => after.inventories.put("tsengel", inventory_at(11h))
+  }
+
+  expect not after.has_same_needs(before)
+}

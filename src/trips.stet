@@ -51,18 +51,15 @@ fn pack(caller: Librarian, request: Request, input: TripInput) -> Response {
   // up other writes.
   now = Clock.now()
   (revision, draft) =
-    database.read(request, state => (state.delivery_revision, legs(state, input.route, now)))
+    database.read(request, state => (state.needs_revision, legs(state, input.route, now)))
 
   database.write(request, caller, (state, tx) => {
     drive = state.drives.get(input.drive) else fail names.unknown("drive")
     state.check_drive_is_home(input.drive)
 
-    // If another drive has left or come back since, look again, or both might take the same titles.
-    route = if state.delivery_revision == revision {
-      draft
-    } else {
-      legs(state, input.route, tx.now)
-    }
+    // If the needs have changed since, look again, or the drive might miss an urgent request, or
+    // take the same titles as another that has just left.
+    route = if state.needs_revision == revision { draft } else { legs(state, input.route, tx.now) }
 
     id = tx.new_id()
     trip = save(edit state, id, input.drive, drive.capacity, route, tx.now)

@@ -1,8 +1,8 @@
 import tasks
-import server/scenarios { day, wait }
+import server/scenarios { Reply, day, wait }
 import ./scenes {
-  add_drive, courier, expect_refusal, librarian, publish, send, status_of, titles_in, try_to_send,
-  want, with_server,
+  add_collection, add_drive, assign, courier, expect_refusal, librarian, publish, request, send,
+  status_of, titles_in, try_to_send, want, with_server,
 }
 
 with scenarios
@@ -87,5 +87,53 @@ test "when drives are packed at once, each leaves once, and only one takes the t
       simulate(only: [], () => tasks.map_index(3, i => try_to_send(drives[i], [("tsengel", 2)])))
     expect replies.map(reply => reply.status()).sorted() == [201, 201, 409]
     expect replies.count(reply => reply.status() == 201 and reply.int_at("contents.size") == 1) == 1
+  })
+}
+
+// Makes a change while the red drive is being packed. Returns the trip if it was saved after the
+// change, and so has to reflect it.
+fn pack_during(make_change: concurrent fn()) -> Reply? {
+  (trip, trips_seen) = simulate(only: [], () => {
+    tasks.all(() => send("red", [("tsengel", 2)]), () => count_trips_after(make_change))
+  })
+
+  if trips_seen == 0 { trip } else { none }
+}
+
+fn count_trips_after(make_change: fn()) -> Int {
+  make_change()
+  librarian().get("/trips").int_at("items.size")
+}
+
+type Way = request | assignment | collection
+
+test "a title that becomes urgent while a drive is being packed doesn't lose its place" {
+  way = each(Way.all)
+  with_server(() => {
+    for title in ["atlas", "exam"] { publish(title, 1, 60) }
+    want("tsengel", ["atlas"])
+    add_collection("exams", ["exam"])
+    add_collection("pressing", [])
+    assign("tsengel", "pressing", is_urgent: true)
+    add_drive("red", 100)
+
+    later = pack_during(() => match way {
+      :request => request("tsengel", "exam", is_urgent: true)
+      :assignment => assign("tsengel", "exams", is_urgent: true)
+      :collection => add_collection("pressing", ["exam"])
+    })
+
+    if later is some(trip) { expect titles_in(trip, "contents") == ["exam"] }
+  })
+}
+
+test "an edition that's published while a drive is being packed is the one that it takes" {
+  with_server(() => {
+    publish("math", 1, 50)
+    want("tsengel", ["math"])
+    add_drive("red", 100)
+    if pack_during(() => publish("math", 2, 50)) is some(trip) {
+      expect trip.int_at("contents.0.edition") == 2
+    }
   })
 }
