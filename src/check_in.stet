@@ -66,6 +66,10 @@ spec fn is_copy_of(
   0ms <= sent.taken_at - kept.taken_at < 1ms and has_items(kept, sent.items, titles)
 }
 
+spec fn was_made(state: State, school: Text, trip: Str) -> Bool {
+  state.visits.row((school, trip)) is some(:made(_))
+}
+
 // A trip may be checked in again, as when a drive that was given up for lost turns up.
 fn record(edit state: State, id: Str, visits: [VisitInput], now: Moment) -> CheckInView {
   claim succeeds
@@ -90,9 +94,29 @@ fn record(edit state: State, id: Str, visits: [VisitInput], now: Moment) -> Chec
     }
   }
 
+  // The drive is free. A stop on its route is made if this check-in or an earlier one lists it, and
+  // is otherwise skipped, so that its titles are sent again.
+  claim if succeeds {
+    state.trips.row(id) is some(ended)
+      and ended.checked_in_at is not none
+      and every school in ended.schools {
+        if was_made(old state, school, id) or any visit in visits { visit.school == school } {
+          was_made(state, school, id)
+        } else {
+          state.visits.row((school, id)) is some(:skipped)
+        }
+      }
+  }
+
   trip = error.found(state.trips.get(id))
   var inventories = List<InventoryResult>()
   for at, visit in visits {
+    invariant identical(state.trips, old state.trips)
+    invariant every school in trip.schools {
+      was_made(state, school, id)
+        == (was_made(old state, school, id) or any done in visits[..at] { done.school == school })
+    }
+
     if not state.schools.has(visit.school) { fail names.unknown("visits[{at}].school") }
     if visit.inventory is some(sent) {
       inventories.push(receive(edit state, visit.school, sent, now))
@@ -147,6 +171,18 @@ fn read_inventory(sent: InventoryInput, titles: store.Table<Text, Title>) -> (In
 
 // Frees the drive. Returns the schools on its route that no check-in has said that it visited.
 fn close(edit state: State, id: Str, trip: Trip, now: Moment) -> List<Text> {
+  proved require identical(state.trips.row(id), some(trip))
+  claim state.trips.row(id) is some(ended)
+    and ended.checked_in_at is not none
+    and ended.schools == trip.schools
+  claim every school in trip.schools {
+    if was_made(old state, school, id) {
+      was_made(state, school, id)
+    } else {
+      state.visits.row((school, id)) is some(:skipped)
+    }
+  }
+
   if trip.checked_in_at is none { state.trips.put(id, Trip { ..trip, checked_in_at: now }) }
 
   skipped = trip.schools.filter(school => state.visit(school, id) is not :made(_))

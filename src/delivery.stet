@@ -7,6 +7,16 @@ pub type Visit = awaited | skipped | made(Moment)
 // Returns the visit once a check-in has reported it. The inventory that the drive brought dates it,
 // unless that's from outside the trip, as when an old one was left on the drive.
 pub fn Visit.reported(self, taken_at: Moment?, packed_at: Moment, now: Moment) -> Visit {
+  // A visit is never dated later than a report of it, or later than the inventory that it brought.
+  // Otherwise that inventory couldn't show that an install had failed.
+  claim result is :made(at)
+    and at <= now
+    and if taken_at is some(taken) and taken >= packed_at { at <= taken }
+  claim if self is :made(earlier) { result is :made(at) and at <= earlier }
+
+  // Nor is it dated before the drive was packed, unless the server's clock has been set back.
+  claim if self is not :made(_) and now >= packed_at { result is :made(at) and at >= packed_at }
+
   visited = if taken_at is some(taken) and packed_at <= taken <= now { taken } else { now }
   :made(if self is :made(earlier) { min(earlier, visited) } else { visited })
 }
