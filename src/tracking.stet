@@ -40,6 +40,9 @@ data StatusView is Json {
 }
 
 fn need_view(need: Need) -> NeedView {
+  claim result.title == need.id and result.edition == need.title.edition
+  claim result.status == need.status and result.urgent == need.is_urgent
+
   NeedView {
     title: need.id,
     edition: need.title.edition,

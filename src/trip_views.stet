@@ -24,6 +24,13 @@ pub fn summary(id: Str, trip: Trip) -> TripSummary {
 
 pub data FileView is Json { title: Text, edition: Int, bytes: Int, sha256: Text }
 
+spec fn FileView.is_of(self, packed: Candidate) -> Bool {
+  @title == packed.id
+    and @edition == packed.title.edition
+    and @bytes == packed.title.bytes
+    and @sha256 == packed.title.sha256
+}
+
 fn file_view(packed: Candidate) -> FileView {
   title = packed.title
   FileView { title: packed.id, edition: title.edition, bytes: title.bytes, sha256: title.sha256 }
@@ -76,6 +83,19 @@ pub data TripView is Json {
 }
 
 pub fn whole(state: State, id: Str, trip: Trip) -> TripView {
+  // The list that the drive is filled from is the whole load, with each title once, and it fits.
+  claim result.contents.size == trip.load.contents.size
+  claim every _, packed in trip.load.contents {
+    any file in result.contents { file.is_of(packed) }
+  }
+
+  claim every j in 0..result.contents.size {
+    every i in 0..j { result.contents[i].title != result.contents[j].title }
+  }
+
+  claim result.contents.sum(file => file.bytes) == result.used_bytes
+  claim result.used_bytes <= result.capacity and result.capacity == trip.load.capacity
+
   stops = trip.schools.map(school => {
     visit = state.visit(school, id)
     state.stops.read((school, id), stop => stop_view(school, stop, visit))
@@ -114,6 +134,21 @@ const steps: List<Text> = [
 ]
 
 pub fn instructions(id: Str, trip: Trip, school: Str, stop: Stop) -> Instructions {
+  // The school is told just what was stored for its stop, which is what the rules are about.
+  claim result.install.size == stop.install.size
+  claim every title, _ in stop.install {
+    trip.load.contents.get(title) is some(packed)
+      and any file in result.install { file.is_of(packed) }
+  }
+
+  claim result.remove.size == stop.remove.size
+  claim every i, told in result.remove {
+    stored = stop.remove[i]
+    told.title == stored.title
+      and told.edition == stored.edition
+      and told.replaced_by == stored.replaced_by
+  }
+
   Instructions {
     trip: id,
     school,
