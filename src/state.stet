@@ -206,6 +206,18 @@ pub State is saved_state.Stored {
       tx.keeps_rule("an edition is removed only once a later one is complete", removals_are_safe)
     proved require kept_removals
 
+    // Other rows refer to these by id, and planning panics if one is missing. The rules above
+    // already keep titles and trips.
+    nothing_is_deleted = collections.all_changes(
+      before.collections,
+      (_, _, later) => later is not none,
+    )
+      and schools.all_changes(before.schools, (_, _, later) => later is not none)
+      and drives.all_changes(before.drives, (_, _, later) => later is not none)
+
+    kept_rows = tx.keeps_rule("no collection, school or drive is deleted", nothing_is_deleted)
+    proved require kept_rows
+
     // The rest are quotas. They have a message, so a request that goes over one gets 409.
     tx.guard_rule("titles", titles.size() <= 5_000, message: "the limit is 5,000 titles")
     tx.guard_rule(

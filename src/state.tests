@@ -10,6 +10,8 @@ fn title(edition: Int, bytes: Int) -> Title {
 fn sample() -> State {
   var state = State {}
   state.titles.put("math", title(2, 50))
+  state.collections.put("grade-5", Collection { name: "Grade 5", titles: ["math"] })
+  state.schools.put("tsengel", School { name: "Tsengel" })
   state.inventories.put("tsengel", inventory_at(10h))
   state.drives.put("red", Drive { capacity: 100 })
   state.drives.put("blue", Drive { capacity: 200 })
@@ -106,6 +108,13 @@ test "an edition is removed only once a later one is complete" {
   expect not is_allowed(state => state.stops.put(("tsengel", "t1"), stop([(2, 3)])))
 }
 
+test "no collection, school, drive or trip is deleted" {
+  expect not is_allowed(state => state.collections.remove("grade-5"))
+  expect not is_allowed(state => state.schools.remove("tsengel"))
+  expect not is_allowed(state => state.drives.remove("blue"))
+  expect not is_allowed(state => state.trips.remove("t0"))
+}
+
 test "the catalog has at most 5,000 titles" {
   expect is_allowed(state => for i in 1..5_000 { state.titles.put("{i}", title(1, 1)) })
   expect not is_allowed(state => for i in 1..5_001 { state.titles.put("{i}", title(1, 1)) })
@@ -130,7 +139,7 @@ test "any change to what a school needs or has been sent puts a plan out of date
   match each(0..7) {
     0 => after.titles.put("math", title(3, 50))
     1 => after.collections.put("exams", Collection { name: "Exams", titles: [] })
-    2 => after.schools.put("tsengel", School { name: "Tsengel" })
+    2 => after.schools.put("ulaanhus", School { name: "Ulaanhus" })
     3 => add_requests(edit after, 1)
     4 => after.stops.put(("tsengel", "t2"), stop([]))
     5 => after.visits.put(("tsengel", "t1"), :skipped)
