@@ -43,14 +43,39 @@ fn teaches_at(state: State, caller: SignedIn<Text>, school: Str) -> Bool {
   key_of(state, caller)?.holder is some(:teacher(own)) and own == school
 }
 
+spec fn is_teacher_at(state: State, caller: SignedIn<Text>, school: Str) -> Bool {
+  caller.id.strip_prefix(holder_prefix) is some(id)
+    and state.keys.row(id)?.holder is some(:teacher(own))
+    and own == school
+}
+
 // To a teacher, another school gets 404, as if it didn't exist.
 pub fn school_to_read(state: State, caller: SignedIn<Text>, school: Str) -> School {
+  claim succeeds
+    == (state.schools.row(school) is not none
+      and (caller.role >= courier_role or is_teacher_at(state, caller, school)))
+  claim if succeeds { identical(state.schools.row(school), some(result)) }
+
   if caller.role < courier_role and not teaches_at(state, caller, school) { fail error.not_found() }
   error.found(state.schools.get(school))
 }
 
+// A teacher gets the very same refusal for another school, whatever is stored about it.
+pub proof fn other_schools_are_hidden(a: State, b: State, caller: SignedIn<Text>, school: Str) {
+  require caller.role == teacher_role
+  require not is_teacher_at(a, caller, school) and not is_teacher_at(b, caller, school)
+  claim school_to_read(a, caller, school) fails first
+    and school_to_read(b, caller, school) fails second
+    and identical(first, second)
+}
+
 // Returns the caller's name, if they may make and withdraw requests for this school.
 pub fn requester_name(state: State, caller: SignedIn<Text>, school: Str) -> Text {
+  claim succeeds
+    == (state.schools.row(school) is not none
+      and caller.role != courier_role
+      and (caller.role >= librarian_role or is_teacher_at(state, caller, school)))
+
   if caller.role == courier_role { fail error.forbidden() }
   _ = school_to_read(state, caller, school)
   if key_of(state, caller) is some(key) { key.name } else { caller.id }

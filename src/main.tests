@@ -2,7 +2,8 @@
 import tasks
 import server/access_test { Customer }
 import server/request_search
-import server/scenarios { Reply, day, wait }
+import server/scenarios { Reply, anonymous, day, wait }
+import server/two_worlds
 import ./scenes {
   add_collection, add_drive, courier, librarian, publish, send, status_of, teacher, visit, want,
   with_server,
@@ -99,6 +100,23 @@ test "each route keeps one school's teachers out of another's affairs" {
     :shared("GET /titles/*"),
     :shared("GET /collections/*"),
   ])
+}
+
+type Secret = school | request | inventory
+
+test "a teacher can't tell whether another school exists, or what it has asked for or holds" {
+  set_time_limit(5m)
+  secret = each(Secret.all)
+  two_worlds.run(with_server, worlds => {
+    set_up_route()
+    oyuna = teacher("oyuna", "tsengel")
+    trip = send("red", [("ulaanhus", 1)])
+    _ = worlds.secretly(owner: librarian(), outsiders: [oyuna, anonymous()], () => match secret {
+      :school => librarian().put("/schools/altai", `{"name":"Altai"}`)
+      :request => librarian().put("/schools/ulaanhus/requests/math", `{"urgent":true}`)
+      :inventory => scenes.check_in(trip, [visit("ulaanhus", Clock.now(), [("math", 1, true)])])
+    })
+  })
 }
 
 test "no sequence of requests breaks a rule" (seed: request_search.Seed) {
