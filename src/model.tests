@@ -1,0 +1,311 @@
+// Compares the real server with a plain model of README.md and NOTES.md, which shares none of its
+// code. This covers what the proofs leave out: the handlers that feed the proved functions.
+import server/scenarios { Reply, day, wait }
+import ./scenes { librarian, titles_in, with_server }
+
+with scenarios
+
+table Book | bytes: Int {
+  atlas    | 50
+  exam     | 40
+  math     | 30
+}
+
+table Van | capacity: Int {
+  red     | 70
+  blue    | 120
+}
+
+type Place = tsengel | ulaanhus
+type Interest = withdrawn | ordinary | urgent
+
+table Days | count: Int {
+  zero     | 0
+  two      | 2
+  nine     | 9
+  month    | 31
+}
+
+// Which editions of a book an inventory lists. `partial` is the old one and part of the current
+// one.
+type Holding = nothing | previous | partial | current | both
+type Report = skipped | no_inventory | inventory(Days, [Holding; 3]) | from_the_future
+
+type Step =
+  | revise(Book)
+  | assign(Place, Book, Interest)
+  | request(Place, Book, Interest)
+  | send(Van, Place, Days, goes_on: Bool)
+  | check_in(Van, [Report; 2])
+  | pass(Days)
+
+data Listing { taken_at: Moment, items: List<(Book, Int, Bool)> }
+
+// One title, sent to one school on one trip.
+data Parcel {
+  trip: Text,
+  place: Place,
+  book: Book,
+  edition: Int,
+  expected_at: Moment,
+  overdue_at: Moment,
+  is_reported: Bool = false,
+  visited_at: Moment? = none,
+}
+
+data Journey { reply: Reply, packed_at: Moment, is_out: Bool }
+
+type Model {
+  editions: Map<Book, Int> = Map(),
+  assignments: Map<(Place, Book), Interest> = Map(),
+  requests: Map<(Place, Book), (Interest, Int)> = Map(),  // with the edition that was current
+  listings: Map<Place, Listing> = Map(),
+  parcels: List<Parcel> = [],
+  last_journeys: Map<Van, Journey> = Map(),
+}
+
+fn Model.items(self, place: Place) -> List<(Book, Int, Bool)> {
+  @listings.get(place)?.items else []
+}
+
+fn Model.has_from(self, place: Place, book: Book, edition: Int) -> Bool {
+  @items(place)
+    .any(((other, held, is_complete)) => other == book and held >= edition and is_complete)
+}
+
+fn Model.interest(self, place: Place, book: Book) -> Interest {
+  assigned = @assignments.get((place, book)) else :withdrawn
+  (requested, edition) = @requests.get((place, book)) else (Interest.withdrawn, 0)
+  if assigned is :urgent or (requested is :urgent and not @has_from(place, book, edition)) {
+    return :urgent
+  }
+
+  if assigned is :withdrawn and requested is :withdrawn { :withdrawn } else { :ordinary }
+}
+
+fn Model.sent(self, place: Place, book: Book) -> List<Parcel> {
+  @parcels.filter(it => it.place == place and it.book == book and it.edition == @editions[book])
+}
+
+fn Model.parcel_status(self, parcel: Parcel) -> Text {
+  arrival = parcel.visited_at else parcel.expected_at
+  was_skipped = parcel.is_reported and parcel.visited_at is none
+  is_missing = @listings.get(parcel.place) is some(listing) and listing.taken_at >= arrival
+  if was_skipped or is_missing or Clock.now() >= parcel.overdue_at { return "overdue" }
+  if Clock.now() >= arrival { "probably_delivered" } else { "in_transit" }
+}
+
+fn Model.status(self, place: Place, book: Book) -> Text {
+  if @has_from(place, book, @editions[book]) { return "confirmed" }
+  for status in ["probably_delivered", "in_transit", "overdue"] {
+    if @sent(place, book).any(parcel => @parcel_status(parcel) == status) { return status }
+  }
+
+  "waiting"
+}
+
+fn Model.is_due(self, place: Place, book: Book, arrival: Moment) -> Bool {
+  is_first =
+    @sent(place, book).all(it => @parcel_status(it) != "in_transit" or arrival < it.expected_at)
+  match (@interest(place, book), @status(place, book)[..]) {
+    (:withdrawn, _) => false
+    (_, "waiting" | "overdue") => true
+    (:urgent, "in_transit") => is_first
+    else => false
+  }
+}
+
+// Returns the books that are packed, and those that are left out.
+fn Model.load(self, van: Van, stops: [(Place, Moment)]) -> (List<Book>, List<Book>) {
+  ranked = Book.all
+    .map(book => {
+      due = stops.filter(((place, arrival)) => @is_due(place, book, arrival))
+      (due.count(((place, _)) => @interest(place, book) is :urgent), due.size, book)
+    })
+    .sorted_by(((urgent, due, book)) => (-urgent, -due, book.bytes))
+
+  var packed = List<Book>(), left_out = List<Book>()
+  for (_, due, book) in ranked {
+    if due == 0 { continue }
+    if packed.sum(it => it.bytes) + book.bytes <= van.capacity {
+      packed.push(book)
+    } else {
+      left_out.push(book)
+    }
+  }
+
+  (packed, left_out)
+}
+
+fn editions_in(told: Reply, list: Str) -> List<Text> {
+  List
+    .filled_by(
+      told.int_at("{list}.size"),
+      i => "{told.text_at("{list}.{i}.title")} {told.int_at("{list}.{i}.edition")}",
+    )
+    .sorted()
+}
+
+fn Model.send(edit self, van: Van, route: [(Place, Int)]) {
+  now = Clock.now()
+  reply = scenes.try_to_send(van.name, route.map(((place, days)) => (place.name[..], days)))
+  if @last_journeys.get(van)?.is_out == true {
+    return scenes.expect_refusal(reply, 409, "drive_is_out")
+  }
+
+  stops = route.map(((place, days)) => (place, now + day * days))
+  (packed, left_out) = @load(van, stops)
+  expect titles_in(reply, "contents").join(" ") == packed.map(book => book.name).join(" ")
+  expect titles_in(reply, "left_out").join(" ")
+    == left_out.map(book => book.name).sorted().join(" ")
+
+  (trip, overdue_at) = (reply.text_at("id"), stops[stops.size - 1].1 + day * 30)
+  for (place, expected_at) in stops {
+    told = librarian().get("/trips/{trip}/stops/{place.name}")
+    installed = packed.filter(
+      book => @interest(place, book) is not :withdrawn and @status(place, book) != "confirmed"
+    )
+    expect editions_in(told, "install")
+      == installed.map(book => "{book.name} {@editions[book]}").sorted()
+
+    replaced = @items(place).filter(((book, edition, _)) => @has_from(place, book, edition + 1))
+    expect editions_in(told, "remove")
+      == replaced.map(((book, edition, _)) => "{book.name} {edition}").sorted()
+
+    for book in installed {
+      @parcels.push(Parcel { trip, place, book, edition: @editions[book], expected_at, overdue_at })
+    }
+  }
+
+  @last_journeys[van] = Journey { reply, packed_at: now, is_out: true }
+}
+
+fn Model.listing(self, report: Report) -> Listing? {
+  if report is :from_the_future { return Listing { taken_at: Clock.now() + day, items: [] } }
+  :inventory(age, holdings) = report else return none
+  var items = List<(Book, Int, Bool)>()
+  for book, edition in @editions {
+    holding = holdings[Int(book)]
+    if holding is :previous | :partial | :both { items.push((book, edition - 1, true)) }
+    if holding is :partial | :current | :both {
+      items.push((book, edition, holding is not :partial))
+    }
+  }
+
+  Listing { taken_at: Clock.now() - day * age.count - 30m, items }
+}
+
+// Checks in the van's last trip, even if it has been checked in before.
+fn Model.check_in(edit self, van: Van, reports: [Report; 2]) {
+  journey = @last_journeys.get(van) else return
+  now = Clock.now()
+  var visits = List<Text>()
+  for place in Place.all {
+    var visited_at: Moment? = if reports[Int(place)] is :skipped { none } else { now }
+    if @listing(reports[Int(place)]) is some(listing) {
+      items =
+        listing.items.map(((book, edition, is_complete)) => (book.name[..], edition, is_complete))
+      visits.push(scenes.visit(place.name, listing.taken_at, items))
+      if journey.packed_at <= listing.taken_at <= now { visited_at = listing.taken_at }
+      if (@listings.get(place)?.taken_at else Moment.epoch()) < listing.taken_at <= now {
+        @listings[place] = listing
+      }
+    } else if visited_at is not none {
+      visits.push("\{\"school\":\"{place.name}\"}")
+    }
+
+    for edit parcel in @parcels {
+      if parcel.trip != journey.reply.text_at("id") or parcel.place != place { continue }
+      parcel.is_reported = true
+      if visited_at is some(at) { parcel.visited_at = min(at, parcel.visited_at else at) }
+    }
+  }
+
+  _ = scenes.check_in(journey.reply, visits)
+  @last_journeys[van].is_out = false
+}
+
+// Sets or withdraws an assignment or a request.
+fn set_interest(path: Str, earlier: Interest?, interest: Interest) {
+  if interest is :withdrawn {
+    expect librarian().delete(path).status()
+      == if earlier is none | some(:withdrawn) { 404 } else { 204 }
+  } else {
+    expect librarian().put(path, "\{\"urgent\":{interest is :urgent}}").status() == 200
+  }
+}
+
+fn Model.take_step(edit self, step: Step) {
+  // No two steps are at the same time of day, so the moments that requests take never matter.
+  wait(1h)
+  match step {
+    :revise(book) => {
+      @editions[book] += 1
+      scenes.publish(book.name, @editions[book], book.bytes)
+    }
+    :assign(place, book, interest) => {
+      earlier = @assignments.put((place, book), interest)
+      set_interest("/schools/{place.name}/collections/{book.name}", earlier, interest)
+    }
+    :request(place, book, interest) => {
+      earlier = @requests.put((place, book), (interest, @editions[book]))
+      set_interest("/schools/{place.name}/requests/{book.name}", earlier.map(it => it.0), interest)
+    }
+    :send(van, first, days, goes_on) => {
+      var route: List<(Place, Int)> = [(first, days.count)]
+      if goes_on { route.push((Place.all[1 - Int(first)], days.count + 3)) }
+      @send(van, route)
+    }
+    :check_in(van, reports) => @check_in(van, reports)
+    :pass(days) => wait(day * days.count)
+  }
+
+  for place in Place.all { @expect_statuses(place) }
+}
+
+fn Model.expect_statuses(self, place: Place) {
+  shown = librarian().get("/schools/{place.name}/status")
+  wanted = Book.all.filter(book => @interest(place, book) is not :withdrawn)
+  expect shown.int_at("titles.size") == wanted.size
+  for i, book in wanted {
+    expect shown.text_at("titles.{i}.title") == book.name
+    expect shown.text_at("titles.{i}.status") == @status(place, book)
+    expect shown.json_at("titles.{i}.urgent") == "{@interest(place, book) is :urgent}"
+  }
+
+  for status in ["waiting", "overdue", "in_transit", "probably_delivered", "confirmed"] {
+    expect shown.int_at("counts.{status}") == wanted.count(book => @status(place, book) == status)
+  }
+}
+
+// Each book has a collection of its own, and starts at edition 2, so that there's an old one.
+fn new_model() -> Model {
+  var model = Model {}
+  for van in Van.all { scenes.add_drive(van.name, van.capacity) }
+  for place in Place.all { scenes.add_school(place.name) }
+  for book in Book.all {
+    model.editions[book] = 2
+    scenes.publish(book.name, 2, book.bytes)
+    scenes.add_collection(book.name, [book.name])
+  }
+
+  model
+}
+
+type Steps = List<Step> where it.size <= 16
+
+test "loads, instructions and statuses agree with a plain model" (
+  first: [Interest; 6],
+  steps: Steps,
+) {
+  set_time_limit(120s)
+  with_server(() => {
+    var model = new_model()
+    for i, interest in first {
+      model.take_step(:assign(Place.all[i % 2], Book.all[i / 2], interest))
+    }
+
+    model.take_step(:send(:red, :tsengel, :nine, true))
+    for step in steps { model.take_step(step) }
+  })
+}
