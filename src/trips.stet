@@ -17,7 +17,12 @@ pub fn add_routes(edit router: http.Router<Text>) {
   router.read("GET /trips", list)
   router.read("GET /trips/:id", show)
   router.read("GET /trips/:id/stops/:school", instructions)
-  router.with(http.Options { cpu: 10s }, group => group.write("POST /trips", pack))
+
+  // If the largest route has to be planned again, the request holds both plans.
+  router.with(
+    http.Options { cpu: 10s, memory: 512 << 20 },
+    group => group.write("POST /trips", pack),
+  )
 }
 
 // The newest is first.

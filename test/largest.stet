@@ -81,6 +81,17 @@ fn pack(api: web.Client) -> json.Tree {
   timed("pack", () => api.post_json<json.Tree>("/trips", body))
 }
 
+// A request that arrives meanwhile has the route planned again, inside the change that saves it.
+fn pack_during_request(api: web.Client) -> json.Tree {
+  (trip, _) = tasks.all(() => pack(api), () => request_soon(api))
+  trip
+}
+
+fn request_soon(api: web.Client) {
+  _ = tasks.sleep(200ms)
+  put(api, "/schools/{long_id(0)}/requests/{long_id(1)}", `{"urgent":true}`)
+}
+
 // Every school has old editions of one title, which makes for the most removals. That takes several
 // check-ins of nearly 16 MiB.
 fn check_in(api: web.Client, trip: Str) {
@@ -104,7 +115,7 @@ fn main() {
   set_up(api)
   check_in(api, pack(api).at("id").text())
 
-  trip = pack(api)
+  trip = pack_during_request(api)
   check("titles packed", trip.at("contents").items().count(), title_count)
   check("bytes packed", trip.at("used_bytes").int(), 1_000_000_000_000_000)
   overview = timed("overview", () => api.get_json<json.Tree>("/status"))
