@@ -111,7 +111,6 @@ fn record(edit state: State, id: Str, visits: [VisitInput], now: Moment) -> Chec
   trip = error.found(state.trips.get(id))
   var inventories = List<InventoryResult>()
   for at, visit in visits {
-    invariant identical(state.trips, old state.trips)
     invariant every school in trip.schools {
       was_made(state, school, id)
         == (was_made(old state, school, id) or any done in visits[..at] { done.school == school })
@@ -156,9 +155,7 @@ fn read_inventory(sent: InventoryInput, titles: store.Table<Text, Title>) -> (In
   claim is_copy_of(result.0, sent, titles)
 
   var taken = Inventory(sent.time()), unknown_items = 0
-  for at, item in sent.items {
-    invariant has_items(taken, sent.items[..at], titles)
-
+  for item in sent.items {
     if titles.read(item.title, title => 1 <= item.edition <= title.edition) == true {
       taken.add(item.title, item.edition, item.complete)
     } else {

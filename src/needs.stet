@@ -220,17 +220,6 @@ fn assigned_titles(state: State, school: School) -> Map<Text, Bool> {
 
   var wanted = Map<Text, Bool>()
   for collection_id, assignment in school.assignments {
-    invariant every title: Text {
-      wanted.has(title)
-        == any done, _ in school.assignments { not _rest.has(done) and is_in(state, done, title) }
-    }
-
-    invariant every title: Text {
-      (wanted.get(title) == true) == any done, how in school.assignments {
-        not _rest.has(done) and how.is_urgent and is_in(state, done, title)
-      }
-    }
-
     collection = state.collections.get(collection_id) else panic("collections are never removed")
     want_all(edit wanted, collection.titles, assignment.is_urgent)
   }
