@@ -75,14 +75,17 @@ fn record(edit state: State, id: Str, visits: [VisitInput], now: Moment) -> Chec
   claim succeeds
     == (old state.trips.has(id) and every visit in visits { old state.schools.has(visit.school) })
 
-  // A school's inventory is left alone, or becomes one that was sent for that school.
+  // A school's inventory is left alone, or becomes one that was sent for that school and isn't from
+  // the future.
   claim every school: Text {
     identical(state.inventories.row(school), (old state).inventories.row(school))
-      or (state.inventories.row(school) is some(kept) and any visit in visits {
-        visit.school == school
-          and visit.inventory is some(sent)
-          and is_copy_of(kept, sent, state.titles)
-      })
+      or (state.inventories.row(school) is some(kept)
+        and kept.taken_at <= now
+        and any visit in visits {
+          visit.school == school
+            and visit.inventory is some(sent)
+            and is_copy_of(kept, sent, state.titles)
+        })
   }
 
   // It ends up at least as new as each one that was sent, unless that's dated in the future.

@@ -89,6 +89,13 @@ pub const database = saved_state.Database<State>.new()
 
 // A stop has no visit saved until its drive checks in.
 pub fn State.visit(self, school: Str, trip: Str) -> Visit {
+  // The claims about deliveries call this too, so they wouldn't notice a mistake in it.
+  claim if @visits.row((school, trip)) is some(saved) {
+    result == saved
+  } else {
+    result is :awaited
+  }
+
   @visits.get((school, trip)) else :awaited
 }
 

@@ -92,6 +92,7 @@ fn save(
 ) -> Trip {
   require not route.is_empty()
   claim identical(state.trips.row(id), some(result))
+  claim result.drive == drive and result.packed_at == now and result.checked_in_at is none
   claim result.schools == route.map(leg => leg.school)
   claim every leg in route {
     has_stop(state, id, leg, result.load, route[route.size - 1].expected_at)
