@@ -36,6 +36,8 @@
 - Removal takes a second trip: the drive that brings an edition never removes the one before. Old
   editions are removed even if the title is no longer assigned. Every drive that stops there repeats
   a removal until an inventory shows it done.
+- A stop's instructions don't change once the drive is packed. So they tell the school to check that
+  a replacement is still complete before it removes an edition.
 - If a title is on a drive anyway, every stop that wants it and hasn't confirmed it installs it.
 - A drive is packed for the needs as they are when its trip is saved, including any request that was
   made while it was being packed.

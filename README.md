@@ -92,32 +92,82 @@ inventories don't fit in one request. Each inventory's `result` is `accepted`, `
 Titles are packed in order of how many stops need them urgently, then how many need them at all, and
 then smallest first. One that doesn't fit is passed over for the next.
 
-The limits are 5,000 each of titles, schools and drives, 1,000 collections and 100,000 keys. A school
-has up to 100 collections and 10,000 requests, and a route 30 stops within 180 days. A check-in has
-up to 16 MiB and 100 visits, with 20,000 items in each inventory. Packing the largest route takes
-under two seconds. All data is held in memory, including past trips.
+The limits are 5,000 each of titles, schools and drives, 1,000 collections and 100,000 keys. A
+school has up to 100 collections and 10,000 requests, and a route 30 stops within 180 days. A
+check-in has up to 16 MiB and 100 visits, with 20,000 items in each inventory. Packing the largest
+route takes under two seconds, or about three if the needs change meanwhile and it's planned again.
+Other writes then wait for over a second. All data is held in memory, including past trips.
 
 ## What's proved, and what's tested
 
-These are proved for every route:
-- A trip's titles add up to no more than its drive's capacity, and none is there twice.
-- A school's stored inventory is only ever replaced by one with a later time.
-- A stop is told to remove an edition only if, when the drive is packed, that school's stored
-  inventory has a later edition of the title complete. Reading a check-in into that inventory is
-  only tested.
+The rules are numbered as in NOTES.md. The proofs assume that the store's own code works, and cover
+calls that don't panic.
+
+### Proved for every route
+These hold for any change to the stored data, including one by a route that's added later.
+- A drive that's out can hold what its trip carries, and no title is on it twice (1, 2). Its load
+  and its capacity don't change until it has checked in, and that trip never goes out again.
+- A school's stored inventory is only ever replaced by one with a later time (3).
+- A stop is stored with a removal only if, when the drive is packed, that school's stored inventory
+  has a later edition of the title complete (4). If that copy breaks afterward, only the stop's own
+  check protects the old one.
 - A title's edition never goes back, and never comes to mean another file.
+- No title, collection, school, drive or trip is deleted.
 
-These are proved of the functions that decide them. Gathering their inputs is only tested.
-- A title is left off a drive only if it wouldn't fit even without all the less urgent and less
-  needed ones. Counting the stops that need each title is only tested.
-- A newer inventory is accepted, unless it's dated in the future.
-- No edition that a stop removes is the replacement for another, and all that it installs is on the
-  drive.
-- A title is confirmed exactly when the inventory has its current edition complete.
-- A delivery is overdue once its deadline passes, its stop is skipped, or an inventory from its visit
-  or later fails to confirm it. An overdue title competes for the next drive. The 30 days, and the
-  choice among several deliveries of one title, are only tested.
+### Proved of the functions that the routes call
+**A check-in** (`check_in.record`, rules 3 to 6). package.stet lets no other module make an
+inventory.
+- It's accepted exactly when its trip and its schools are known.
+- A school's inventory stays as it was, or becomes one that was sent for that school, under that
+  one's own time to the millisecond. It has just the published editions that were listed, and one is
+  complete exactly when every item for it says so.
+- An inventory from the future isn't stored. Any other leaves the stored one at least as new.
+- The trip ends, and each stop is made if a check-in has listed it, or else skipped. The time that a
+  visit is given is proved of `Visit.reported` alone.
 
-Everything else is only tested, including who may do what, the replies' JSON, crashes, races and the
-largest inputs. Generated journeys, with failed installs and lost drives, test that no school loses
-its working copy and that every school ends up with the latest editions.
+**A school's needs** (`needs.of_school`, rules 5 to 7).
+- Each assigned or requested title is there once, in its current edition. It's urgent exactly when
+  an assignment, or a request that hasn't been met, says so.
+- It's confirmed exactly when the stored inventory has that edition complete.
+- Otherwise it has the status of the most hopeful stop that brings that edition to that school, or
+  is waiting if there's none. It's in transit or probably delivered only while such a stop is within
+  its deadline, wasn't skipped, and has had no inventory since its reported visit.
+
+**A trip** (`trips.legs` and `trips.save`, rules 2, 6 and 7).
+- A route is accepted exactly when its schools are known, each is there once and its days are in
+  order. Each stop then has that school's needs.
+- Only titles that are due are packed, as the table of statuses says. Each has the right count of
+  stops that need it, and that need it urgently.
+- A title that's due at a stop is installed there, or is listed as left out. One that's left out
+  wouldn't fit even without all the less urgent and less needed ones. So an urgent title only loses
+  its place to other urgent ones.
+- A stop installs just those titles on the drive that its school wants and hasn't confirmed. Its
+  deadline is 30 days after the route's last stop.
+
+**Removals** (`planning.stop_for`, rule 4). Given a school's inventory, a stop removes each of its
+editions that has a complete successor, and nothing that doesn't. None of them is the replacement
+for another.
+
+**Replies** (`trip_views`, `tracking.need_view`). A trip's `contents` are its stored load, and a
+stop's `install` and `remove` are its stored ones. A title is shown with its need's status and
+urgency.
+
+**Access** (`access.school_to_read`, `access.requester_name`). These admit a teacher to their own
+school alone, and the first's refusal doesn't depend on what's stored about another school.
+
+### Checked at run time
+The limits on how many titles, collections, schools, drives, keys, assignments and requests there
+may be are checked at every change. So is the rule that a drive is out on one trip at a time.
+
+### Only tested
+- That each handler gives those functions the right request, caller and time, and sends what they
+  return. That includes saving assignments and requests, reading and writing JSON, and the counts by
+  status. Generated runs compare loads, instructions and statuses with a plain model.
+- That a trip is planned again if the needs change while it's being packed.
+- That the smaller of two equally needed titles goes first.
+- Signing in, and which roles may use each route. A test in two worlds checks that no reply tells a
+  teacher whether another school exists, or what it has requested or holds. That's with no trip
+  packed in between, since what other schools need does affect what a drive brings.
+- Crashes, races and the largest inputs.
+- That every school ends up with the latest editions and never loses its working copy, in generated
+  journeys with failed installs and lost drives.
