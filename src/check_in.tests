@@ -136,6 +136,16 @@ test "a detour's inventory counts, but its unpublished editions replace nothing"
   })
 }
 
+test "an edition whose number the catalog skipped replaces nothing" {
+  with_schools(() => {
+    publish("math", 4, 50)
+    items: List<(Str, Int, Bool)> = [("math", 2, true), ("math", 3, true)]
+    reply = check_in(send("red", [("tsengel", 1)]), [visit("tsengel", Clock.now(), items)])
+    expect instructions(send("red", [("tsengel", 1)]), "tsengel").json_at("remove") == "[]"
+    expect reply.int_at("inventories.0.unknown_items") == 1
+  })
+}
+
 test "a check-in that names an unknown school saves nothing" {
   with_schools(() => {
     trip = send("red", [("tsengel", 1)])
