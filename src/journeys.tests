@@ -1,5 +1,5 @@
 // Plays the schools and couriers against the real server. The schools obey their instructions
-// blindly, installs fail, and drives are overtaken and lost.
+// blindly and pick up drafts, installs fail, and drives are overtaken and lost.
 import server/scenarios { Reply, day, wait }
 import ./scenes {
   add_drive, check_in, librarian, publish, send, status_of, titles_in, visit, want, with_server,
@@ -15,7 +15,13 @@ type Van = red | blue
 const capacity = 100
 const book_bytes = 40
 
-type Step = revise(Book) | leave(Van, installs_work: Bool) | come_back(Van) | lose(Van) | month
+type Step =
+  | revise(Book)
+  | pick_up_draft(Place, Book, is_superseded: Bool)
+  | leave(Van, installs_work: Bool)
+  | come_back(Van)
+  | lose(Van)
+  | month
 
 // A drive that has made its visits, and hasn't checked in.
 data Away { trip: Reply, visits: List<Text> }
@@ -24,11 +30,25 @@ type World {
   editions: Map<Book, Int> = Map(),
   copies: Map<(Text, Text, Int), Bool> = Map(),  // whether each school's edition of a title works
   away: Map<Van, Away> = Map(),
+
+  // Files that schools got elsewhere, under numbers that are never published. They're no use as
+  // copies of the title, and not ours to remove.
+  drafts: Set<(Text, Book, Int)> = Set(),
 }
 
 fn World.revise(edit self, book: Book) {
-  @editions.increment(book)
+  @editions[book] = @next_number(book)
   publish(book.name, @editions[book], book_bytes)
+}
+
+// The first number after a book's edition and all of its drafts.
+fn World.next_number(self, book: Book) -> Int {
+  var last = @editions.get(book) else 0
+  for (_, other, number) in @drafts {
+    if other == book { last = max(last, number) }
+  }
+
+  last + 1
 }
 
 fn World.has(self, school: Text, title: Text, edition: Int) -> Bool {
@@ -49,12 +69,19 @@ fn World.stop_at(edit self, school: Text, trip: Reply, installs_work: Bool) -> T
     expect @copies.any(
       ((at, other, later), works) => at == school and other == title and later > edition and works
     )
+    expect not @drafts.any(
+      ((at, book, number)) => at == school and book.name == title and number == edition
+    )
     _ = @copies.swap_remove((school, title, edition))
   }
 
   var items = List<(Str, Int, Bool)>()
   for (at, title, edition), works in @copies {
     if at == school { items.push((title, edition, works)) }
+  }
+
+  for (at, book, number) in @drafts {
+    if at == school { items.push((book.name, number, true)) }
   }
 
   visit(school, Clock.now(), items)
@@ -80,6 +107,10 @@ fn World.come_back(edit self, van: Van, has_inventories: Bool) {
 fn World.take_step(edit self, step: Step) {
   match step {
     :revise(book) => @revise(book)
+    :pick_up_draft(place, book, is_superseded) => {
+      @drafts.add((place.name, book, @next_number(book)))
+      if is_superseded { @revise(book) }
+    }
     :leave(van, installs_work) => @leave(van, installs_work)
     :come_back(van) => @come_back(van, has_inventories: true)
     :lose(van) => @come_back(van, has_inventories: false)
