@@ -28,8 +28,11 @@
   made, or a later one. An urgent assignment stays urgent until a librarian changes it.
 - Of two inventories with the same time, to the millisecond, the first to arrive stays.
 - An inventory is the school's whole list, so a title that it omits is missing. An item that the
-  catalog doesn't have, or whose edition isn't published yet, is ignored: it's never removed and
-  replaces nothing. An edition that's listed as both complete and incomplete is incomplete.
+  catalog doesn't have, or whose edition isn't published yet or was skipped, is ignored: it's never
+  removed and replaces nothing. An edition that's listed as both complete and incomplete is
+  incomplete.
+- Every edition before the one that a title entered the catalog with counts as published, since
+  schools already hold those. So does a number that was skipped under a build that kept no history.
 - An inventory from a school that's off the route counts like any other.
 - If the inventory that a drive brings is from before it was packed, or from the future, the visit
   counts as one without an inventory.

@@ -24,4 +24,8 @@ pub fn Title.may_become(self, next: Title) -> Bool {
     or (next.edition == @edition and next.bytes == @bytes and next.sha256 == @sha256)
 }
 
+// The editions that a title has had, whose numbers may have gaps. `first` is the one that it
+// entered the catalog with.
+pub data History { first: Edition, later: Set<Int> = Set() }
+
 pub data Collection { name: Name, titles: List<Text> }

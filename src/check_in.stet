@@ -2,13 +2,12 @@
 import error
 import json { Json }
 import server/http { Request, Response }
-import server/store
 import server/verbs { Verbs }
 import ./access { CourierOrLibrarian }
-import ./catalog { Title }
 import ./inventory { Inventory, Verdict }
 import ./names { Id }
 import ./state { database, State, Trip }
+import ./titles { is_published }
 
 pub fn add_routes(edit router: http.Router<Text>) {
   router.with(http.Options { max_body: 16 << 20, cpu: 10s }, group => {
@@ -38,16 +37,12 @@ fn report(caller: CourierOrLibrarian, request: Request, id: Str, input: CheckInI
   })
 }
 
-spec fn is_published(titles: store.Table<Text, Title>, title: Text, edition: Int) -> Bool {
-  titles.row(title) is some(current) and 1 <= edition <= current.edition
-}
-
 // Whether `kept` has just the published editions among these items, and calls one complete exactly
 // when every item for it does.
-spec fn has_items(kept: Inventory, items: [Item], titles: store.Table<Text, Title>) -> Bool {
+spec fn has_items(kept: Inventory, items: [Item], state: State) -> Bool {
   every key: (Text, Int) {
     kept.editions.has(key)
-        == (is_published(titles, key.0, key.1)
+        == (is_published(state, key.0, key.1)
           and any item in items { item.title == key.0 and item.edition == key.1 })
       and if kept.editions.get(key) is some(is_complete) {
         is_complete == every item in items {
@@ -58,12 +53,8 @@ spec fn has_items(kept: Inventory, items: [Item], titles: store.Table<Text, Titl
 }
 
 // Whether `kept` is the inventory that was sent, under its own time to the millisecond.
-spec fn is_copy_of(
-  kept: Inventory,
-  sent: InventoryInput,
-  titles: store.Table<Text, Title>,
-) -> Bool {
-  0ms <= sent.taken_at - kept.taken_at < 1ms and has_items(kept, sent.items, titles)
+spec fn is_copy_of(kept: Inventory, sent: InventoryInput, state: State) -> Bool {
+  0ms <= sent.taken_at - kept.taken_at < 1ms and has_items(kept, sent.items, state)
 }
 
 spec fn was_made(state: State, school: Text, trip: Str) -> Bool {
@@ -82,9 +73,7 @@ fn record(edit state: State, id: Str, visits: [VisitInput], now: Moment) -> Chec
       or (state.inventories.row(school) is some(kept)
         and kept.taken_at <= now
         and any visit in visits {
-          visit.school == school
-            and visit.inventory is some(sent)
-            and is_copy_of(kept, sent, state.titles)
+          visit.school == school and visit.inventory is some(sent) and is_copy_of(kept, sent, state)
         })
   }
 
@@ -140,13 +129,13 @@ fn record(edit state: State, id: Str, visits: [VisitInput], now: Moment) -> Chec
 fn receive(edit state: State, school: Str, sent: InventoryInput, now: Moment) -> InventoryResult {
   claim if result.result is :accepted {
     state.inventories.row(school) is some(kept)
-      and is_copy_of(kept, sent, state.titles)
+      and is_copy_of(kept, sent, state)
       and kept.taken_at <= now
   } else {
     identical(state, old state)
   }
 
-  (taken, unknown_items) = read_inventory(sent, state.titles)
+  (taken, unknown_items) = read_inventory(sent, state)
   verdict = inventory.judge(taken.taken_at, state.inventories.get(school)?.taken_at, now)
   if verdict is :accepted { state.inventories.put(school, taken) }
   InventoryResult { school, result: verdict, unknown_items }
@@ -154,12 +143,12 @@ fn receive(edit state: State, school: Str, sent: InventoryInput, now: Moment) ->
 
 // Returns the inventory to store, and how many items it leaves out. An edition that was never
 // published can't be vouched for, so it mustn't replace a real one.
-fn read_inventory(sent: InventoryInput, titles: store.Table<Text, Title>) -> (Inventory, Int) {
-  claim is_copy_of(result.0, sent, titles)
+fn read_inventory(sent: InventoryInput, state: State) -> (Inventory, Int) {
+  claim is_copy_of(result.0, sent, state)
 
   var taken = Inventory(sent.time()), unknown_items = 0
   for item in sent.items {
-    if titles.read(item.title, title => 1 <= item.edition <= title.edition) == true {
+    if is_in_catalog(item, state) {
       taken.add(item.title, item.edition, item.complete)
     } else {
       unknown_items += 1
@@ -167,6 +156,13 @@ fn read_inventory(sent: InventoryInput, titles: store.Table<Text, Title>) -> (In
   }
 
   (taken, unknown_items)
+}
+
+fn is_in_catalog(item: Item, state: State) -> Bool {
+  Item { title, edition, .. } = item
+  is_in_range = state.titles.read(title, current => 1 <= edition <= current.edition)
+  is_skipped = state.histories.read(title, it => edition > it.first and not it.later.has(edition))
+  is_in_range == true and is_skipped != true
 }
 
 // Frees the drive. Returns the schools on its route that no check-in has said that it visited.

@@ -1,4 +1,4 @@
-import server/scenarios { Reply, day, wait }
+import server/scenarios { Reply, day, kill, start, wait }
 import ./scenes {
   add_drive, check_in, expect_refusal, librarian, publish, send, status_of, titles_in,
   try_to_check_in, visit, want, with_server,
@@ -143,6 +143,19 @@ test "an edition whose number the catalog skipped replaces nothing" {
     reply = check_in(send("red", [("tsengel", 1)]), [visit("tsengel", Clock.now(), items)])
     expect instructions(send("red", [("tsengel", 1)]), "tsengel").json_at("remove") == "[]"
     expect reply.int_at("inventories.0.unknown_items") == 1
+  })
+}
+
+test "every edition that was published still counts once it's superseded, even after a crash" {
+  with_schools(() => {
+    for edition in [4, 4, 6] { publish("math", edition, 50) }
+    kill()
+    start([])
+
+    items = List<(Str, Int, Bool)>.filled_by(5, i => ("math", i + 1, true))
+    _ = check_in(send("red", [("tsengel", 1)]), [visit("tsengel", Clock.now(), items)])
+    expect instructions(send("red", [("tsengel", 1)]), "tsengel").json_at("remove")
+      == `[{"title":"math","edition":1,"replaced_by":4},{"title":"math","edition":2,"replaced_by":4}]`
   })
 }
 

@@ -2,7 +2,7 @@
 import error
 import server/saved_state { Tx }
 import server/store
-import ./catalog { ByteCount, Collection, Edition, Title }
+import ./catalog { ByteCount, Collection, Edition, History, Title }
 import ./delivery { Stop, Visit }
 import ./inventory { Inventory }
 import ./names { Name }
@@ -55,6 +55,9 @@ pub type State {
   pub keys: store.Table<Text, AccessKey, store.InMemory, KeyIndexes> = store.Table(),
   pub drives: store.Table<Text, Drive> = store.Table(),
   pub trips: store.Table<Text, Trip, store.InMemory, TripIndexes> = store.Table(),
+
+  // By title, for each that has had more than one edition.
+  pub histories: store.Table<Text, History> = store.Table(),
 
   // By school, title and requester.
   pub requests: store.Table<(Text, Text, Text), TitleRequest> = store.Table(),
@@ -140,6 +143,7 @@ pub State is saved_state.Stored {
       keys,
       drives,
       trips,
+      histories: _,
       requests,
       inventories,
       stops,

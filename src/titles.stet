@@ -4,10 +4,10 @@ import json { Json }
 import server/http { Request, Response, SignedIn }
 import server/verbs { Verbs }
 import ./access { Librarian }
-import ./catalog { ByteCount, Checksum, Edition, Title }
+import ./catalog { ByteCount, Checksum, Edition, History, Title }
 import ./names { Id, Name }
 import ./paging { Page, Wanted }
-import ./state { database }
+import ./state { database, State }
 
 pub fn add_routes(edit router: http.Router<Text>) {
   router.read("GET /titles", list)
@@ -38,14 +38,59 @@ fn publish(caller: Librarian, request: Request, id: Id, input: TitleInput) -> Re
   TitleInput { name, edition, bytes, sha256 } = input
   title = Title { name, edition, bytes, sha256 }
   database.write(request, caller, (state, _) => {
-    if state.titles.get(id) is some(current) and not current.may_become(title) {
+    save(edit state, id, title)
+    http.json_of(200, view(id, title))
+  })
+}
+
+// Whether the title has had this edition. Any from before it entered the catalog counts too, since
+// schools already hold those.
+pub spec fn is_published(state: State, title: Text, edition: Int) -> Bool {
+  state.titles.row(title) is some(current)
+    and 1 <= edition <= current.edition
+    and if state.histories.row(title) is some(history) {
+      edition <= history.first or history.later.has(edition)
+    }
+}
+
+// Whether the title's history, if it has one, ends at its current edition.
+spec fn has_sound_history(state: State, title: Text) -> Bool {
+  if state.histories.row(title) is some(history) {
+    state.titles.row(title) is some(current)
+      and history.first < current.edition
+      and history.later.has(current.edition)
+      and every edition: Int {
+        if history.later.has(edition) { edition <= current.edition }
+      }
+  }
+}
+
+fn save(edit state: State, id: Text, title: Title) {
+  // Nothing else writes a history, so it's always sound.
+  claim if has_sound_history(old state, id) { has_sound_history(state, id) }
+
+  // A later edition vouches for its own number, and not for any that it skips.
+  claim if succeeds and old state.titles.has(id) and has_sound_history(old state, id) {
+    every edition: Int {
+      is_published(state, id, edition)
+        == (is_published(old state, id, edition) or edition == title.edition)
+    }
+  }
+
+  if state.titles.get(id) is some(current) {
+    if not current.may_become(title) {
       fail error.conflict(
         "edition {current.edition} is published, so another file needs a higher number",
         code: "edition_published",
       )
     }
 
-    state.titles.put(id, title)
-    http.json_of(200, view(id, title))
-  })
+    if title.edition > current.edition {
+      var history = state.histories.get(id) else History { first: current.edition }
+      history.later.add(title.edition)
+      state.histories.put(id, history)
+    }
+  }
+
+  state.titles.put(id, title)
 }
