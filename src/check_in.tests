@@ -43,6 +43,26 @@ test "an old edition is removed only on the trip after its replacement is confir
   })
 }
 
+test "a removal is held back while the newest inventory shows its replacement broken" {
+  with_schools(() => {
+    (fast, slow) = (send("red", [("tsengel", 1)]), send("blue", [("tsengel", 2)]))
+    wait(day * 9)
+    items: List<(Str, Int, Bool)> = [("math", 1, true), ("math", 2, true)]
+    _ = check_in(fast, [visit("tsengel", Clock.now() - day * 8, items)])
+    next = send("red", [("tsengel", 5)])
+    removal = `[{"title":"math","edition":1,"replaced_by":2}]`
+    expect instructions(next, "tsengel").json_at("remove") == removal
+
+    broken: List<(Str, Int, Bool)> =
+      each([("math", 1, true), ("math", 2, false)], [("math", 1, true)])
+    _ = check_in(slow, [visit("tsengel", Clock.now() - day * 7, broken)])
+    expect instructions(next, "tsengel").json_at("remove") == "[]"
+
+    _ = check_in(slow, [visit("tsengel", Clock.now(), items)])
+    expect instructions(next, "tsengel").json_at("remove") == removal
+  })
+}
+
 test "a slow drive's older inventory doesn't replace a newer one" {
   with_schools(() => {
     (slow, fast) = (send("red", [("tsengel", 1)]), send("blue", [("tsengel", 2)]))
