@@ -133,7 +133,14 @@ const steps: List<Text> = [
   "Take an inventory last, and save it on the drive.",
 ]
 
-pub fn instructions(id: Str, trip: Trip, school: Str, stop: Stop) -> Instructions {
+pub fn instructions(state: State, id: Str, trip: Trip, school: Str, stop: Stop) -> Instructions {
+  // However long ago the drive was packed, no school is told to remove an edition unless its newest
+  // inventory has the replacement complete.
+  claim every told in result.remove {
+    state.inventories.row(school) is some(seen)
+      and seen.editions.get((told.title, told.replaced_by)) == true
+  }
+
   // The school is told just what was stored for its stop, which is what the rules are about.
   claim result.install.size == stop.install.size
   claim every title, _ in stop.install {

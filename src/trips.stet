@@ -40,7 +40,8 @@ fn show(_: CourierOrLibrarian, request: Request, id: Str) -> TripView {
 fn instructions(_: CourierOrLibrarian, request: Request, id: Str, school: Id) -> Instructions {
   database.read(request, state => {
     trip = error.found(state.trips.get(id))
-    trip_views.instructions(id, trip, school, error.found(state.stops.get((school, id))))
+    stop = error.found(state.stops.get((school, id)))
+    trip_views.instructions(state, id, trip, school, stop)
   })
 }
 
