@@ -39,8 +39,10 @@
 - Removal takes a second trip: the drive that brings an edition never removes the one before. Old
   editions are removed even if the title is no longer assigned. Every drive that stops there repeats
   a removal until an inventory shows it done.
-- A stop's instructions don't change once the drive is packed. So they tell the school to check that
-  a replacement is still complete before it removes an edition.
+- A stop's instructions are set when the drive is packed, except that a removal is left out while
+  the school's newest inventory doesn't have its replacement complete. The trip's `removals` still
+  counts it. Those already on a drive can't be recalled, so they tell the school to check that a
+  replacement is still complete before it removes an edition.
 - If a title is on a drive anyway, every stop that wants it and hasn't confirmed it installs it.
 - A drive is packed for the needs as they are when its trip is saved, including any request that was
   made while it was being packed.

@@ -109,8 +109,7 @@ These hold for any change to the stored data, including one by a route that's ad
   and its capacity don't change until it has checked in, and that trip never goes out again.
 - A school's stored inventory is only ever replaced by one with a later time (3).
 - A stop is stored with a removal only if, when the drive is packed, that school's stored inventory
-  has a later edition of the title complete (4). If that copy breaks afterward, only the stop's own
-  check protects the old one.
+  has a later edition of the title complete (4).
 - A title's edition never goes back, and never comes to mean another file.
 - No title, collection, school, drive or trip is deleted.
 
@@ -149,8 +148,10 @@ editions that has a complete successor, and nothing that doesn't. None of them i
 for another.
 
 **Replies** (`trip_views`, `tracking.need_view`). A trip's `contents` are its stored load, and a
-stop's `install` and `remove` are its stored ones. A title is shown with its need's status and
-urgency.
+stop's `install` is its stored one. Its `remove` has just those stored removals whose replacement is
+complete in the school's newest inventory (4). That can be weeks old, so if the copy has broken
+since, only the stop's own check protects the old edition. A title is shown with its need's status
+and urgency.
 
 **Access** (`access.school_to_read`, `access.requester_name`). These admit a teacher to their own
 school alone, and the first's refusal doesn't depend on what's stored about another school.

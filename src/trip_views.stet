@@ -1,6 +1,7 @@
 // What clients are shown of a trip.
 import json { Json }
 import ./delivery { Stop, Visit }
+import ./inventory { Removal }
 import ./packing { Candidate }
 import ./state { State, Trip }
 
@@ -117,6 +118,15 @@ pub fn whole(state: State, id: Str, trip: Trip) -> TripView {
 
 pub data RemovalView is Json { title: Text, edition: Int, replaced_by: Int }
 
+spec fn RemovalView.is_of(self, stored: Removal) -> Bool {
+  @title == stored.title and @edition == stored.edition and @replaced_by == stored.replaced_by
+}
+
+// Whether the school's newest inventory has this edition complete.
+spec fn holds(state: State, school: Str, title: Text, edition: Int) -> Bool {
+  state.inventories.row(school) is some(seen) and seen.editions.get((title, edition)) == true
+}
+
 pub data Instructions is Json {
   trip: Text,
   school: Text,
@@ -136,32 +146,33 @@ const steps: List<Text> = [
 pub fn instructions(state: State, id: Str, trip: Trip, school: Str, stop: Stop) -> Instructions {
   // However long ago the drive was packed, no school is told to remove an edition unless its newest
   // inventory has the replacement complete.
-  claim every told in result.remove {
-    state.inventories.row(school) is some(seen)
-      and seen.editions.get((told.title, told.replaced_by)) == true
-  }
+  claim every told in result.remove { holds(state, school, told.title, told.replaced_by) }
 
-  // The school is told just what was stored for its stop, which is what the rules are about.
+  // Otherwise it's told just what was stored for its stop, which is what the rules are about.
   claim result.install.size == stop.install.size
   claim every title, _ in stop.install {
     trip.load.contents.get(title) is some(packed)
       and any file in result.install { file.is_of(packed) }
   }
 
-  claim result.remove.size == stop.remove.size
-  claim every i, told in result.remove {
-    stored = stop.remove[i]
-    told.title == stored.title
-      and told.edition == stored.edition
-      and told.replaced_by == stored.replaced_by
+  claim every told in result.remove {
+    any stored in stop.remove { told.is_of(stored) }
   }
 
+  claim every stored in stop.remove {
+    if holds(state, school, stored.title, stored.replaced_by) {
+      any told in result.remove { told.is_of(stored) }
+    }
+  }
+
+  inventory = state.inventories.get(school)
+  safe = stop.remove.filter(it => inventory?.has_complete(it.title, it.replaced_by) == true)
   Instructions {
     trip: id,
     school,
     steps,
     install: stop.install.map((title, _) => file_view(trip.load.contents[title])),
-    remove: stop.remove.map(it => RemovalView {
+    remove: safe.map(it => RemovalView {
       title: it.title,
       edition: it.edition,
       replaced_by: it.replaced_by,
