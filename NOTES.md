@@ -3,11 +3,29 @@
 ## Open questions
 - **Can a school's clock be trusted?** Inventories are ordered by the time that the school's server
   wrote on them. One that's dated in the future is refused, since it would shut out every real one
-  after it. It can be sent again once that time has come. A clock that has fallen back can't be told
-  from a late inventory, so that school's inventories are ignored until its clock is set.
+  after it. But if it's sent once that time has come, it's accepted, and replaces any that was
+  really taken later, against rule 3. A clock that has fallen back can't be told from a late
+  inventory, so that school's inventories are ignored until its clock is set. If schools numbered
+  their inventories, the order wouldn't depend on a clock.
+- **Is an edition's number enough to know a file?** Inventories have no checksums. So a draft that's
+  numbered 3 counts as edition 3 once that's published, and frees edition 2 for removal.
+  Inventories could carry each file's sha256.
+- **Is every courier trusted for every school?** Any courier can check in any trip, with an
+  inventory for any school, and so confirm its titles. Trips could be tied to a courier.
+- **How much may a teacher call urgent?** There's no limit, so one teacher can fill a drive ahead of
+  titles that every other stop needs, even after their key is revoked. A librarian has to withdraw
+  those requests a title at a time. There could be a quota, or a librarian's approval.
+- **Should a title move up the longer it waits?** It doesn't. So a small title that fails to install
+  on every trip keeps its place, and a larger one that doesn't fit beside it is never sent.
 - **When is a delivery overdue?** The spec gives no time. It's 30 days after the route's last stop,
-  since no inventory can come back before the drive does.
+  since no inventory can come back before the drive does. A visit that's reported without an
+  inventory is dated at its check-in, so a title that was overdue may be probably delivered again
+  until then.
 - **Does a school's disk ever fill?** The spec limits only the drive, so this assumes that it doesn't.
+- **Does a drive need spare room?** Titles may fill its whole capacity, so the librarian has to
+  allow for the instructions, the inventories and the file system when they set it.
+- **Must past trips be kept for good?** They are, in memory. A trip with 5,000 titles for each of 30
+  stops takes about 17 MB, and after 150 of those, packing takes a second instead of a tenth.
 
 ## Rules that must always hold
 1. A drive is never given more than it can hold.
@@ -25,12 +43,14 @@
   wants those titles.
 - Taking back an assignment or a request stops a title being sent. It never has a school delete it.
 - An urgent request stops being urgent once the school has the edition that was current when it was
-  made, or a later one. An urgent assignment stays urgent until a librarian changes it.
+  made, or a later one, and is urgent again if the school loses it. An urgent assignment stays
+  urgent until a librarian changes it.
 - Of two inventories with the same time, to the millisecond, the first to arrive stays.
 - An inventory is the school's whole list, so a title that it omits is missing. An item that the
   catalog doesn't have, or whose edition isn't published yet or was skipped, is ignored: it's never
   removed and replaces nothing. An edition that's listed as both complete and incomplete is
   incomplete.
+- An item that was ignored doesn't count once the catalog has it, until a newer inventory lists it.
 - Every edition before the one that a title entered the catalog with counts as published, since
   schools already hold those. So does a number that was skipped under a build that kept no history.
 - An inventory from a school that's off the route counts like any other.

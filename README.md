@@ -107,19 +107,24 @@ calls that don't panic.
 These hold for any change to the stored data, including one by a route that's added later.
 - A drive that's out can hold what its trip carries, and no title is on it twice (1, 2). Its load
   and its capacity don't change until it has checked in, and that trip never goes out again.
-- A school's stored inventory is only ever replaced by one with a later time (3).
+- A school's stored inventory is only ever replaced by one with a later time (3). That's by the
+  school's own clock.
 - A stop is stored with a removal only if, when the drive is packed, that school's stored inventory
   has a later edition of the title complete (4).
 - A title's edition never goes back, and never comes to mean another file.
 - No title, collection, school, drive or trip is deleted.
 
 ### Proved of the functions that the routes call
+**Publishing** (`titles.save`, rule 4). A later edition makes its own number count as published, and
+none that it skips. This assumes that nothing else changes a title's edition or its history.
+
 **A check-in** (`check_in.record`, rules 3 to 6). package.stet lets no other module make an
 inventory.
 - It's accepted exactly when its trip and its schools are known.
 - A school's inventory stays as it was, or becomes one that was sent for that school, under that
   one's own time to the millisecond. It has just the published editions that were listed, and one is
-  complete exactly when every item for it says so.
+  complete exactly when every item for it says so. Editions from before a title entered the catalog
+  count as published.
 - An inventory from the future isn't stored. Any other leaves the stored one at least as new.
 - The trip ends, and each stop is made if a check-in has listed it, or else skipped. The time that a
   visit is given is proved of `Visit.reported` alone.
@@ -166,9 +171,10 @@ may be are checked at every change. So is the rule that a drive is out on one tr
   status. Generated runs compare loads, instructions and statuses with a plain model.
 - That a trip is planned again if the needs change while it's being packed.
 - That the smaller of two equally needed titles goes first.
-- Signing in, and which roles may use each route. A test in two worlds checks that no reply tells a
-  teacher whether another school exists, or what it has requested or holds. That's with no trip
-  packed in between, since what other schools need does affect what a drive brings.
+- Signing in, which roles may use each route, and who may withdraw a request. A test in two worlds
+  checks that no reply tells a teacher whether another school exists, or what it has requested or
+  holds. That's with no trip packed in between, since what other schools need does affect what a
+  drive brings.
 - Crashes, races and the largest inputs.
 - That every school ends up with the latest editions and never loses its working copy, in generated
-  journeys with failed installs and lost drives.
+  journeys with failed installs, lost drives and drafts that are never published.
