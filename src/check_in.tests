@@ -188,3 +188,66 @@ test "a check-in that names an unknown school saves nothing" {
     expect librarian().post("/trips/x/check-in", `{"visits":[]}`).status() == 404
   })
 }
+
+const both_editions: List<(Str, Int, Bool)> = [("math", 1, true), ("math", 2, true)]
+
+// Gives the scene the red and blue trips to school "a", and a time that's two seconds ahead.
+fn with_fast_clock(scene: fn(Reply, Reply, Moment)) {
+  with_server(() => {
+    publish("math", 2, 50)
+    want("a", ["math"])
+    scenes.add_school("b")
+    for drive in ["red", "blue"] { add_drive(drive, 100) }
+    (red, blue) = (send("red", [("a", 0)]), send("blue", [("a", 0)]))
+    scene(red, blue, Moment.from_ms(Clock.now().ms()) + 2s)
+  })
+}
+
+fn result_of(trip: Reply, school: Str, taken_at: Moment, items: [(Str, Int, Bool)]) -> Text {
+  check_in(trip, [visit(school, taken_at, items)]).text_at("inventories.0.result")
+}
+
+test "a time that was refused stays refused for its school, on any trip and after a restart" {
+  with_fast_clock((red, blue, ahead) => {
+    expect result_of(red, "a", ahead, both_editions) == "dated_in_future"
+    wait(1s)
+    true_time = ahead - 1500ms
+    expect result_of(blue, "a", true_time, [("math", 1, true), ("math", 2, false)]) == "accepted"
+
+    wait(2s)
+    expect result_of(red, "a", ahead, both_editions) == "dated_in_future"
+    expect librarian().get("/schools/a/status").text_at("inventory_taken_at") == "{true_time}"
+    expect status_of("a", "math") == "overdue"
+    third = send("red", [("a", 0)])
+    expect titles_in(third, "contents") == ["math"]
+    expect instructions(third, "a").json_at("remove") == "[]"
+
+    kill()
+    start([])
+    expect result_of(third, "a", ahead + 400us, []) == "dated_in_future"
+
+    expect result_of(third, "b", ahead, both_editions) == "accepted"
+    expect result_of(third, "a", ahead + 1ms, both_editions) == "accepted"
+    expect status_of("a", "math") == "confirmed"
+    expect result_of(third, "a", ahead, both_editions) == "dated_in_future"
+  })
+}
+
+test "a time that was refused doesn't date a visit, even once it has passed" {
+  with_fast_clock((red, blue, ahead) => {
+    expect result_of(blue, "a", ahead, both_editions) == "dated_in_future"
+    wait(3s)
+    expect result_of(red, "a", ahead, both_editions) == "dated_in_future"
+    expect result_of(blue, "a", ahead + 500ms, [("math", 1, true)]) == "accepted"
+    expect status_of("a", "math") == "probably_delivered"
+  })
+}
+
+test "a check-in that's rejected as a whole refuses no time" {
+  with_fast_clock((red, _, ahead) => {
+    visits: List<Text> = [visit("a", ahead, both_editions), `{"school":"x"}`]
+    expect_refusal(try_to_check_in(red, visits), 400, "unknown_id")
+    wait(3s)
+    expect result_of(red, "a", ahead, both_editions) == "accepted"
+  })
+}
