@@ -1,6 +1,6 @@
 // Compares the real server with a plain model of README.md and NOTES.md, which shares none of its
 // code. This covers what the proofs leave out: the handlers that feed the proved functions.
-import server/scenarios { Reply, day, wait }
+import server/scenarios { Reply, day, kill, start, wait }
 import ./scenes { librarian, titles_in, with_server }
 
 with scenarios
@@ -29,7 +29,10 @@ table Days | count: Int {
 // Which editions of a book an inventory lists. `partial` is the old one and part of the current
 // one.
 type Holding = nothing | previous | partial | current | both
-type Report = skipped | no_inventory | inventory(Days, [Holding; 3]) | from_the_future
+
+// `refused_before` picks one of the times that have been refused, for either school.
+type Dating = ago(Days) | tomorrow | refused_before(u8)
+type Report = skipped | no_inventory | inventory(Dating, [Holding; 3])
 
 type Step =
   | revise(Book)
@@ -60,6 +63,7 @@ type Model {
   assignments: Map<(Place, Book), Interest> = Map(),
   requests: Map<(Place, Book), (Interest, Int)> = Map(),  // with the edition that was current
   listings: Map<Place, Listing> = Map(),
+  refusals: List<(Place, Moment)> = [],
   parcels: List<Parcel> = [],
   last_journeys: Map<Van, Journey> = Map(),
 }
@@ -180,9 +184,16 @@ fn Model.send(edit self, van: Van, route: [(Place, Int)]) {
   @last_journeys[van] = Journey { reply, packed_at: now, is_out: true }
 }
 
+fn Model.date(self, dating: Dating) -> Moment {
+  match dating {
+    :ago(age) => Clock.now() - day * age.count - 30m
+    :refused_before(n) if not @refusals.is_empty() => @refusals[Int(n) % @refusals.size].1
+    :tomorrow | :refused_before(_) => Clock.now() + day
+  }
+}
+
 fn Model.listing(self, report: Report) -> Listing? {
-  if report is :from_the_future { return Listing { taken_at: Clock.now() + day, items: [] } }
-  :inventory(age, holdings) = report else return none
+  :inventory(dating, holdings) = report else return none
   var items = List<(Book, Int, Bool)>()
   for book, edition in @editions {
     holding = holdings[Int(book)]
@@ -192,23 +203,33 @@ fn Model.listing(self, report: Report) -> Listing? {
     }
   }
 
-  Listing { taken_at: Clock.now() - day * age.count - 30m, items }
+  Listing { taken_at: @date(dating), items }
+}
+
+// Returns the answer that the inventory should get.
+fn Model.receive(edit self, place: Place, listing: Listing) -> Text {
+  if listing.taken_at > Clock.now() { @refusals.push((place, listing.taken_at)) }
+  if @refusals.has((place, listing.taken_at)) { return "dated_in_future" }
+  if @listings.get(place) is some(kept) and kept.taken_at >= listing.taken_at { return "not_newer" }
+  @listings[place] = listing
+  "accepted"
 }
 
 // Checks in the van's last trip, even if it has been checked in before.
 fn Model.check_in(edit self, van: Van, reports: [Report; 2]) {
   journey = @last_journeys.get(van) else return
   now = Clock.now()
-  var visits = List<Text>()
+  var visits = List<Text>(), results = List<Text>()
   for place in Place.all {
     var visited_at: Moment? = if reports[Int(place)] is :skipped { none } else { now }
     if @listing(reports[Int(place)]) is some(listing) {
       items =
         listing.items.map(((book, edition, is_complete)) => (book.name[..], edition, is_complete))
       visits.push(scenes.visit(place.name, listing.taken_at, items))
-      if journey.packed_at <= listing.taken_at <= now { visited_at = listing.taken_at }
-      if (@listings.get(place)?.taken_at else Moment.epoch()) < listing.taken_at <= now {
-        @listings[place] = listing
+      answer = @receive(place, listing)
+      results.push(answer)
+      if answer != "dated_in_future" and listing.taken_at >= journey.packed_at {
+        visited_at = listing.taken_at
       }
     } else if visited_at is not none {
       visits.push("\{\"school\":\"{place.name}\"}")
@@ -221,7 +242,9 @@ fn Model.check_in(edit self, van: Van, reports: [Report; 2]) {
     }
   }
 
-  _ = scenes.check_in(journey.reply, visits)
+  reply = scenes.check_in(journey.reply, visits)
+  expect reply.int_at("inventories.size") == results.size
+  for i, answer in results { expect reply.text_at("inventories.{i}.result") == answer }
   @last_journeys[van].is_out = false
 }
 
@@ -307,5 +330,33 @@ test "loads, instructions and statuses agree with a plain model" (
 
     model.take_step(:send(:red, :tsengel, :nine, true))
     for step in steps { model.take_step(step) }
+  })
+}
+
+data Round { van: Van, inventories: [(Dating, [Holding; 3]); 2], restarts: Bool, rest: Days }
+type Rounds = List<Round> where it.size <= 8
+
+// A refusal only matters to a later check-in, and the runs above have few of those.
+test "a run of check-ins with false and repeated dates agrees with the model" (rounds: Rounds) {
+  set_time_limit(120s)
+  with_server(() => {
+    var model = new_model()
+    for place in Place.all { model.take_step(:assign(place, :math, :urgent)) }
+    model.take_step(:send(:red, :tsengel, :nine, true))
+    model.take_step(:send(:blue, :ulaanhus, :zero, true))
+
+    for round in rounds {
+      [first, second] = round.inventories
+      reports: [Report; 2] = [:inventory(first.0, first.1), :inventory(second.0, second.1)]
+      model.take_step(:check_in(round.van, reports))
+      if round.restarts {
+        kill()
+        start([])
+      }
+
+      model.take_step(:pass(round.rest))
+    }
+
+    model.take_step(:send(:red, :tsengel, :two, true))
   })
 }
