@@ -1,12 +1,9 @@
 # Notes
 
 ## Open questions
-- **Can a school's clock be trusted?** Inventories are ordered by the time that the school's server
-  wrote on them. One that's dated in the future is refused, since it would shut out every real one
-  after it. But if it's sent once that time has come, it's accepted, and replaces any that was
-  really taken later, against rule 3. A clock that has fallen back can't be told from a late
-  inventory, so that school's inventories are ignored until its clock is set. If schools numbered
-  their inventories, the order wouldn't depend on a clock.
+- **What if it's this service's clock that's wrong?** While it's behind, a true inventory can seem
+  to be from the future, and its time is then refused for good like any other. Sending the true time
+  again won't help, so the courier has to add a millisecond, or wait for the next inventory.
 - **Is an edition's number enough to know a file?** Inventories have no checksums. So a draft that's
   numbered 3 counts as edition 3 once that's published, and frees edition 2 for removal.
   Inventories could carry each file's sha256.
@@ -36,6 +33,9 @@
 5. Nothing is called confirmed unless the school's newest inventory shows it complete.
 6. A title that never arrives is sent again. It doesn't stay "probably delivered" forever.
 7. An urgent title never loses its place on the drive to one that isn't urgent.
+8. An inventory whose date was once found to be in the future never becomes a school's inventory.
+9. An inventory whose time was never refused is accepted exactly when it isn't in the future and is
+   newer than the school's stored one.
 
 ## Other rules
 - Each person has their own request for a title. A teacher withdraws only theirs, and a librarian
@@ -45,6 +45,7 @@
 - An urgent request stops being urgent once the school has the edition that was current when it was
   made, or a later one, and is urgent again if the school loses it. An urgent assignment stays
   urgent until a librarian changes it.
+- The school's clock orders its inventories, so rule 3 holds as far as that clock is right.
 - Of two inventories with the same time, to the millisecond, the first to arrive stays.
 - An inventory is the school's whole list, so a title that it omits is missing. An item that the
   catalog doesn't have, or whose edition isn't published yet or was skipped, is ignored: it's never
@@ -54,8 +55,10 @@
 - Every edition before the one that a title entered the catalog with counts as published, since
   schools already hold those. So does a number that was skipped under a build that kept no history.
 - An inventory from a school that's off the route counts like any other.
-- If the inventory that a drive brings is from before it was packed, or from the future, the visit
-  counts as one without an inventory.
+- If the inventory that a drive brings is from before it was packed, or is answered
+  `dated_in_future`, the visit counts as one without an inventory.
+- A check-in that's rejected as a whole refuses no time. Nor does a refusal count if it was made by
+  a build that didn't remember them.
 - Removal takes a second trip: the drive that brings an edition never removes the one before. Old
   editions are removed even if the title is no longer assigned. Every drive that stops there repeats
   a removal until an inventory shows it done.

@@ -81,6 +81,12 @@ drive, check in with `{"visits": []}`. A trip can be checked in again, if its dr
 inventories don't fit in one request. Each inventory's `result` is `accepted`, `not_newer` or
 `dated_in_future`.
 
+Once an inventory has been answered `dated_in_future`, so is every inventory for that school with
+the same time, to the millisecond. That's for good, on any trip and whatever its items. The service
+can't tell a wrong clock otherwise. An inventory that's dated ahead, but first arrives after its
+date, is believed, and one from a clock that has fallen back may be answered `not_newer`. The remedy
+is to set the school's clock, and to send the items again with the true time.
+
 | Status | Meaning | Packed? |
 |-|-|-|
 | `waiting` | No drive has taken this edition to the school | yes |
@@ -118,14 +124,17 @@ These hold for any change to the stored data, including one by a route that's ad
 **Publishing** (`titles.save`, rule 4). A later edition makes its own number count as published, and
 none that it skips. This assumes that nothing else changes a title's edition or its history.
 
-**A check-in** (`check_in.record`, rules 3 to 6). package.stet lets no other module make an
-inventory.
+**A check-in** (`check_in.record`, rules 3 to 6, 8 and 9). package.stet lets no other module make
+an inventory.
 - It's accepted exactly when its trip and its schools are known.
 - A school's inventory stays as it was, or becomes one that was sent for that school, under that
   one's own time to the millisecond. It has just the published editions that were listed, and one is
   complete exactly when every item for it says so. Editions from before a title entered the catalog
   count as published.
-- An inventory from the future isn't stored. Any other leaves the stored one at least as new.
+- An inventory from the future isn't stored, and its time is refused for that school. No other time
+  is newly refused.
+- An inventory is judged `dated_in_future` exactly when it's from the future or its time has been
+  refused, and then it isn't stored. Any other leaves the stored one at least as new.
 - The trip ends, and each stop is made if a check-in has listed it, or else skipped. The time that a
   visit is given is proved of `Visit.reported` alone.
 
@@ -168,7 +177,9 @@ may be are checked at every change. So is the rule that a drive is out on one tr
 ### Only tested
 - That each handler gives those functions the right request, caller and time, and sends what they
   return. That includes saving assignments and requests, reading and writing JSON, and the counts by
-  status. Generated runs compare loads, instructions and statuses with a plain model.
+  status. Generated runs compare loads, instructions, inventories' results and statuses with a plain
+  model.
+- That a refused time doesn't date a visit.
 - That a trip is planned again if the needs change while it's being packed.
 - That the smaller of two equally needed titles goes first.
 - Signing in, which roles may use each route, and who may withdraw a request. A test in two worlds

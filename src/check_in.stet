@@ -57,6 +57,10 @@ spec fn is_copy_of(kept: Inventory, sent: InventoryInput, state: State) -> Bool 
   0ms <= sent.taken_at - kept.taken_at < 1ms and has_items(kept, sent.items, state)
 }
 
+spec fn is_refused(state: State, school: Text, time: Moment) -> Bool {
+  state.refused_times.row((school, time)) is not none
+}
+
 spec fn was_made(state: State, school: Text, trip: Str) -> Bool {
   state.visits.row((school, trip)) is some(:made(_))
 }
@@ -77,11 +81,32 @@ fn record(edit state: State, id: Str, visits: [VisitInput], now: Moment) -> Chec
         })
   }
 
-  // It ends up at least as new as each one that was sent, unless that's dated in the future.
+  // It ends up at least as new as each one that was sent, unless that's dated in the future or its
+  // time has been refused before.
   claim if succeeds {
     every visit in visits {
-      if visit.inventory is some(sent) and sent.taken_at <= now {
+      if visit.inventory is some(sent)
+          and sent.taken_at <= now
+          and not is_refused(old state, visit.school, sent.time()) {
         state.inventories.row(visit.school) is some(kept) and sent.taken_at - kept.taken_at < 1ms
+      }
+    }
+  }
+
+  // Each time that's in the future is refused from now on.
+  claim if succeeds {
+    every visit in visits {
+      if visit.inventory is some(sent) and sent.time() > now {
+        is_refused(state, visit.school, sent.time())
+      }
+    }
+  }
+
+  // No other time is newly refused, for that school or any other.
+  claim every key: (Text, Moment) {
+    if is_refused(state, key.0, key.1) and not is_refused(old state, key.0, key.1) {
+      key.1 > now and any visit in visits {
+        visit.school == key.0 and visit.inventory is some(sent) and sent.time() == key.1
       }
     }
   }
@@ -109,14 +134,17 @@ fn record(edit state: State, id: Str, visits: [VisitInput], now: Moment) -> Chec
     }
 
     if not state.schools.has(visit.school) { fail names.unknown("visits[{at}].school") }
+    var taken_at: Moment? = none
     if visit.inventory is some(sent) {
-      inventories.push(receive(edit state, visit.school, sent, now))
+      answer = receive(edit state, visit.school, sent, now)
+      if answer.result is not :dated_in_future { taken_at = sent.time() }
+      inventories.push(answer)
     }
 
     // A school that's off the route has no stop, and only its inventory matters.
     if trip.schools.has(visit.school) {
       known = state.visit(visit.school, id)
-      made = known.reported(visit.inventory?.time(), trip.packed_at, now)
+      made = known.reported(taken_at, trip.packed_at, now)
       state.visits.put((visit.school, id), made)
     }
   }
@@ -125,19 +153,35 @@ fn record(edit state: State, id: Str, visits: [VisitInput], now: Moment) -> Chec
   CheckInView { inventories, skipped }
 }
 
-// Stores the inventory if it's the school's newest.
+// Stores the inventory if it's the school's newest, or remembers its time if that's in the future.
 fn receive(edit state: State, school: Str, sent: InventoryInput, now: Moment) -> InventoryResult {
+  // A time that gets this answer is remembered, and gets it again whatever the clock says.
+  claim (result.result is :dated_in_future)
+    == (sent.time() > now or is_refused(old state, school, sent.time()))
+  claim every key: (Text, Moment) {
+    is_refused(state, key.0, key.1)
+      == (is_refused(old state, key.0, key.1)
+        or (key.0 == school and key.1 == sent.time() and key.1 > now))
+  }
+
   claim if result.result is :accepted {
     state.inventories.row(school) is some(kept)
       and is_copy_of(kept, sent, state)
       and kept.taken_at <= now
   } else {
-    identical(state, old state)
+    identical(state, State { ..old state, refused_times: state.refused_times })
   }
 
   (taken, unknown_items) = read_inventory(sent, state)
-  verdict = inventory.judge(taken.taken_at, state.inventories.get(school)?.taken_at, now)
-  if verdict is :accepted { state.inventories.put(school, taken) }
+  stored_at = state.inventories.get(school)?.taken_at
+  was_refused = state.refused_times.has((school, taken.taken_at))
+  verdict = inventory.judge(taken.taken_at, stored_at, was_refused, now)
+  match verdict {
+    :accepted => state.inventories.put(school, taken)
+    :not_newer => {}
+    :dated_in_future => state.refused_times.put((school, taken.taken_at), ())
+  }
+
   InventoryResult { school, result: verdict, unknown_items }
 }
 

@@ -43,15 +43,14 @@ pub fn Inventory.latest_complete(self) -> Map<Text, Int> {
 pub type Verdict = accepted | not_newer | dated_in_future
 
 // Says whether an inventory takes the place of the stored one. One from the future doesn't, since
-// it would shut out every real one until that date. Of two with the same time, the first stays.
-pub fn judge(taken_at: Moment, stored_at: Moment?, now: Moment) -> Verdict {
+// it would shut out every real one until that date. Nor does one whose time `was_refused` before,
+// since that's no truer for having passed. Of two with the same time, the first stays.
+pub fn judge(taken_at: Moment, stored_at: Moment?, was_refused: Bool, now: Moment) -> Verdict {
   claim if result is :accepted and stored_at is some(stored) { taken_at > stored }
-  claim if result is :accepted { taken_at <= now }
-  claim if taken_at <= now and not (stored_at is some(stored) and stored >= taken_at) {
-    result is :accepted
-  }
+  claim (result is :dated_in_future) == (was_refused or taken_at > now)
+  claim if result is :not_newer { stored_at is some(stored) and stored >= taken_at }
 
-  if taken_at > now { return :dated_in_future }
+  if was_refused or taken_at > now { return :dated_in_future }
   if stored_at is some(stored) and taken_at <= stored { :not_newer } else { :accepted }
 }
 

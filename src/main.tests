@@ -43,19 +43,21 @@ test "whatever fails, and in whatever order two drives check in, the newer inven
     add_drive("blue", 100)
     trips = [send("red", [("tsengel", 1)]), send("blue", [("tsengel", 2)])]
     wait(day * 2)
-    visits = [
-      visit("tsengel", Clock.now() - day, []),
-      visit("tsengel", Clock.now(), [("math", 1, true)]),
-    ]
+    times = [Clock.now() - day, Clock.now()]
+    items: [List<(Str, Int, Bool)>; 2] = [[], [("math", 1, true)]]
+    visits = List.filled_by(2, i => visit("tsengel", times[i], items[i]))
     replies = simulate(() => tasks.map_index(2, i => scenes.try_to_check_in(trips[i], [visits[i]])))
 
-    // A courier tries again if they got no answer, or if the server's clock was set back to before
-    // their inventory, which it can't tell from a school's clock that's ahead.
+    // A courier tries again if they got no answer. If the server's clock was set back to before
+    // their inventory, which it can't tell from a school's clock that's ahead, that time is refused
+    // for good, and they have to send the items under the next one.
     wait(day)
     for i in reverse 0..2 {
-      is_settled = replies[i].end is :status(200)
-        and replies[i].text_at("inventories.0.result") != "dated_in_future"
-      if not is_settled { _ = scenes.check_in(trips[i], [visits[i]]) }
+      is_answered = replies[i].end is :status(200)
+      reply = if is_answered { replies[i] } else { scenes.check_in(trips[i], [visits[i]]) }
+      if reply.text_at("inventories.0.result") == "dated_in_future" {
+        _ = scenes.check_in(trips[i], [visit("tsengel", times[i] + 1ms, items[i])])
+      }
     }
 
     expect status_of("tsengel", "math") == "confirmed"

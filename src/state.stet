@@ -65,6 +65,9 @@ pub type State {
   // The newest of each school.
   pub inventories: store.Table<Text, Inventory> = store.Table(),
 
+  // By school and time, each that an inventory was refused for because it was in the future.
+  pub refused_times: store.Table<(Text, Moment), ()> = store.Table(),
+
   // Both by school and trip. They're apart so that a check-in doesn't rewrite the instructions.
   pub stops: store.Table<(Text, Text), Stop> = store.Table(),
   pub visits: store.Table<(Text, Text), Visit> = store.Table(),
@@ -146,6 +149,7 @@ pub State is saved_state.Stored {
       histories: _,
       requests,
       inventories,
+      refused_times: _,
       stops,
       visits: _,
       needs_revision: _,
