@@ -115,6 +115,8 @@ These hold for any change to the stored data, including one by a route that's ad
   and its capacity don't change until it has checked in, and that trip never goes out again.
 - A school's stored inventory is only ever replaced by one with a later time (3). That's by the
   school's own clock.
+- A time that has been refused for a school stays refused, and no inventory with that time ever
+  becomes the school's (8).
 - A stop is stored with a removal only if, when the drive is packed, that school's stored inventory
   has a later edition of the title complete (4).
 - A title's edition never goes back, and never comes to mean another file.

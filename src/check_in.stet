@@ -23,6 +23,15 @@ data InventoryInput is Json { taken_at: Moment, items: Items }
 // A change's time is in whole milliseconds, so a finer one could seem to be in its future.
 fn InventoryInput.time(self) -> Moment { Moment.from_ms(@taken_at.ms()) }
 
+// The claims about refused times call `time` too, so they wouldn't notice a mistake in it.
+pub proof fn times_match_by_the_millisecond() {
+  claim every a: InventoryInput {
+    every b: InventoryInput {
+      (a.time() == b.time()) == (a.taken_at.ms() == b.taken_at.ms())
+    }
+  }
+}
+
 data VisitInput is Json { school: Id, inventory: InventoryInput? }
 type Visits = List<VisitInput> where it.size <= 100, "must have at most 100 visits"
 data CheckInInput is Json { visits: Visits }
@@ -102,9 +111,11 @@ fn record(edit state: State, id: Str, visits: [VisitInput], now: Moment) -> Chec
     }
   }
 
-  // No other time is newly refused, for that school or any other.
+  // No refusal is forgotten, and no other time is newly refused, for that school or any other.
   claim every key: (Text, Moment) {
-    if is_refused(state, key.0, key.1) and not is_refused(old state, key.0, key.1) {
+    if is_refused(old state, key.0, key.1) {
+      is_refused(state, key.0, key.1)
+    } else if is_refused(state, key.0, key.1) {
       key.1 > now and any visit in visits {
         visit.school == key.0 and visit.inventory is some(sent) and sent.time() == key.1
       }

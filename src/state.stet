@@ -149,7 +149,7 @@ pub State is saved_state.Stored {
       histories: _,
       requests,
       inventories,
-      refused_times: _,
+      refused_times,
       stops,
       visits: _,
       needs_revision: _,
@@ -170,6 +170,21 @@ pub State is saved_state.Stored {
 
     kept_newest = tx.keeps_rule("only a newer inventory replaces a school's inventory", only_newer)
     proved require kept_newest
+
+    refusals_stay =
+      refused_times.all_changes(before.refused_times, (_, _, later) => later is not none)
+
+    kept_refusals = tx.keeps_rule("a time that was refused stays refused", refusals_stay)
+    proved require kept_refusals
+
+    // A stored inventory's own time can be refused later, if the server's clock is set back.
+    no_refused_time = inventories.all_changes(before.inventories, (school, earlier, later) => {
+      inventory = later else return true
+      earlier == later or not refused_times.has((school, inventory.taken_at))
+    })
+
+    kept_out = tx.keeps_rule("no inventory is stored under a refused time", no_refused_time)
+    proved require kept_out
 
     // A Load is never over the capacity that it was packed for, so that has to be its drive's.
     load_fits = trips.all_changes(before.trips, (_, earlier, later) => {

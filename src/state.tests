@@ -13,6 +13,7 @@ fn sample() -> State {
   state.collections.put("grade-5", Collection { name: "Grade 5", titles: ["math"] })
   state.schools.put("tsengel", School { name: "Tsengel" })
   state.inventories.put("tsengel", inventory_at(10h))
+  refuse(edit state, "tsengel", 20h)
   state.drives.put("red", Drive { capacity: 100 })
   state.drives.put("blue", Drive { capacity: 200 })
 
@@ -29,6 +30,10 @@ fn inventory_at(time: Duration) -> Inventory {
   inventory.add("math", 2, true)
   inventory.add("math", 3, false)
   inventory
+}
+
+fn refuse(edit state: State, school: Text, time: Duration) {
+  state.refused_times.put((school, Moment.epoch() + time), ())
 }
 
 fn trip(drive: Str, capacity: Int) -> Trip {
@@ -68,6 +73,21 @@ test "only a newer inventory replaces a school's inventory" {
   expect not is_allowed(state => state.inventories.put("tsengel", inventory_at(9h)))
   expect not is_allowed(state => state.inventories.put("tsengel", Inventory(Moment.epoch() + 10h)))
   expect not is_allowed(state => state.inventories.remove("tsengel"))
+}
+
+test "a time that was refused stays refused" {
+  expect is_allowed(state => refuse(edit state, "tsengel", each(10h, 20h, 21h)))
+  expect not is_allowed(state => state.refused_times.remove(("tsengel", Moment.epoch() + 20h)))
+}
+
+test "no inventory is stored under a refused time" {
+  expect is_allowed(state => state.inventories.put("tsengel", inventory_at(20h + each(-1ms, 1ms))))
+  expect is_allowed(state => state.inventories.put("ulaanhus", inventory_at(20h)))
+  expect not is_allowed(state => state.inventories.put("tsengel", inventory_at(20h)))
+  expect not is_allowed(state => {
+    refuse(edit state, "ulaanhus", 5h)
+    state.inventories.put("ulaanhus", inventory_at(5h))
+  })
 }
 
 test "a load is packed for its own drive, and never changes" {
