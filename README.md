@@ -85,7 +85,8 @@ Once an inventory has been answered `dated_in_future`, so is every inventory for
 the same time, to the millisecond. That's for good, on any trip and whatever its items. The service
 can't tell a wrong clock otherwise. An inventory that's dated ahead, but first arrives after its
 date, is believed, and one from a clock that has fallen back may be answered `not_newer`. The remedy
-is to set the school's clock, and to send the items again with the true time.
+is to set the school's clock, and to send the items again with the true time. Every stop's `steps`
+ask for the clock to be checked, just before the inventory is taken.
 
 | Status | Meaning | Packed? |
 |-|-|-|

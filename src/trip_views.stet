@@ -140,6 +140,7 @@ pub data Instructions is Json {
 const steps: List<Text> = [
   "Install each file in `install` that isn't complete here, and check it against its sha256.",
   "Delete each edition in `remove`, but only if its `replaced_by` edition is still complete here.",
+  "Check this server's date and time, and correct them if they're wrong.",
   "Take an inventory last, and save it on the drive.",
 ]
 

@@ -33,6 +33,20 @@ test "a drive takes the urgent title and then the shared one, once, and says wha
   })
 }
 
+test "a stop installs, deletes, checks its clock and then takes an inventory" {
+  with_server(() => {
+    want("tsengel", [])
+    add_drive("red", 100)
+    told = librarian().get("/trips/{send("red", [("tsengel", 2)]).text_at("id")}/stops/tsengel")
+    expect told.int_at("steps.size") == 4
+    expect told.text_at("steps.0").starts_with("Install ")
+    expect told.text_at("steps.1").starts_with("Delete ")
+    expect told.text_at("steps.2")
+      == "Check this server's date and time, and correct them if they're wrong."
+    expect told.text_at("steps.3").starts_with("Take an inventory ")
+  })
+}
+
 test "if a drive is never heard of again, its title is sent again when it's overdue" {
   with_server(() => {
     publish("math", 1, 50)
