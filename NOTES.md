@@ -4,25 +4,6 @@
 - **What if it's this service's clock that's wrong?** While it's behind, a true inventory can seem
   to be from the future, and its time is then refused for good like any other. Sending the true time
   again won't help, so the courier has to add a millisecond, or wait for the next inventory.
-- **Is an edition's number enough to know a file?** Inventories have no checksums. So a draft that's
-  numbered 3 counts as edition 3 once that's published, and frees edition 2 for removal.
-  Inventories could carry each file's sha256.
-- **Is every courier trusted for every school?** Any courier can check in any trip, with an
-  inventory for any school, and so confirm its titles. Trips could be tied to a courier.
-- **How much may a teacher call urgent?** There's no limit, so one teacher can fill a drive ahead of
-  titles that every other stop needs, even after their key is revoked. A librarian has to withdraw
-  those requests a title at a time. There could be a quota, or a librarian's approval.
-- **Should a title move up the longer it waits?** It doesn't. So a small title that fails to install
-  on every trip keeps its place, and a larger one that doesn't fit beside it is never sent.
-- **When is a delivery overdue?** The spec gives no time. It's 30 days after the route's last stop,
-  since no inventory can come back before the drive does. A visit that's reported without an
-  inventory is dated at its check-in, so a title that was overdue may be probably delivered again
-  until then.
-- **Does a school's disk ever fill?** The spec limits only the drive, so this assumes that it doesn't.
-- **Does a drive need spare room?** Titles may fill its whole capacity, so the librarian has to
-  allow for the instructions, the inventories and the file system when they set it.
-- **Must past trips be kept for good?** They are, in memory. A trip with 5,000 titles for each of 30
-  stops takes about 17 MB, and after 150 of those, packing takes a second instead of a tenth.
 
 ## Rules that must always hold
 1. A drive is never given more than it can hold.
@@ -41,6 +22,7 @@
 - Each person has their own request for a title. A teacher withdraws only theirs, and a librarian
   withdraws everyone's. Revoking a teacher's key leaves their requests, since the school still
   wants those titles.
+- There's no quota on urgent requests. A librarian withdraws those that aren't warranted.
 - Taking back an assignment or a request stops a title being sent. It never has a school delete it.
 - An urgent request stops being urgent once the school has the edition that was current when it was
   made, or a later one, and is urgent again if the school loses it. An urgent assignment stays
@@ -51,10 +33,15 @@
   catalog doesn't have, or whose edition isn't published yet or was skipped, is ignored: it's never
   removed and replaces nothing. An edition that's listed as both complete and incomplete is
   incomplete.
+- An edition's number is enough to know a file. By `complete`, a school vouches that the file is the
+  one that we published.
 - An item that was ignored doesn't count once the catalog has it, until a newer inventory lists it.
 - Every edition before the one that a title entered the catalog with counts as published, since
   schools already hold those. So does a number that was skipped under a build that kept no history.
+- Every courier is trusted for every school.
 - An inventory from a school that's off the route counts like any other.
+- With no word, a delivery is overdue 30 days after the route's last stop. A visit without an
+  inventory is dated at its check-in, so until then it can make an overdue title probably delivered.
 - If the inventory that a drive brings is from before it was packed, or is answered
   `dated_in_future`, the visit counts as one without an inventory.
 - A check-in that's rejected as a whole refuses no time. Nor does a refusal count if it was made by
@@ -69,7 +56,11 @@
 - If a title is on a drive anyway, every stop that wants it and hasn't confirmed it installs it.
 - A drive is packed for the needs as they are when its trip is saved, including any request that was
   made while it was being packed.
+- Waiting doesn't move a title up in the order of packing.
+- A school's disk isn't taken into account.
+- Titles may fill a drive's whole capacity, so the librarian allows for spare room when setting it.
 - A title is never split between drives. One that's larger than the drive is listed as left out.
 - A drive with nothing to carry can still go, to remove old editions and collect inventories.
 - A drive that's out can't be packed again or given another capacity. A route has a school once.
-- Titles, collections, schools, drives and trips are never deleted.
+- Titles, collections, schools, drives and trips are never deleted. Past trips are kept for good, in
+  memory, where one with 5,000 titles for each of 30 stops takes about 17 MB.
