@@ -251,3 +251,20 @@ test "a check-in that's rejected as a whole refuses no time" {
     expect result_of(red, "a", ahead, both_editions) == "accepted"
   })
 }
+
+test "the earliest and the latest times are judged the same after a restart" {
+  with_fast_clock((red, _, _) => {
+    (earliest, latest) = ("-016298-09-08T13:14:56.576999Z", "+020237-04-25T10:45:03.423487Z")
+    visits = [earliest, latest].map(time => {
+      `{"school":"a","inventory":{"items":[],"taken_at":"` + time + `"}}`
+    })
+
+    for first_result in ["accepted", "not_newer"] {
+      reply = check_in(red, visits)
+      expect reply.text_at("inventories.0.result") == first_result
+      expect reply.text_at("inventories.1.result") == "dated_in_future"
+      kill()
+      start([])
+    }
+  })
+}
