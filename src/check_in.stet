@@ -95,7 +95,7 @@ fn record(edit state: State, id: Str, visits: [VisitInput], now: Moment) -> Chec
   claim if succeeds {
     every visit in visits {
       if visit.inventory is some(sent)
-          and sent.taken_at <= now
+          and sent.time() <= now
           and not is_refused(old state, visit.school, sent.time()) {
         state.inventories.row(visit.school) is some(kept) and sent.taken_at - kept.taken_at < 1ms
       }
