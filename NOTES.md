@@ -1,9 +1,10 @@
 # Notes
 
 ## Open questions
-- **What if it's this service's clock that's wrong?** While it's behind, a true inventory can seem
-  to be from the future, and its time is then refused for good like any other. Sending the true time
-  again won't help, so the courier has to add a millisecond, or wait for the next inventory.
+- **Should room be saved for an urgent title that can't go yet?** None is, so rule 11 holds within
+  one packing and not across several. If an urgent title is larger than the drive, or than the room,
+  ordinary titles may take the room that it will need. They're then promised or installed, and it
+  waits until someone frees more of the disk.
 
 ## Rules that must always hold
 1. A drive is never given more than it can hold.
@@ -12,11 +13,16 @@
 4. A school is never told to remove an edition until its own inventory shows a later edition
    completely installed, so it always keeps a copy that works.
 5. Nothing is called confirmed unless the school's newest inventory shows it complete.
-6. A title that never arrives is sent again. It doesn't stay "probably delivered" forever.
-7. An urgent title never loses its place on the drive to one that isn't urgent.
+6. A title that never arrives is sent again, once its school has room for it. It doesn't stay
+   "probably delivered" forever.
+7. An urgent title never loses its place on the drive to one that isn't urgent. It counts as urgent
+   only at the stops that chose it, and not where it has no space.
 8. An inventory whose date was once found to be in the future never becomes a school's inventory.
 9. An inventory whose time was never refused is accepted exactly when it isn't in the future and is
    newer than the school's stored one.
+10. Beyond what was already promised, a stop never installs more than its school's room at packing.
+11. An urgent title never loses room at a school to a non-urgent one that wasn't already promised.
+12. A school's reserve is spent only on urgent titles and new editions.
 
 ## Other rules
 - Each person has their own request for a title. A teacher withdraws only theirs, and a librarian
@@ -49,15 +55,26 @@
 - Removal takes a second trip: the drive that brings an edition never removes the one before. Old
   editions are removed even if the title is no longer assigned. Every drive that stops there repeats
   a removal until an inventory shows it done.
+- If this service's own clock is behind, a true inventory's time can be refused for good like any
+  other. Refused times have no quota.
 - A stop's instructions are set when the drive is packed, except that a removal is left out while
   the school's newest inventory doesn't have its replacement complete. The trip's `removals` still
   counts it. Those already on a drive can't be recalled, so they tell the school to check that a
   replacement is still complete before it removes an edition.
-- If a title is on a drive anyway, every stop that wants it and hasn't confirmed it installs it.
-- A drive is packed for the needs as they are when its trip is saved, including any request that was
-  made while it was being packed.
+- If a title is on a drive anyway, every stop that wants it and hasn't confirmed it installs it,
+  unless it has no space there.
+- A drive is packed for the needs, the disks and its own capacity as they are when its trip is
+  saved, including any request that was made while it was being packed.
 - Waiting doesn't move a title up in the order of packing.
-- A school's disk isn't taken into account.
+- A school whose stored inventory has no `free_bytes` has no limit, whatever its reserve. A
+  `free_bytes` or `reserve_bytes` of null is the same as one that's omitted.
+- If a stop was reported skipped and a later check-in says that it was made, its promises count
+  again, until the school has an inventory from that visit or later.
+- A promised edition takes its full size even if part of it is installed. An old edition isn't
+  removed to make room for its replacement, so a disk has to hold both for a while.
+- Room that's taken by a title that's then left off the drive isn't given to another on that trip.
+- A stop's `install` has its urgent titles first, and each part by id. Trips that were packed by a
+  build that didn't plan for disks keep their order, and make promises like any other.
 - Titles may fill a drive's whole capacity, so the librarian allows for spare room when setting it.
 - A title is never split between drives. One that's larger than the drive is listed as left out.
 - A drive with nothing to carry can still go, to remove old editions and collect inventories.
