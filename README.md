@@ -63,6 +63,7 @@ reaches only their own school.
 | `PUT`, `DELETE /schools/:school/requests/:title` | teacher | Requests a title: `{urgent?}` |
 | `GET /schools/:school/requests` | all | Lists the requests |
 | `GET /schools/:school/status` | all | Shows each title's status, or just `?status=overdue` |
+| `POST /schools/:school/inventory` | courier | Takes an inventory without a trip: `{taken_at, items}` |
 | `GET /status` | courier | Counts each school's titles by status |
 | `PUT /drives/:id` | | Adds a drive: `{capacity}`, in bytes |
 | `GET /drives`, `/drives/:id` | courier | Shows drives, and the trip that each is out on |

@@ -8,5 +8,5 @@ limits src/main.stet
   may edit ($DATA or data) including $MORE_DATA
   // A change that skipped the proof would be outside every rule that README.md calls proved.
   nobody may use saved_state.Tx.skip_proof
-  // What a school is said to hold only ever comes from a check-in.
+  // What a school is said to hold only ever comes from an inventory that was sent in.
   only src/check_in may use src/inventory.Inventory.new, src/inventory.Inventory.add

@@ -1,4 +1,5 @@
-// The route by which a returning drive reports its visits and hands over their inventories.
+// The routes by which a returning drive reports its visits and hands over their inventories, and by
+// which an inventory is sent without a trip.
 import error
 import json { Json }
 import server/http { Request, Response }
@@ -12,6 +13,7 @@ import ./titles { is_published }
 pub fn add_routes(edit router: http.Router<Text>) {
   router.with(http.Options { max_body: 16 << 20, cpu: 10s }, group => {
     group.write("POST /trips/:id/check-in", report)
+    group.write("POST /schools/:school/inventory", report_inventory)
   })
 }
 
@@ -43,6 +45,19 @@ data CheckInView is Json { inventories: List<InventoryResult>, skipped: List<Tex
 fn report(caller: CourierOrLibrarian, request: Request, id: Str, input: CheckInInput) -> Response {
   database.write(request, caller.caller, (state, tx) => {
     http.json_of(200, record(edit state, id, input.visits, tx.now))
+  })
+}
+
+// This reports no visit, since nothing says that a drive was there.
+fn report_inventory(
+  caller: CourierOrLibrarian,
+  request: Request,
+  school: Id,
+  input: InventoryInput,
+) -> Response {
+  database.write(request, caller.caller, (state, tx) => {
+    if not state.schools.has(school) { fail error.not_found() }
+    http.json_of(200, receive(edit state, school, input, tx.now))
   })
 }
 
@@ -173,6 +188,21 @@ fn receive(edit state: State, school: Str, sent: InventoryInput, now: Moment) ->
     is_refused(state, key.0, key.1)
       == (is_refused(old state, key.0, key.1)
         or (key.0 == school and key.1 == sent.time() and key.1 > now))
+  }
+
+  // Any other is accepted if it's newer than the stored one, and nothing else changes.
+  claim (result.result is :not_newer)
+    == (result.result is not :dated_in_future
+      and (old state).inventories.row(school) is some(was)
+      and was.taken_at >= sent.time())
+  claim identical(state, State {
+    ..old state,
+    inventories: state.inventories,
+    refused_times: state.refused_times,
+  })
+
+  claim every other: Text {
+    other == school or identical(state.inventories.row(other), (old state).inventories.row(other))
   }
 
   claim if result.result is :accepted {

@@ -1,7 +1,7 @@
 import server/scenarios { Reply, day, kill, start, wait }
 import ./scenes {
-  add_drive, check_in, expect_refusal, librarian, publish, send, status_of, titles_in,
-  try_to_check_in, visit, want, with_server,
+  add_drive, check_in, expect_refusal, librarian, publish, send, send_inventory, status_of,
+  titles_in, try_to_check_in, visit, want, with_server,
 }
 
 with scenarios
@@ -266,5 +266,47 @@ test "the earliest and the latest times are judged the same after a restart" {
       kill()
       start([])
     }
+  })
+}
+
+test "a courier or a librarian sends a known school's inventory without a trip" {
+  with_schools(() => {
+    body = `{"taken_at":"2027-01-01T00:00:00Z","items":[`
+      + `{"title":"math","edition":2,"complete":true},{"title":"x","edition":1,"complete":true}]}`
+    path = "/schools/tsengel/inventory"
+    expect scenes.teacher("oyuna", "tsengel").post(path, body).status() == 403
+    expect librarian().post("/schools/x/inventory", body).status() == 404
+    expect status_of("tsengel", "math") == "waiting"
+
+    reply = scenes.courier("bat").post(path, body)
+    expect reply.status() == 200
+    expect reply.body == `{"school":"tsengel","result":"accepted","unknown_items":1}`
+    expect status_of("tsengel", "math") == "confirmed"
+    expect librarian().post(path, body).text_at("result") == "not_newer"
+  })
+}
+
+test "an inventory without a trip reports no visit" {
+  with_schools(() => {
+    path = "/trips/{send("red", [("tsengel", 5)]).text_at("id")}"
+    before = librarian().get(path)
+    wait(day)
+    expect send_inventory("tsengel", Clock.now(), []) == "accepted"
+    expect librarian().get(path).body == before.body
+    expect status_of("tsengel", "math") == "in_transit"
+  })
+}
+
+test "a time that's refused by either route is refused by both" {
+  with_fast_clock((red, _, ahead) => {
+    expect send_inventory("a", ahead, both_editions) == "dated_in_future"
+    expect result_of(red, "a", ahead + 1ms, both_editions) == "dated_in_future"
+    wait(3s)
+    for time in [ahead, ahead + 1ms] {
+      expect send_inventory("a", time, both_editions) == "dated_in_future"
+      expect result_of(red, "a", time, both_editions) == "dated_in_future"
+    }
+
+    expect send_inventory("a", ahead + 2ms, both_editions) == "accepted"
   })
 }

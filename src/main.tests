@@ -87,12 +87,16 @@ fn set_up_school(name: Str) -> Customer {
       "GET /schools",
       "PUT /schools/:school",
       "/schools/:school/collections/*",
+      "/schools/:school/inventory",
       "/status",
       "/keys/*",
       "/drives/*",
       "/trips/*",
     ],
-    refused: [(bat, "POST PUT DELETE /* except /trips/:id/check-in"), (bat, "/keys/*")],
+    refused: [
+      (bat, "POST PUT DELETE /* except /trips/:id/check-in /schools/:school/inventory"),
+      (bat, "/keys/*"),
+    ],
   }
 }
 

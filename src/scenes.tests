@@ -110,11 +110,23 @@ pub fn status_of(school: Str, title: Str) -> Text {
 
 data ItemJson is json.Json { title: Text, edition: Int, complete: Bool }
 
-// A visit's JSON. Each item is a title, an edition and whether it's complete.
-pub fn visit(school: Str, taken_at: Moment, items: [(Str, Int, Bool)]) -> Text {
+data InventoryJson is json.Json { taken_at: Text, items: List<ItemJson> }
+
+// Each item is a title, an edition and whether it's complete.
+fn inventory_of(taken_at: Moment, items: [(Str, Int, Bool)]) -> InventoryJson {
   listed = items.map(((title, edition, complete)) => ItemJson { title, edition, complete })
-  inventory = json.object().put("taken_at", "{taken_at}").put("items", listed)
-  json.object().put("school", school).object("inventory", inventory).finish()
+  InventoryJson { taken_at: "{taken_at}", items: listed }
+}
+
+// A visit's JSON.
+pub fn visit(school: Str, taken_at: Moment, items: [(Str, Int, Bool)]) -> Text {
+  json.object().put("school", school).put("inventory", inventory_of(taken_at, items)).finish()
+}
+
+// Sends an inventory without a trip, and returns its result.
+pub fn send_inventory(school: Str, taken_at: Moment, items: [(Str, Int, Bool)]) -> Text {
+  body = json.encode(inventory_of(taken_at, items))
+  librarian().post("/schools/{school}/inventory", body).text_at("result")
 }
 
 pub fn try_to_check_in(trip: Reply, visits: List<Text>) -> Reply {
