@@ -56,9 +56,9 @@ reaches only their own school.
 | `PUT /titles/:id` | | Adds a title or a later edition: `{name, edition, bytes, sha256}` |
 | `PUT /collections/:id` | | Sets a collection: `{name, titles}` |
 | `GET /titles`, `/collections`, and each with `/:id` | all | Shows the catalog |
-| `PUT /schools/:school` | | Adds or renames a school: `{name}` |
+| `PUT /schools/:school` | | Adds or changes a school: `{name, reserve_bytes?}` |
 | `GET /schools` | courier | Lists the schools |
-| `GET /schools/:school` | all | Shows a school and its collections |
+| `GET /schools/:school` | all | Shows a school, its reserve and its collections |
 | `PUT`, `DELETE /schools/:school/collections/:collection` | | Assigns a collection: `{urgent?}` |
 | `PUT`, `DELETE /schools/:school/requests/:title` | teacher | Requests a title: `{urgent?}` |
 | `GET /schools/:school/requests` | all | Lists the requests |

@@ -8,6 +8,9 @@ pub type Edition = Int where 1 <= it <= 1_000_000_000
 // The size of a file or a drive, up to a petabyte. JavaScript can read any of these exactly.
 pub type ByteCount = Int where 1 <= it <= 1_000_000_000_000_000
 
+// An amount of a school's disk, which may be none of it.
+pub type DiskBytes = Int where 0 <= it <= 1_000_000_000_000_000
+
 pub type Checksum = Text
   where it.size == 64 and it.skip(0, hex_digits) == 64, "must be 64 lower-case hex digits"
 

@@ -1,4 +1,5 @@
 // Tests of the whole server: faults, access and generated requests.
+import json
 import tasks
 import server/access_test { Customer }
 import server/request_search
@@ -68,7 +69,8 @@ test "whatever fails, and in whatever order two drives check in, the newer inven
 fn set_up_school(name: Str) -> Customer {
   publish("math", 2, 50)
   add_collection("grade-5", ["math"])
-  scenes.add_school(name)
+  school = json.object().put("name", "School of {name}").put("reserve_bytes", 10).finish()
+  expect librarian().put("/schools/{name}", school).status() == 200
   scenes.assign(name, "grade-5")
   add_drive(name, 100)
   (own_teacher, bat) = (teacher(name, name), courier("courier"))

@@ -55,6 +55,11 @@ pub fn add_school(id: Str) {
   expect librarian().put("/schools/{id}", json.object().put("name", id).finish()).status() == 200
 }
 
+pub fn set_reserve(school: Str, bytes: Int) {
+  body = json.object().put("name", school).put("reserve_bytes", bytes).finish()
+  expect librarian().put("/schools/{school}", body).int_at("reserve_bytes") == bytes
+}
+
 fn urgency_json(is_urgent: Bool) -> Text { json.object().put("urgent", is_urgent).finish() }
 
 pub fn assign(school: Str, collection: Str, is_urgent: Bool = false) {

@@ -4,6 +4,7 @@ import json { Json }
 import server/http { Request, Response, SignedIn }
 import server/verbs { Verbs }
 import ./access { CourierOrLibrarian, Librarian }
+import ./catalog { DiskBytes }
 import ./names { Id, Name }
 import ./paging { Page, Wanted }
 import ./state { database, Assignment, School }
@@ -16,17 +17,23 @@ pub fn add_routes(edit router: http.Router<Text>) {
   router.write("DELETE /schools/:school/collections/:collection", unassign)
 }
 
-data SchoolInput is Json { name: Name }
+data SchoolInput is Json { name: Name, reserve_bytes: DiskBytes? }
 data AssignmentInput is Json { urgent: Bool = false }
 data AssignmentView is Json { collection: Text, urgent: Bool }
-data SchoolView is Json { id: Text, name: Text, collections: List<AssignmentView> }
+
+data SchoolView is Json {
+  id: Text,
+  name: Text,
+  reserve_bytes: Int,
+  collections: List<AssignmentView>,
+}
 
 fn view(id: Str, school: School) -> SchoolView {
   collections = school.assignments.map((collection, assignment) => {
     AssignmentView { collection, urgent: assignment.is_urgent }
   })
 
-  SchoolView { id, name: school.name, collections }
+  SchoolView { id, name: school.name, reserve_bytes: school.reserve_bytes, collections }
 }
 
 fn list(_: CourierOrLibrarian, request: Request, wanted: Wanted) -> Page<SchoolView> {
@@ -39,11 +46,12 @@ fn show(caller: SignedIn<Text>, request: Request, school: Id) -> SchoolView {
   database.read(request, state => view(school, access.school_to_read(state, caller, school)))
 }
 
-// Adds a school, or renames it.
+// Adds a school, or changes its name or its reserve.
 fn save(caller: Librarian, request: Request, school: Id, input: SchoolInput) -> Response {
   database.write(request, caller, (state, _) => {
     var row = state.schools.get(school) else School { name: input.name }
     row.name = input.name
+    if input.reserve_bytes is some(reserve_bytes) { row.reserve_bytes = reserve_bytes }
     state.schools.put(school, row)
     http.json_of(200, view(school, row))
   })

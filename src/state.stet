@@ -2,7 +2,7 @@
 import error
 import server/saved_state { Tx }
 import server/store
-import ./catalog { ByteCount, Collection, Edition, History, Title }
+import ./catalog { ByteCount, Collection, DiskBytes, Edition, History, Title }
 import ./delivery { Stop, Visit }
 import ./inventory { Inventory }
 import ./names { Name }
@@ -10,8 +10,13 @@ import ./packing { Candidate, Load }
 
 pub data Assignment { is_urgent: Bool }
 
-// `assignments` is by collection.
-pub data School { name: Name, assignments: Map<Text, Assignment> = Map() }
+// `assignments` is by collection. `reserve_bytes` of its disk is kept for urgent titles and new
+// editions.
+pub data School {
+  name: Name,
+  assignments: Map<Text, Assignment> = Map(),
+  reserve_bytes: DiskBytes = 0,
+}
 
 // `edition` is the one that was current when the request was made.
 pub data TitleRequest { edition: Edition, is_urgent: Bool, by_name: Text, at: Moment }
