@@ -5,6 +5,7 @@ import json { Json }
 import server/http { Request, Response }
 import server/verbs { Verbs }
 import ./access { CourierOrLibrarian }
+import ./catalog { DiskBytes }
 import ./inventory { Inventory, Verdict }
 import ./names { Id }
 import ./state { database, State, Trip }
@@ -20,7 +21,7 @@ pub fn add_routes(edit router: http.Router<Text>) {
 // A school may hold files of its own, so `title` needn't be one of our ids.
 data Item is Json { title: Text, edition: Int, complete: Bool }
 type Items = List<Item> where it.size <= 20_000, "must have at most 20,000 items"
-data InventoryInput is Json { taken_at: Moment, items: Items }
+data InventoryInput is Json { taken_at: Moment, items: Items, free_bytes: DiskBytes? }
 
 // A change's time is in whole milliseconds, so a finer one could seem to be in its future.
 fn InventoryInput.time(self) -> Moment { Moment.from_ms(@taken_at.ms()) }
@@ -78,7 +79,9 @@ spec fn has_items(kept: Inventory, items: [Item], state: State) -> Bool {
 
 // Whether `kept` is the inventory that was sent, under its own time to the millisecond.
 spec fn is_copy_of(kept: Inventory, sent: InventoryInput, state: State) -> Bool {
-  0ms <= sent.taken_at - kept.taken_at < 1ms and has_items(kept, sent.items, state)
+  0ms <= sent.taken_at - kept.taken_at < 1ms
+    and kept.free_bytes == sent.free_bytes
+    and has_items(kept, sent.items, state)
 }
 
 spec fn is_refused(state: State, school: Text, time: Moment) -> Bool {
@@ -231,7 +234,7 @@ fn receive(edit state: State, school: Str, sent: InventoryInput, now: Moment) ->
 fn read_inventory(sent: InventoryInput, state: State) -> (Inventory, Int) {
   claim is_copy_of(result.0, sent, state)
 
-  var taken = Inventory(sent.time()), unknown_items = 0
+  var taken = Inventory(sent.time(), sent.free_bytes), unknown_items = 0
   for item in sent.items {
     if is_in_catalog(item, state) {
       taken.add(item.title, item.edition, item.complete)

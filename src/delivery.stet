@@ -21,6 +21,15 @@ pub fn Visit.reported(self, taken_at: Moment?, packed_at: Moment, now: Moment) -
   :made(if self is :made(earlier) { min(earlier, visited) } else { visited })
 }
 
+// Whether an inventory from `seen_at` shows all that this visit will ever have put on the disk.
+pub fn Visit.is_accounted_for(self, seen_at: Moment) -> Bool {
+  match self {
+    :awaited => false
+    :skipped => true
+    :made(visited) => seen_at >= visited
+  }
+}
+
 // `install` is the edition of each title.
 pub data Stop {
   expected_at: Moment,

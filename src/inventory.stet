@@ -1,17 +1,21 @@
 // What a school's server held at one moment, and what follows from that.
 import server/store
+import ./catalog { DiskBytes }
 
 // `editions` is by title and edition, and says whether that edition is completely installed.
-// package.stet lets only a check-in make or add to one, so no other route can vouch for a school.
+// package.stet lets only check_in.stet make or add to one, so nothing else can vouch for a school.
 pub type Inventory {
   pub readonly taken_at: Moment,
   pub readonly editions: Map<(Text, Int), Bool> = Map(),
+  pub readonly free_bytes: DiskBytes? = none,
 }
 
 pub Inventory is store.Row
 pub Inventory is Equal
 
-pub fn Inventory.new(taken_at: Moment) -> Inventory { Inventory { taken_at } }
+pub fn Inventory.new(taken_at: Moment, free_bytes: DiskBytes? = none) -> Inventory {
+  Inventory { taken_at, free_bytes }
+}
 
 // If an edition is listed twice and the lines disagree, it counts as incomplete.
 pub fn Inventory.add(edit self, title: Str, edition: Int, is_complete: Bool) {

@@ -76,7 +76,7 @@ fn set_up_school(name: Str) -> Customer {
   (own_teacher, bat) = (teacher(name, name), courier("courier"))
   expect own_teacher.put("/schools/{name}/requests/math", `{"urgent":true}`).status() == 200
   items: List<(Str, Int, Bool)> = [("math", 1, true), ("math", 2, true)]
-  _ = scenes.check_in(send(name, [(name, 1)]), [visit(name, Clock.now(), items)])
+  _ = scenes.check_in(send(name, [(name, 1)]), [visit(name, Clock.now(), items, 60)])
   trip = send(name, [(name, 1)])
   expect librarian().get("/trips/{trip.text_at("id")}/stops/{name}").int_at("remove.size") == 1
 
@@ -122,7 +122,7 @@ test "a teacher can't tell whether another school exists, or what it has asked f
     _ = worlds.secretly(owner: librarian(), outsiders: [oyuna, anonymous()], () => match secret {
       :school => librarian().put("/schools/altai", `{"name":"Altai"}`)
       :request => librarian().put("/schools/ulaanhus/requests/math", `{"urgent":true}`)
-      :inventory => scenes.check_in(trip, [visit("ulaanhus", Clock.now(), [("math", 1, true)])])
+      :inventory => scenes.check_in(trip, [visit("ulaanhus", Clock.now(), [("math", 1, true)], 60)])
     })
   })
 }

@@ -1,6 +1,6 @@
 // Helpers for the tests that run the real server on a simulated network, disk and clock.
 import json
-import server/scenarios { Reply, TestClient, as_user }
+import server/scenarios { Reply, TestClient, as_user, wait }
 import ./main
 
 const librarian_token = "token-of-the-librarian-for-tests"
@@ -84,6 +84,20 @@ pub fn add_drive(id: Str, capacity: Int) {
   expect librarian().put("/drives/{id}", body).status() == 200
 }
 
+// Runs a scene with some titles and drives, and the schools "a" and "b", which want nothing yet.
+pub fn with_catalog(scene: fn()) {
+  with_server(() => {
+    for (title, bytes) in [("bio", 30), ("chem", 20), ("dict", 10), ("zoo", 50), ("huge", 150)] {
+      publish(title, 1, bytes)
+    }
+
+    for drive in ["red", "blue", "green"] { add_drive(drive, 100) }
+    add_drive("small", 30)
+    for school in ["a", "b"] { add_school(school) }
+    scene()
+  })
+}
+
 data StopJson is json.Json { school: Text, in_days: Int }
 
 // A route lists each school, and in how many days the drive gets there.
@@ -115,23 +129,53 @@ pub fn status_of(school: Str, title: Str) -> Text {
 
 data ItemJson is json.Json { title: Text, edition: Int, complete: Bool }
 
-data InventoryJson is json.Json { taken_at: Text, items: List<ItemJson> }
+data InventoryJson is json.Json { taken_at: Text, items: List<ItemJson>, free_bytes: Int? }
 
 // Each item is a title, an edition and whether it's complete.
-fn inventory_of(taken_at: Moment, items: [(Str, Int, Bool)]) -> InventoryJson {
+fn inventory_of(taken_at: Moment, items: [(Str, Int, Bool)], free_bytes: Int?) -> InventoryJson {
   listed = items.map(((title, edition, complete)) => ItemJson { title, edition, complete })
-  InventoryJson { taken_at: "{taken_at}", items: listed }
+  InventoryJson { taken_at: "{taken_at}", items: listed, free_bytes }
 }
 
 // A visit's JSON.
-pub fn visit(school: Str, taken_at: Moment, items: [(Str, Int, Bool)]) -> Text {
-  json.object().put("school", school).put("inventory", inventory_of(taken_at, items)).finish()
+pub fn visit(
+  school: Str,
+  taken_at: Moment,
+  items: [(Str, Int, Bool)],
+  free_bytes: Int? = none,
+) -> Text {
+  inventory = inventory_of(taken_at, items, free_bytes)
+  json.object().put("school", school).put("inventory", inventory).finish()
 }
 
 // Sends an inventory without a trip, and returns its result.
-pub fn send_inventory(school: Str, taken_at: Moment, items: [(Str, Int, Bool)]) -> Text {
-  body = json.encode(inventory_of(taken_at, items))
+pub fn send_inventory(
+  school: Str,
+  taken_at: Moment,
+  items: [(Str, Int, Bool)],
+  free_bytes: Int? = none,
+) -> Text {
+  body = json.encode(inventory_of(taken_at, items, free_bytes))
   librarian().post("/schools/{school}/inventory", body).text_at("result")
+}
+
+// Has a new inventory accepted, at a time that's apart from the steps before and after it.
+pub fn report(school: Str, free_bytes: Int?, items: [(Str, Int, Bool)] = []) {
+  wait(1s)
+  expect send_inventory(school, Clock.now(), items, free_bytes) == "accepted"
+  wait(1s)
+}
+
+data DiskJson is json.Json { school: Text, free_bytes: Int?, room_bytes: Int?, short_bytes: Int? }
+data OverviewJson is json.Json { items: List<DiskJson> }
+
+// Returns a school's free, room and short bytes, on which both status routes have to agree.
+pub fn disk_of(school: Str) -> (Int, Int, Int)? {
+  reply = librarian().get("/schools/{school}/status")
+  shown = json.decode<DiskJson>(reply.body)
+  expect json.decode<OverviewJson>(librarian().get("/status").body).items.has(shown)
+  if not reply.contains("_bytes") { return none }
+  (reply.int_at("free_bytes"), reply.int_at("room_bytes"), reply.int_at("short_bytes"))
 }
 
 pub fn try_to_check_in(trip: Reply, visits: List<Text>) -> Reply {

@@ -6,7 +6,8 @@ import ./access { CourierOrLibrarian }
 import ./names { Id }
 import ./needs { Need, Status }
 import ./paging { Page }
-import ./state { database, State }
+import ./space
+import ./state { database, School, State }
 
 pub fn add_routes(edit router: http.Router<Text>) {
   router.read("GET /status", overview)
@@ -31,10 +32,13 @@ data NeedView is Json {
   overdue_at: Moment?,
 }
 
-// The overview leaves out `titles`.
+// The overview leaves out `titles`, and a school with no limit has none of the sizes.
 data StatusView is Json {
   school: Text,
   inventory_taken_at: Moment?,
+  free_bytes: Int?,
+  room_bytes: Int?,
+  short_bytes: json.RawJson?,
   counts: Counts,
   titles: List<NeedView>? = none,
 }
@@ -54,7 +58,12 @@ fn need_view(need: Need) -> NeedView {
   }
 }
 
-fn summary(state: State, school: Str, all: [Need]) -> StatusView {
+// The library would put an i128 in quotes.
+fn json_number(number: i128) -> json.RawJson {
+  json.RawJson.read_json("{number}") else panic("an integer is valid JSON")
+}
+
+fn summary(state: State, id: Str, school: School, all: [Need]) -> StatusView {
   counts = Counts {
     waiting: all.count(need => need.status is :waiting),
     overdue: all.count(need => need.status is :overdue),
@@ -63,9 +72,13 @@ fn summary(state: State, school: Str, all: [Need]) -> StatusView {
     confirmed: all.count(need => need.status is :confirmed),
   }
 
+  disk = space.of_school(state, id, school)
   StatusView {
-    school,
-    inventory_taken_at: state.inventories.read(school, it => it.taken_at),
+    school: id,
+    inventory_taken_at: state.inventories.read(id, it => it.taken_at),
+    free_bytes: disk?.free_bytes,
+    room_bytes: disk?.room_bytes(),
+    short_bytes: disk.map(it => json_number(it.short_bytes(all))),
     counts,
   }
 }
@@ -78,7 +91,7 @@ fn overview(_: CourierOrLibrarian, request: Request, wanted: Wanted) -> Page<Sta
   now = Clock.now()
   database.read(request, state => {
     paging.reply(state.schools.all().page(wanted.from, wanted.limit, (id, school) => {
-      summary(state, id, needs.of_school(state, id, school, now))
+      summary(state, id, school, needs.of_school(state, id, school, now))
     }))
   })
 }
@@ -88,8 +101,9 @@ data Filter is http.Query { status: Status? }
 fn show(caller: SignedIn<Text>, request: Request, school: Id, filter: Filter) -> StatusView {
   now = Clock.now()
   database.read(request, state => {
-    all = needs.of_school(state, school, access.school_to_read(state, caller, school), now)
+    row = access.school_to_read(state, caller, school)
+    all = needs.of_school(state, school, row, now)
     shown = all.filter(need => filter.status is none or filter.status == need.status)
-    StatusView { ..summary(state, school, all), titles: shown.map(need_view) }
+    StatusView { ..summary(state, school, row, all), titles: shown.map(need_view) }
   })
 }

@@ -30,3 +30,12 @@ test "a school needs each assigned or requested title once, urgently if anyone s
     expect oyuna.get("/status").status() == 403
   })
 }
+
+test "a shortage that's too large for 64 bits is still sent as an exact number" {
+  petabyte = 1_000_000_000_000_000
+  var promised = space.Promises()
+  for edition in 1..=20_000 { promised[("math", edition)] = petabyte }
+  disk = space.Space { free_bytes: 1, reserve_bytes: 0, promised }
+  expect disk.room_bytes() == 0
+  expect json.encode(json_number(disk.short_bytes([]))) == "19999999999999999999"
+}

@@ -141,7 +141,7 @@ const steps: List<Text> = [
   "Install each file in `install` that isn't complete here, and check it against its sha256.",
   "Delete each edition in `remove`, but only if its `replaced_by` edition is still complete here.",
   "Check this server's date and time, and correct them if they're wrong.",
-  "Take an inventory last, and save it on the drive.",
+  "Take an inventory last, with the disk's free space, and save it on the drive.",
 ]
 
 pub fn instructions(state: State, id: Str, trip: Trip, school: Str, stop: Stop) -> Instructions {

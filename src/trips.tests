@@ -43,7 +43,8 @@ test "a stop installs, deletes, checks its clock and then takes an inventory" {
     expect told.text_at("steps.1").starts_with("Delete ")
     expect told.text_at("steps.2")
       == "Check this server's date and time, and correct them if they're wrong."
-    expect told.text_at("steps.3").starts_with("Take an inventory ")
+    expect told.text_at("steps.3")
+      == "Take an inventory last, with the disk's free space, and save it on the drive."
   })
 }
 

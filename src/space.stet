@@ -1,0 +1,109 @@
+// How much of a school's disk is free, and how much of that has been promised.
+import ./catalog { ByteCount, DiskBytes }
+import ./delivery { Stop }
+import ./inventory { Inventory }
+import ./needs { Need }
+import ./packing { Load }
+import ./state { School, State }
+
+// The size of each edition, by its title and number. Nothing limits how many there are, so their
+// total may not fit in an Int.
+pub type Promises = Map<(Text, Int), ByteCount>
+
+pub data Space { free_bytes: DiskBytes, reserve_bytes: DiskBytes, promised: Promises }
+
+// Whether this trip's stop installs the edition, which the school's inventory doesn't have
+// complete, and wasn't reported skipped, or made by the time of that inventory.
+spec fn promises(state: State, school: Str, trip: Text, key: (Text, Int)) -> Bool {
+  state.stops.row((school, trip)) is some(stop)
+    and stop.install.get(key.0) == key.1
+    and state.inventories.row(school) is some(seen)
+    and seen.editions.get(key) != true
+    and match state.visits.row((school, trip)) {
+      some(:skipped) => false
+      some(:made(visited)) => seen.taken_at < visited
+      some(:awaited) | none => true
+    }
+}
+
+// Whether these are just the promised editions, each at the size that a trip packed it with.
+spec fn are_promises_to(promised: Promises, state: State, school: Str) -> Bool {
+  (every trip: Text, key: (Text, Int) {
+    if promises(state, school, trip, key) { promised.has(key) }
+  })
+    and every key, bytes in promised {
+      any trip: Text {
+        promises(state, school, trip, key) and packed_as(state, trip, key.0, bytes)
+      }
+    }
+}
+
+spec fn packed_as(state: State, trip: Text, title: Text, bytes: Int) -> Bool {
+  state.trips.row(trip) is some(sent)
+    and sent.load.contents.get(title) is some(packed)
+    and packed.title.bytes == bytes
+}
+
+// Whether this is the school's space, or is none because the school has no limit.
+pub spec fn is_space_of(found: Space?, state: State, id: Str, school: School) -> Bool {
+  if found is some(space) {
+    state.inventories.row(id) is some(seen)
+      and seen.free_bytes == space.free_bytes
+      and space.reserve_bytes == school.reserve_bytes
+      and are_promises_to(space.promised, state, id)
+  } else {
+    not (state.inventories.row(id) is some(seen) and seen.free_bytes is not none)
+  }
+}
+
+// Returns none if the school has no limit.
+pub fn of_school(state: State, id: Str, school: School) -> Space? {
+  claim is_space_of(result, state, id, school)
+
+  free_bytes = try try state.inventories.read(id, it => it.free_bytes)
+  seen = try state.inventories.get(id)
+  Space { free_bytes, reserve_bytes: school.reserve_bytes, promised: promises_to(state, id, seen) }
+}
+
+fn promises_to(state: State, school: Str, seen: Inventory) -> Promises {
+  proved require identical(state.inventories.row(school), some(seen))
+  claim are_promises_to(result, state, school)
+
+  var promised = Promises()
+  for row in state.stops.all().under(school) {
+    trip = row.key().1
+    if state.visit(school, trip).is_accounted_for(seen.taken_at) { continue }
+    state.trips.read(trip, sent => add_promises(edit promised, row.value(), sent.load, seen))
+      else panic("trips are never removed")
+  }
+
+  promised
+}
+
+// The catalog only has the current edition's size, so each is taken from the load that carried it.
+fn add_promises(edit promised: Promises, stop: Stop, load: Load, seen: Inventory) {
+  for title, edition in stop.install {
+    if not seen.has_complete(title, edition) {
+      promised[(title, edition)] = load.contents[title].title.bytes
+    }
+  }
+}
+
+pub fn Space.has_promised(self, need: Need) -> Bool { @promised.has((need.id, need.title.edition)) }
+
+fn Space.promised_bytes(self) -> i128 { @promised.values().sum(bytes => i128(bytes)) }
+
+pub fn Space.room_bytes(self) -> DiskBytes {
+  claim result == max(@free_bytes - @promised.values().sum(), 0)
+
+  Int(max(@free_bytes - @promised_bytes(), 0))
+}
+
+// How much more disk the school would need for all that it wants, and its reserve.
+pub fn Space.short_bytes(self, all: [Need]) -> i128 {
+  unpromised = all.sum(need => {
+    if need.status is :confirmed or @has_promised(need) { i128(0) } else { i128(need.title.bytes) }
+  })
+
+  max(@promised_bytes() + unpromised + @reserve_bytes - @free_bytes, 0)
+}
