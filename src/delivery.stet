@@ -30,7 +30,7 @@ pub fn Visit.is_accounted_for(self, seen_at: Moment) -> Bool {
   }
 }
 
-// `install` is the edition of each title.
+// `install` is the edition of each title, in the order that they're to be installed.
 pub data Stop {
   expected_at: Moment,
   overdue_at: Moment,

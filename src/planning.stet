@@ -171,16 +171,20 @@ pub fn stop_for(leg: Leg, load: Load, inventory: Inventory?, last_stop_at: Momen
   claim if inventory is some(seen) { result.remove == seen.removals() }
 
   var install = Map<Text, Int>()
-  for need in leg.needs {
-    if need.status is not :confirmed and load.contents.get(need.id) is some(packed) {
-      install[need.id] = packed.title.edition
-    }
-  }
+  add_installs(edit install, leg, load, is_urgent: true)
+  add_installs(edit install, leg, load, is_urgent: false)
 
   Stop {
     expected_at: leg.expected_at,
     overdue_at: last_stop_at + time_to_return,
     install,
     remove: if inventory is some(seen) { seen.removals() } else { [] },
+  }
+}
+
+fn add_installs(edit install: Map<Text, Int>, leg: Leg, load: Load, is_urgent: Bool) {
+  for need in leg.needs {
+    if need.is_urgent != is_urgent or need.status is :confirmed { continue }
+    if load.contents.get(need.id) is some(packed) { install[need.id] = packed.title.edition }
   }
 }

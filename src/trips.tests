@@ -1,5 +1,5 @@
 import tasks
-import server/scenarios { Reply, day, wait }
+import server/scenarios { Reply, day, kill, start, wait }
 import ./scenes {
   add_collection, add_drive, assign, courier, expect_refusal, librarian, publish, request, send,
   status_of, titles_in, try_to_send, want, with_server,
@@ -30,6 +30,19 @@ test "a drive takes the urgent title and then the shared one, once, and says wha
     expect titles_in(bat.get("{path}/stops/ulaanhus"), "install") == ["exam", "math"]
     expect bat.get("{path}/stops/elsewhere").status() == 404
     expect bat.get("/trips").text_at("items.0.id") == bat.get("/drives/red").text_at("trip")
+  })
+}
+
+test "each stop installs its own urgent titles first, and each part by id" {
+  scenes.with_catalog(() => {
+    add_drive("red", 110)
+    for school in ["a", "b"] { want(school, ["zoo", "dict", "chem", "bio"]) }
+    for title in ["zoo", "chem"] { request("a", title, is_urgent: true) }
+    path = "/trips/{send("red", [("a", 0), ("b", 0)]).text_at("id")}/stops"
+    kill()
+    start([])
+    expect titles_in(librarian().get("{path}/a"), "install") == ["chem", "zoo", "bio", "dict"]
+    expect titles_in(librarian().get("{path}/b"), "install") == ["bio", "chem", "dict", "zoo"]
   })
 }
 
