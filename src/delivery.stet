@@ -30,12 +30,16 @@ pub fn Visit.is_accounted_for(self, seen_at: Moment) -> Bool {
   }
 }
 
+// A title that was due at a stop, but that the school's disk had no room for.
+pub data NoSpace { title: Text, edition: Int, bytes: Int, is_urgent: Bool }
+
 // `install` is the edition of each title, in the order that they're to be installed.
 pub data Stop {
   expected_at: Moment,
   overdue_at: Moment,
   install: Map<Text, Int>,
   remove: List<Removal>,
+  no_space: List<NoSpace> = [],
 }
 
 // How far a delivery has got, if no inventory has confirmed it. Later cases are more hopeful.

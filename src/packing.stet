@@ -2,8 +2,8 @@
 import server/store
 import ./catalog { ByteCount, Title }
 
-// A title that's due on the route. `stops` counts the schools that need it, and `urgent_stops`
-// those that need it urgently.
+// A title that's due on the route. `stops` counts the schools that need it and have chosen it, and
+// `urgent_stops` those of them that need it urgently.
 pub data Candidate { id: Text, title: Title, stops: Size, urgent_stops: Size }
 
 // Lower goes first. Among equals the smaller title wins, so that more of them fit.

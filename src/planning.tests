@@ -1,4 +1,3 @@
-import ./catalog { Title }
 import ./delivery { Delivery }
 import ./needs { Status }
 
@@ -12,7 +11,7 @@ fn need(id: Str, status: Status, is_urgent: Bool = false) -> Need {
 }
 
 fn leg(on_day: Int, needs: List<Need>) -> Leg {
-  Leg { school: "s", expected_at: day(on_day), needs }
+  Leg { school: "s", expected_at: day(on_day), needs, no_space: Set() }
 }
 
 test "a title's demand counts the stops where it's due" {

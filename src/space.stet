@@ -10,7 +10,13 @@ import ./state { School, State }
 // total may not fit in an Int.
 pub type Promises = Map<(Text, Int), ByteCount>
 
-pub data Space { free_bytes: DiskBytes, reserve_bytes: DiskBytes, promised: Promises }
+// `installed` is the latest edition of each title that the school has complete.
+pub data Space {
+  free_bytes: DiskBytes,
+  reserve_bytes: DiskBytes,
+  promised: Promises,
+  installed: Map<Text, Int>,
+}
 
 // Whether this trip's stop installs the edition, which the school's inventory doesn't have
 // complete, and wasn't reported skipped, or made by the time of that inventory.
@@ -51,6 +57,7 @@ pub spec fn is_space_of(found: Space?, state: State, id: Str, school: School) ->
       and seen.free_bytes == space.free_bytes
       and space.reserve_bytes == school.reserve_bytes
       and are_promises_to(space.promised, state, id)
+      and identical(space.installed, seen.latest_complete())
   } else {
     not (state.inventories.row(id) is some(seen) and seen.free_bytes is not none)
   }
@@ -60,9 +67,15 @@ pub spec fn is_space_of(found: Space?, state: State, id: Str, school: School) ->
 pub fn of_school(state: State, id: Str, school: School) -> Space? {
   claim is_space_of(result, state, id, school)
 
+  // Getting the inventory copies it, which a school with no limit can do without.
   free_bytes = try try state.inventories.read(id, it => it.free_bytes)
   seen = try state.inventories.get(id)
-  Space { free_bytes, reserve_bytes: school.reserve_bytes, promised: promises_to(state, id, seen) }
+  Space {
+    free_bytes,
+    reserve_bytes: school.reserve_bytes,
+    promised: promises_to(state, id, seen),
+    installed: seen.latest_complete(),
+  }
 }
 
 fn promises_to(state: State, school: Str, seen: Inventory) -> Promises {

@@ -34,7 +34,7 @@ pub KeyIndexes is store.Indexes<Text, AccessKey> {
 
 pub data Drive { capacity: ByteCount }
 
-// `schools` is the route, and each of them has a Stop. `left_out` was due, but didn't fit.
+// `schools` is the route, and each of them has a Stop. `left_out` was chosen, but didn't fit.
 pub data Trip {
   drive: Text,
   packed_at: Moment,

@@ -1,6 +1,6 @@
 // What clients are shown of a trip.
 import json { Json }
-import ./delivery { Stop, Visit }
+import ./delivery { NoSpace, Stop, Visit }
 import ./inventory { Removal }
 import ./packing { Candidate }
 import ./state { State, Trip }
@@ -53,6 +53,7 @@ pub data StopView is Json {
   visit: VisitView,
   installs: Int,
   removals: Int,
+  no_space: Int,
 }
 
 fn stop_view(school: Str, stop: Stop, outcome: Visit) -> StopView {
@@ -68,6 +69,7 @@ fn stop_view(school: Str, stop: Stop, outcome: Visit) -> StopView {
     visit,
     installs: stop.install.size,
     removals: stop.remove.size,
+    no_space: stop.no_space.size,
   }
 }
 
@@ -127,12 +129,20 @@ spec fn holds(state: State, school: Str, title: Text, edition: Int) -> Bool {
   state.inventories.row(school) is some(seen) and seen.editions.get((title, edition)) == true
 }
 
+pub data NoSpaceView is Json { title: Text, edition: Int, bytes: Int, urgent: Bool }
+
+fn no_space_view(stored: NoSpace) -> NoSpaceView {
+  NoSpace { title, edition, bytes, is_urgent } = stored
+  NoSpaceView { title, edition, bytes, urgent: is_urgent }
+}
+
 pub data Instructions is Json {
   trip: Text,
   school: Text,
   steps: List<Text>,
   install: List<FileView>,
   remove: List<RemovalView>,
+  no_space: List<NoSpaceView>,
 }
 
 // The inventory behind a removal is weeks old by the time it's carried out, so the stop checks the
@@ -178,5 +188,6 @@ pub fn instructions(state: State, id: Str, trip: Trip, school: Str, stop: Stop) 
       edition: it.edition,
       replaced_by: it.replaced_by,
     }),
+    no_space: stop.no_space.map(no_space_view),
   }
 }

@@ -10,6 +10,7 @@ import ./needs
 import ./packing { Load }
 import ./paging { Page, Wanted }
 import ./planning { Leg }
+import ./space
 import ./state { database, State, Trip }
 import ./trip_views { Instructions, TripSummary, TripView }
 
@@ -56,16 +57,17 @@ fn pack(caller: Librarian, request: Request, input: TripInput) -> Response {
   // Finding the schools' needs can take a second, so it's done before the change, which would hold
   // up other writes.
   now = Clock.now()
-  (revision, draft) =
-    database.read(request, state => (state.needs_revision, legs(state, input.route, now)))
+  draft = database.read(request, state => plan(state, input, now))
 
   database.write(request, caller, (state, tx) => {
     drive = state.drives.get(input.drive) else fail names.unknown("drive")
     state.check_drive_is_home(input.drive)
 
     // If the needs have changed since, look again, or the drive might miss an urgent request, or
-    // take the same titles as another that has just left.
-    route = if state.needs_revision == revision { draft } else { legs(state, input.route, tx.now) }
+    // take the same titles as another that has just left. The stops' choices depend on its size
+    // too.
+    is_current = state.needs_revision == draft.revision and drive.capacity == draft.capacity
+    route = if is_current { draft.route } else { plan(state, input, tx.now).route }
 
     id = tx.new_id()
     trip = save(edit state, id, input.drive, drive.capacity, route, tx.now)
@@ -99,7 +101,8 @@ fn save(
     has_stop(state, id, leg, result.load, route[route.size - 1].expected_at)
   }
 
-  // Only what's due is packed. What's left out wouldn't fit even without the less pressing titles.
+  // Only what a stop chose is packed. What's left out wouldn't fit even without the less pressing
+  // titles.
   claim every _, packed in result.load.contents { planning.is_demanded(packed, route) }
   claim every left in result.left_out {
     planning.is_demanded(left, route)
@@ -107,11 +110,11 @@ fn save(
       and packing.bytes_ahead(result.load.contents, left) + left.title.bytes > capacity
   }
 
-  // A school where a title is due is told to install it, or else it's listed as left out. If it's
+  // A school that chose a title is told to install it, or else it's listed as left out. If it's
   // urgent there, that's only because other urgent titles leave no room for it.
   claim every leg in route {
     every need in leg.needs {
-      if planning.is_due(need, leg.expected_at) {
+      if leg.chooses(need) {
         (state.stops.row((leg.school, id)) is some(stop) and stop.install.has(need.id))
           or any left in result.left_out {
             left.id == need.id
@@ -162,16 +165,11 @@ spec fn is_valid_route(state: State, stops: [StopInput]) -> Bool {
   }
 }
 
-fn legs(state: State, stops: [StopInput], now: Moment) -> List<Leg> {
+fn check_route(state: State, stops: [StopInput]) {
   claim succeeds == is_valid_route(state, stops)
-  claim if succeeds {
-    result.size == stops.size
-      and every i in 0..stops.size { is_leg_for(result[i], stops[i], state, now) }
-  }
 
-  var route = List<Leg>()
   for at, stop in stops {
-    school = state.schools.get(stop.school) else fail names.unknown("route[{at}].school")
+    if not state.schools.has(stop.school) { fail names.unknown("route[{at}].school") }
     if stops[..at].any(earlier => earlier.school == stop.school) {
       fail error.with_field(error.bad_request("is on the route already"), "route[{at}].school")
     }
@@ -182,13 +180,33 @@ fn legs(state: State, stops: [StopInput], now: Moment) -> List<Leg> {
         "route[{at}].in_days",
       )
     }
+  }
+}
 
-    route.push(Leg {
-      school: stop.school,
-      expected_at: now + 24h * stop.in_days,
-      needs: needs.of_school(state, stop.school, school, now),
-    })
+fn leg_for(state: State, stop: StopInput, capacity: ByteCount, now: Moment) -> Leg {
+  claim is_leg_for(result, stop, state, now)
+
+  school = state.schools.get(stop.school) else panic("the route has been checked")
+  expected_at = now + 24h * stop.in_days
+  all = needs.of_school(state, stop.school, school, now)
+  disk = space.of_school(state, stop.school, school)
+  no_space = planning.without_space(all, expected_at, disk, capacity)
+  Leg { school: stop.school, expected_at, needs: all, no_space }
+}
+
+// A route's legs, with the revision of the needs and the size of the drive that they're for.
+data Plan { revision: Int, capacity: ByteCount, route: List<Leg> }
+
+fn plan(state: State, input: TripInput, now: Moment) -> Plan {
+  claim succeeds == (is_valid_route(state, input.route) and state.drives.has(input.drive))
+  claim if succeeds {
+    state.drives.row(input.drive)?.capacity == result.capacity
+      and result.route.size == input.route.size
+      and every i in 0..input.route.size { is_leg_for(result.route[i], input.route[i], state, now) }
   }
 
-  route
+  check_route(state, input.route)
+  capacity = state.drives.get(input.drive)?.capacity else fail names.unknown("drive")
+  route = input.route.map(stop => leg_for(state, stop, capacity, now))
+  Plan { revision: state.needs_revision, capacity, route }
 }
