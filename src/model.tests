@@ -11,9 +11,13 @@ table Book | bytes: Int {
   math     | 30
 }
 
+// Odd editions are smaller, so that sizes change, and sometimes tie.
+fn Book.size_of(self, edition: Int) -> Int { @bytes - edition % 2 * 10 }
+
 table Van | capacity: Int {
   red     | 70
   blue    | 120
+  small   | 40
 }
 
 type Place = tsengel | ulaanhus
@@ -32,7 +36,12 @@ type Holding = nothing | previous | partial | current | both
 
 // `refused_before` picks one of the times that have been refused, for either school.
 type Dating = ago(Days) | tomorrow | refused_before(u8)
-type Report = skipped | no_inventory | inventory(Dating, [Holding; 3])
+
+// An amount of disk, in tens of bytes.
+type Tens = Int where 0 <= it <= 13
+
+data Survey { dating: Dating, holdings: [Holding; 3], free: Tens? }
+type Report = skipped | no_inventory | inventory(Survey)
 
 type Step =
   | revise(Book)
@@ -40,9 +49,15 @@ type Step =
   | request(Place, Book, Interest)
   | send(Van, Place, Days, goes_on: Bool)
   | check_in(Van, [Report; 2])
+  | report(Place, Survey)
+  | reserve(Place, Tens)
   | pass(Days)
 
-data Listing { taken_at: Moment, items: List<(Book, Int, Bool)> }
+data Listing { taken_at: Moment, items: List<(Book, Int, Bool)>, free_bytes: Int? }
+
+fn Listing.named_items(self) -> List<(Str, Int, Bool)> {
+  @items.map(((book, edition, is_complete)) => (book.name[..], edition, is_complete))
+}
 
 // One title, sent to one school on one trip.
 data Parcel {
@@ -63,6 +78,7 @@ type Model {
   assignments: Map<(Place, Book), Interest> = Map(),
   requests: Map<(Place, Book), (Interest, Int)> = Map(),  // with the edition that was current
   listings: Map<Place, Listing> = Map(),
+  reserves: Map<Place, Int> = Map(),
   refusals: List<(Place, Moment)> = [],
   parcels: List<Parcel> = [],
   last_journeys: Map<Van, Journey> = Map(),
@@ -119,19 +135,79 @@ fn Model.is_due(self, place: Place, book: Book, arrival: Moment) -> Bool {
   }
 }
 
+fn Model.size(self, book: Book) -> Int { book.size_of(@editions[book]) }
+
+fn Model.promised(self, place: Place) -> List<(Book, Int)> {
+  var promised = List<(Book, Int)>()
+  for parcel in @parcels {
+    if parcel.place != place or @items(place).has((parcel.book, parcel.edition, true)) { continue }
+    if parcel.is_reported {
+      visited_at = parcel.visited_at else continue
+      if @listings.get(place) is some(listing) and listing.taken_at >= visited_at { continue }
+    }
+
+    promised.push_unique((parcel.book, parcel.edition))
+  }
+
+  promised
+}
+
+// Returns the school's free, room and short bytes.
+fn Model.disk(self, place: Place) -> (Int, Int, Int)? {
+  free = try @listings.get(place)?.free_bytes
+  var editions = @promised(place)
+  promised_bytes = editions.sum(((book, edition)) => book.size_of(edition))
+  for book in Book.all {
+    if @interest(place, book) is not :withdrawn and @status(place, book) != "confirmed" {
+      editions.push_unique((book, @editions[book]))
+    }
+  }
+
+  needed = editions.sum(((book, edition)) => book.size_of(edition)) + (@reserves.get(place) else 0)
+  (free, max(free - promised_bytes, 0), max(needed - free, 0))
+}
+
+fn Model.no_space(self, van: Van, place: Place, arrival: Moment) -> List<Book> {
+  var room = @disk(place).map(it => it.1) else return []
+  var undecided = Book.all.filter(book => @is_due(place, book, arrival)), no_space = List<Book>()
+  for group in 1..=3 {
+    members = undecided.filter(book => match group {
+      1 => @interest(place, book) is :urgent
+      2 => @has_from(place, book, 1)
+      else => true
+    })
+
+    undecided.retain(book => not members.has(book))
+    for book in members.sorted_by(it => (@size(it), it.name)) {
+      if @promised(place).has((book, @editions[book])) or @size(book) > van.capacity { continue }
+      after = room - @size(book)
+      if after < 0 or (group == 3 and after < (@reserves.get(place) else 0)) {
+        no_space.push(book)
+      } else {
+        room = after
+      }
+    }
+  }
+
+  no_space
+}
+
 // Returns the books that are packed, and those that are left out.
 fn Model.load(self, van: Van, stops: [(Place, Moment)]) -> (List<Book>, List<Book>) {
   ranked = Book.all
     .map(book => {
-      due = stops.filter(((place, arrival)) => @is_due(place, book, arrival))
+      due = stops.filter(((place, arrival)) => {
+        @is_due(place, book, arrival) and not @no_space(van, place, arrival).has(book)
+      })
+
       (due.count(((place, _)) => @interest(place, book) is :urgent), due.size, book)
     })
-    .sorted_by(((urgent, due, book)) => (-urgent, -due, book.bytes))
+    .sorted_by(((urgent, due, book)) => (-urgent, -due, @size(book)))
 
   var packed = List<Book>(), left_out = List<Book>()
   for (_, due, book) in ranked {
     if due == 0 { continue }
-    if packed.sum(it => it.bytes) + book.bytes <= van.capacity {
+    if packed.sum(it => @size(it)) + @size(book) <= van.capacity {
       packed.push(book)
     } else {
       left_out.push(book)
@@ -166,9 +242,16 @@ fn Model.send(edit self, van: Van, route: [(Place, Int)]) {
   (trip, overdue_at) = (reply.text_at("id"), stops[stops.size - 1].1 + day * 30)
   for (place, expected_at) in stops {
     told = librarian().get("/trips/{trip}/stops/{place.name}")
-    installed = packed.filter(
-      book => @interest(place, book) is not :withdrawn and @status(place, book) != "confirmed"
-    )
+    no_space = @no_space(van, place, expected_at)
+    expect titles_in(told, "no_space").join(" ") == no_space.map(it => it.name).sorted().join(" ")
+
+    installed = packed
+      .filter(
+        book => @interest(place, book) is not :withdrawn and @status(place, book) != "confirmed"
+      )
+      .filter(book => not no_space.has(book))
+      .sorted_by(book => (@interest(place, book) is not :urgent, book.name))
+    expect titles_in(told, "install").join(" ") == installed.map(book => book.name).join(" ")
     expect editions_in(told, "install")
       == installed.map(book => "{book.name} {@editions[book]}").sorted()
 
@@ -192,18 +275,17 @@ fn Model.date(self, dating: Dating) -> Moment {
   }
 }
 
-fn Model.listing(self, report: Report) -> Listing? {
-  :inventory(dating, holdings) = report else return none
+fn Model.listing(self, survey: Survey) -> Listing {
   var items = List<(Book, Int, Bool)>()
   for book, edition in @editions {
-    holding = holdings[Int(book)]
+    holding = survey.holdings[Int(book)]
     if holding is :previous | :partial | :both { items.push((book, edition - 1, true)) }
     if holding is :partial | :current | :both {
       items.push((book, edition, holding is not :partial))
     }
   }
 
-  Listing { taken_at: @date(dating), items }
+  Listing { taken_at: @date(survey.dating), items, free_bytes: survey.free.map(tens => tens * 10) }
 }
 
 // Returns the answer that the inventory should get.
@@ -222,10 +304,11 @@ fn Model.check_in(edit self, van: Van, reports: [Report; 2]) {
   var visits = List<Text>(), results = List<Text>()
   for place in Place.all {
     var visited_at: Moment? = if reports[Int(place)] is :skipped { none } else { now }
-    if @listing(reports[Int(place)]) is some(listing) {
-      items =
-        listing.items.map(((book, edition, is_complete)) => (book.name[..], edition, is_complete))
-      visits.push(scenes.visit(place.name, listing.taken_at, items))
+    if reports[Int(place)] is :inventory(survey) {
+      listing = @listing(survey)
+      visits.push(
+        scenes.visit(place.name, listing.taken_at, listing.named_items(), listing.free_bytes)
+      )
       answer = @receive(place, listing)
       results.push(answer)
       if answer != "dated_in_future" and listing.taken_at >= journey.packed_at {
@@ -264,7 +347,7 @@ fn Model.take_step(edit self, step: Step) {
   match step {
     :revise(book) => {
       @editions[book] += 1
-      scenes.publish(book.name, @editions[book], book.bytes)
+      scenes.publish(book.name, @editions[book], @size(book))
     }
     :assign(place, book, interest) => {
       earlier = @assignments.put((place, book), interest)
@@ -280,6 +363,19 @@ fn Model.take_step(edit self, step: Step) {
       @send(van, route)
     }
     :check_in(van, reports) => @check_in(van, reports)
+    :report(place, survey) => {
+      listing = @listing(survey)
+      expect scenes.send_inventory(
+        place.name,
+        listing.taken_at,
+        listing.named_items(),
+        listing.free_bytes,
+      ) == @receive(place, listing)
+    }
+    :reserve(place, tens) => {
+      @reserves[place] = tens * 10
+      scenes.set_reserve(place.name, tens * 10)
+    }
     :pass(days) => wait(day * days.count)
   }
 
@@ -299,6 +395,8 @@ fn Model.expect_statuses(self, place: Place) {
   for status in ["waiting", "overdue", "in_transit", "probably_delivered", "confirmed"] {
     expect shown.int_at("counts.{status}") == wanted.count(book => @status(place, book) == status)
   }
+
+  expect scenes.disk_of(place.name) == @disk(place)
 }
 
 // Each book has a collection of its own, and starts at edition 2, so that there's an old one.
@@ -333,7 +431,7 @@ test "loads, instructions and statuses agree with a plain model" (
   })
 }
 
-data Round { van: Van, inventories: [(Dating, [Holding; 3]); 2], restarts: Bool, rest: Days }
+data Round { van: Van, inventories: [Survey; 2], restarts: Bool, rest: Days }
 type Rounds = List<Round> where it.size <= 8
 
 // A refusal only matters to a later check-in, and the runs above have few of those.
@@ -347,7 +445,7 @@ test "a run of check-ins with false and repeated dates agrees with the model" (r
 
     for round in rounds {
       [first, second] = round.inventories
-      reports: [Report; 2] = [:inventory(first.0, first.1), :inventory(second.0, second.1)]
+      reports: [Report; 2] = [:inventory(first), :inventory(second)]
       model.take_step(:check_in(round.van, reports))
       if round.restarts {
         kill()
@@ -358,5 +456,32 @@ test "a run of check-ins with false and repeated dates agrees with the model" (r
     }
 
     model.take_step(:send(:red, :tsengel, :two, true))
+  })
+}
+
+data SmallSchool { interests: [Interest; 3], holdings: [Holding; 3], free: Tens, reserve: Tens? }
+data Outing { first: Step, van: Van, days: Days, reports: [Report; 2]? }
+type Outings = List<Outing> where it.size <= 6
+
+// Room only matters to a drive that's packed after an inventory, and the runs above have few.
+test "a run of trips to schools with small disks agrees with the model" (
+  schools: [SmallSchool; 2],
+  outings: Outings,
+) {
+  set_time_limit(120s)
+  with_server(() => {
+    var model = new_model()
+    for place in Place.all {
+      SmallSchool { interests, holdings, free, reserve } = schools[Int(place)]
+      for book in Book.all { model.take_step(:assign(place, book, interests[Int(book)])) }
+      if reserve is some(tens) { model.take_step(:reserve(place, tens)) }
+      model.take_step(:report(place, Survey { dating: :ago(:zero), holdings, free }))
+    }
+
+    for outing in outings {
+      model.take_step(outing.first)
+      model.take_step(:send(outing.van, :tsengel, outing.days, true))
+      if outing.reports is some(reports) { model.take_step(:check_in(outing.van, reports)) }
+    }
   })
 }
