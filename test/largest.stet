@@ -1,6 +1,6 @@
 // Runs the built server at its limits: a full catalog with the longest ids, and the longest route,
 // whose schools each have every collection and the largest inventory. Then it kills the server, and
-// checks that the trip is really on the disk.
+// checks that the trip is really on the disk. Last, it packs for schools whose disks are full.
 import error
 import exec
 import json { Json }
@@ -14,10 +14,11 @@ const collection_count = 100
 const stop_count = 30
 const item_count = 20_000
 const last_edition = 1_000_000_000
+const catalog_bytes = 1_000_000_000_000_000
 
 data StopJson is Json { school: Text, in_days: Int }
 data ItemJson is Json { title: Text, edition: Int, complete: Bool }
-data InventoryJson is Json { taken_at: Moment, items: List<ItemJson> }
+data InventoryJson is Json { taken_at: Moment, items: List<ItemJson>, free_bytes: Int }
 data VisitJson is Json { school: Text, inventory: InventoryJson }
 
 // Starts the server, and waits until it says that it's ready.
@@ -92,20 +93,50 @@ fn request_soon(api: web.Client) {
   put(api, "/schools/{long_id(0)}/requests/{long_id(1)}", `{"urgent":true}`)
 }
 
-// Every school has old editions of one title, which makes for the most removals. That takes several
-// check-ins of nearly 16 MiB.
-fn check_in(api: web.Client, trip: Str) {
+// It has old editions of one title, which makes for the most removals.
+fn largest_inventory(free_bytes: Int) -> InventoryJson {
   items = List.filled_by(item_count, i => {
     ItemJson { title: long_id(0), edition: last_edition - 1 - i, complete: true }
   })
 
-  inventory = InventoryJson { taken_at: Clock.now(), items }
+  InventoryJson { taken_at: Clock.now(), items, free_bytes }
+}
+
+// This takes several check-ins of nearly 16 MiB. Each school has just enough room for the catalog.
+fn check_in(api: web.Client, trip: Str) {
+  inventory = largest_inventory(catalog_bytes)
   for first in 0..stop_count by 7 {
     count = min(7, stop_count - first)
     visits = List.filled_by(count, i => VisitJson { school: long_id(first + i), inventory })
     body = json.object().put("visits", visits).finish()
     _ = timed("check in", () => api.post_json<json.Tree>("/trips/{trip}/check-in", body))
   }
+}
+
+fn report(api: web.Client, school: Int, inventory: InventoryJson) -> json.Tree {
+  api.post_json<json.Tree>("/schools/{long_id(school)}/inventory", json.encode(inventory))
+}
+
+// One school still fills the drive, and no title has space at the others. That's the largest trip
+// that can be saved, since a title takes more bytes in `no_space` than in `install`.
+fn pack_for_full_disks(api: web.Client) {
+  stray = ItemJson { title: "x".repeat(790), edition: 1, complete: true }
+  strays = InventoryJson {
+    taken_at: Clock.now(),
+    items: List.filled(item_count, stray),
+    free_bytes: 0,
+  }
+
+  answer = timed("inventory of nearly 16 MiB", () => report(api, 1, strays))
+  check("unknown items", answer.at("unknown_items").int(), item_count)
+
+  for school in 1..stop_count { _ = report(api, school, largest_inventory(0)) }
+  trip = pack_during_request(api)
+  check("titles packed", trip.at("contents").items().count(), title_count)
+  id = trip.at("id").text()
+  told = timed("instructions", () => api.get_json<json.Tree>("/trips/{id}/stops/{long_id(1)}"))
+  check("no space", told.at("no_space").items().count(), title_count)
+  check("removals", told.at("remove").items().count(), item_count - 1)
 }
 
 fn main() {
@@ -129,7 +160,9 @@ fn main() {
   check("removals", told.at("remove").items().count(), item_count - 1)
   status = timed("status", () => api.get_json<json.Tree>("/schools/{last}/status"))
   check("in transit", status.at("counts").at("in_transit").int(), title_count)
+  check("room", status.at("room_bytes").int(), 0)
   check_in(api, id)
+  pack_for_full_disks(api)
 
   if exec.stop(server, :term, 20s) is not :exited(0) { panic("the server didn't stop cleanly") }
 }
