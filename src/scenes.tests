@@ -5,8 +5,16 @@ import ./main
 
 const librarian_token = "token-of-the-librarian-for-tests"
 
-pub fn with_server(scene: fn()) {
-  scenarios.run(main.main, settings: ["LIBRARIAN_TOKENS=saraa:{librarian_token}"], scene)
+pub fn with_server(scene: fn()) { with_server_on([], scene) }
+
+// The disk starts with these files.
+pub fn with_server_on(files: [(Str, [u8])], scene: fn()) {
+  scenarios.run(
+    main.main,
+    settings: ["LIBRARIAN_TOKENS=saraa:{librarian_token}"],
+    files: files,
+    scene,
+  )
 }
 
 pub fn librarian() -> TestClient {
