@@ -4,7 +4,7 @@ import ./delivery { NoSpace, Stop }
 import ./inventory { Inventory }
 import ./needs { Need }
 import ./packing { Candidate, Load }
-import ./rationing
+import ./rationing { Bid, Group, group_of }
 import ./space { Space }
 
 // How long after a route's last stop its drive has to come back with the inventories.
@@ -29,20 +29,127 @@ pub fn is_due(need: Need, expected_at: Moment) -> Bool {
   }
 }
 
-// Returns the ids of the titles that are due at a stop, but have no space there.
-pub fn without_space(
+// Whether a title is due at the stop, isn't promised and could go on the drive.
+spec fn must_find_room(need: Need, expected_at: Moment, space: Space, capacity: Int) -> Bool {
+  is_due(need, expected_at)
+    and not space.promised.has((need.id, need.title.edition))
+    and need.title.bytes <= capacity
+}
+
+spec fn bytes_taken(
   needs: [Need],
   expected_at: Moment,
+  no_space: Set<Text>,
+  space: Space,
+  capacity: Int,
+  last: Group,
+) -> Int {
+  needs.sum(need => {
+    is_given_room = must_find_room(need, expected_at, space, capacity) and not no_space.has(need.id)
+    if is_given_room and Int(group_of(need, space)) <= Int(last) { need.title.bytes } else { 0 }
+  })
+}
+
+// The room that the stop gives to the titles in this group and those before it.
+pub spec fn Leg.room_taken(self, space: Space, capacity: Int, last: Group) -> Int {
+  bytes_taken(@needs, @expected_at, @no_space, space, capacity, last)
+}
+
+// Whether the stop's choices fit in the school's room, only the first two groups spend its reserve,
+// and a title has no space only if it wouldn't fit even without the later groups.
+pub spec fn Leg.keeps_to(self, disk: Space?, capacity: Int) -> Bool {
+  space = disk else return @no_space.is_empty()
+  room = space.room()
+  @room_taken(space, capacity, :other) <= room
+    and (every id in @no_space {
+      any need in @needs {
+        need.id == id and must_find_room(need, @expected_at, space, capacity)
+      }
+    })
+    and every need in @needs {
+      if must_find_room(need, @expected_at, space, capacity) {
+        group = group_of(need, space)
+        kept = if group is :other { space.reserve_bytes } else { 0 }
+        if @no_space.has(need.id) {
+          @room_taken(space, capacity, group) + need.title.bytes + kept > room
+        } else {
+          @room_taken(space, capacity, :other) + kept <= room
+        }
+      }
+    }
+}
+
+// Has a stop choose among the titles that are due there.
+pub fn Leg.new(
+  school: Str,
+  expected_at: Moment,
+  take needs: List<Need>,
   disk: Space?,
   capacity: ByteCount,
-) -> Set<Text> {
-  space = disk else return Set()
-  bids = needs.filter_map(need => {
-    is_bidding = is_due(need, expected_at) and rationing.needs_room(need, space, capacity)
-    if is_bidding { rationing.bid_for(need, space) } else { none }
-  })
+) -> Leg {
+  proved require every j in 0..needs.size {
+    every i in 0..j { needs[i].id != needs[j].id }
+  }
 
-  rationing.refuse(bids, space.room_bytes(), space.reserve_bytes)
+  claim result.school == school and result.expected_at == expected_at
+  claim identical(result.needs, old needs)
+  claim result.keeps_to(disk, capacity)
+
+  space = disk else return Leg { school, expected_at, needs, no_space: Set() }
+  bids = bids_of(needs, expected_at, space, capacity)
+  no_space = rationing.refuse(bids, space.room_bytes(), space.reserve_bytes)
+  Leg { school, expected_at, needs, no_space }
+}
+
+fn bids_of(needs: [Need], expected_at: Moment, space: Space, capacity: ByteCount) -> List<Bid> {
+  proved require every j in 0..needs.size {
+    every i in 0..j { needs[i].id != needs[j].id }
+  }
+
+  claim every j in 0..result.size {
+    every i in 0..j { result[i].id != result[j].id }
+  }
+
+  claim every bid in result {
+    any need in needs {
+      need.id == bid.id and must_find_room(need, expected_at, space, capacity)
+    }
+  }
+
+  claim every need in needs {
+    if must_find_room(need, expected_at, space, capacity) {
+      result.has(rationing.bid_for(need, space))
+    }
+  }
+
+  claim every refused: Set<Text>, last: Group {
+    rationing.bytes_given(result, refused, last)
+      == bytes_taken(needs, expected_at, refused, space, capacity, last)
+  }
+
+  var bids = List<Bid>()
+  for at, need in needs {
+    invariant every j in 0..bids.size {
+      every i in 0..j { bids[i].id != bids[j].id }
+    }
+
+    invariant every bid in bids {
+      any i in 0..at {
+        needs[i].id == bid.id and must_find_room(needs[i], expected_at, space, capacity)
+      }
+    }
+
+    invariant every refused: Set<Text>, last: Group {
+      rationing.bytes_given(bids, refused, last)
+        == bytes_taken(needs[..at], expected_at, refused, space, capacity, last)
+    }
+
+    if is_due(need, expected_at) and rationing.needs_room(need, space, capacity) {
+      bids.push(rationing.bid_for(need, space))
+    }
+  }
+
+  bids
 }
 
 pub fn Leg.chooses(self, need: Need) -> Bool {
@@ -162,21 +269,30 @@ fn add_demand(edit by_id: Map<Text, Candidate>, leg: Leg) {
   }
 }
 
+spec fn is_to_install(title: Text, edition: Int, leg: Leg, load: Load) -> Bool {
+  load.contents.get(title)?.title.edition == edition
+    and not leg.no_space.has(title)
+    and any need in leg.needs { need.id == title and need.status is not :confirmed }
+}
+
+spec fn can_install(need: Need, leg: Leg, load: Load) -> Bool {
+  need.status is not :confirmed and load.contents.has(need.id) and not leg.no_space.has(need.id)
+}
+
 // Whether a stop installs just the titles on the drive that its school wants, hasn't confirmed
 // and has space for, in the editions that were packed.
 pub spec fn installs_needs(stop: Stop, leg: Leg, load: Load) -> Bool {
-  (every title, edition in stop.install {
-    load.contents.get(title)?.title.edition == edition
-      and not leg.no_space.has(title)
-      and any need in leg.needs { need.id == title and need.status is not :confirmed }
-  })
+  (every title, edition in stop.install { is_to_install(title, edition, leg, load) })
     and every need in leg.needs {
-      if need.status is not :confirmed
-          and load.contents.has(need.id)
-          and not leg.no_space.has(need.id) {
-        stop.install.has(need.id)
-      }
+      if can_install(need, leg, load) { stop.install.has(need.id) }
     }
+}
+
+spec fn is_listing_of(listed: NoSpace, need: Need) -> Bool {
+  listed.title == need.id
+    and listed.edition == need.title.edition
+    and listed.bytes == need.title.bytes
+    and listed.is_urgent == need.is_urgent
 }
 
 // Writes a stop's instructions. If a title is on the drive anyway, a school that hasn't confirmed
@@ -185,6 +301,17 @@ pub spec fn installs_needs(stop: Stop, leg: Leg, load: Load) -> Bool {
 pub fn stop_for(leg: Leg, load: Load, inventory: Inventory?, last_stop_at: Moment) -> Stop {
   claim installs_needs(result, leg, load)
   claim result.expected_at == leg.expected_at and result.overdue_at == last_stop_at + 24h * 30
+
+  // It lists just the titles that have no space.
+  claim every listed in result.no_space {
+    any need in leg.needs { leg.no_space.has(need.id) and is_listing_of(listed, need) }
+  }
+
+  claim every need in leg.needs {
+    if leg.no_space.has(need.id) {
+      any listed in result.no_space { is_listing_of(listed, need) }
+    }
+  }
 
   claim every removal in result.remove {
     removal.edition < removal.replaced_by
@@ -209,6 +336,15 @@ pub fn stop_for(leg: Leg, load: Load, inventory: Inventory?, last_stop_at: Momen
 }
 
 fn add_installs(edit install: Map<Text, Int>, leg: Leg, load: Load, is_urgent: Bool) {
+  claim every title, edition in install {
+    (old install).get(title) == edition or is_to_install(title, edition, leg, load)
+  }
+
+  claim every title, _ in old install { install.has(title) }
+  claim every need in leg.needs {
+    if need.is_urgent == is_urgent and can_install(need, leg, load) { install.has(need.id) }
+  }
+
   for need in leg.needs {
     if need.is_urgent != is_urgent or need.status is :confirmed { continue }
     if leg.no_space.has(need.id) { continue }
@@ -219,4 +355,46 @@ fn add_installs(edit install: Map<Text, Int>, leg: Leg, load: Load, is_urgent: B
 fn no_space_for(need: Need) -> NoSpace {
   Title { edition, bytes, .. } = need.title
   NoSpace { title: need.id, edition, bytes, is_urgent: need.is_urgent }
+}
+
+spec fn is_new_install(need: Need, stop: Stop, space: Space) -> Bool {
+  stop.install.has(need.id) and not space.promised.has((need.id, need.title.edition))
+}
+
+// Whether what a stop installs, beyond what was promised, fits in its school's room, and leaves the
+// reserve unless all of it is urgent or a new edition.
+pub spec fn fits_on_disk(stop: Stop, leg: Leg, space: Space) -> Bool {
+  added =
+    leg.needs.sum(need => if is_new_install(need, stop, space) { need.title.bytes } else { 0 })
+  added <= space.room() and every need in leg.needs {
+    if is_new_install(need, stop, space) and group_of(need, space) is :other {
+      added + space.reserve_bytes <= space.room()
+    }
+  }
+}
+
+// A stop also installs titles that aren't due there, so its choices alone don't show that it fits.
+pub proof fn installs_fit(stop: Stop, leg: Leg, space: Space, load: Load) {
+  require leg.keeps_to(space, load.capacity) and installs_needs(stop, leg, load)
+  require every j in 0..leg.needs.size {
+    every i in 0..j { leg.needs[i].id != leg.needs[j].id }
+  }
+
+  require every need in leg.needs {
+    (if need.status is :in_transit | :probably_delivered {
+      space.promised.has((need.id, need.title.edition))
+    }) and if load.contents.get(need.id) is some(packed) { packed.title == need.title }
+  }
+
+  claim fits_on_disk(stop, leg, space)
+
+  prove every _, packed in load.contents { packed.title.bytes <= load.capacity }
+  prove every need in leg.needs {
+    if is_new_install(need, stop, space) {
+      must_find_room(need, leg.expected_at, space, load.capacity) and not leg.no_space.has(need.id)
+    }
+  }
+
+  prove leg.needs.sum(need => if is_new_install(need, stop, space) { need.title.bytes } else { 0 })
+    <= leg.room_taken(space, load.capacity, :other)
 }

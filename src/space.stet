@@ -50,6 +50,13 @@ spec fn packed_as(state: State, trip: Text, title: Text, bytes: Int) -> Bool {
     and packed.title.bytes == bytes
 }
 
+spec fn are_latest_in(installed: Map<Text, Int>, seen: Inventory) -> Bool {
+  (every title, edition in installed { seen.editions.get((title, edition)) == true })
+    and every (title, edition), is_complete in seen.editions {
+      if is_complete { installed.get(title) is some(latest) and latest >= edition }
+    }
+}
+
 // Whether this is the school's space, or is none because the school has no limit.
 pub spec fn is_space_of(found: Space?, state: State, id: Str, school: School) -> Bool {
   if found is some(space) {
@@ -57,7 +64,7 @@ pub spec fn is_space_of(found: Space?, state: State, id: Str, school: School) ->
       and seen.free_bytes == space.free_bytes
       and space.reserve_bytes == school.reserve_bytes
       and are_promises_to(space.promised, state, id)
-      and identical(space.installed, seen.latest_complete())
+      and are_latest_in(space.installed, seen)
   } else {
     not (state.inventories.row(id) is some(seen) and seen.free_bytes is not none)
   }
@@ -84,6 +91,18 @@ fn promises_to(state: State, school: Str, seen: Inventory) -> Promises {
 
   var promised = Promises()
   for row in state.stops.all().under(school) {
+    invariant every key, bytes in promised {
+      any trip: Text {
+        promises(state, school, trip, key) and packed_as(state, trip, key.0, bytes)
+      }
+    }
+
+    invariant every trip: Text, key: (Text, Int) {
+      if promises(state, school, trip, key) and not _rest.rows_left().has((school, trip)) {
+        promised.has(key)
+      }
+    }
+
     trip = row.key().1
     if state.visit(school, trip).is_accounted_for(seen.taken_at) { continue }
     state.trips.read(trip, sent => add_promises(edit promised, row.value(), sent.load, seen))
@@ -95,7 +114,25 @@ fn promises_to(state: State, school: Str, seen: Inventory) -> Promises {
 
 // The catalog only has the current edition's size, so each is taken from the load that carried it.
 fn add_promises(edit promised: Promises, stop: Stop, load: Load, seen: Inventory) {
+  claim every key: (Text, Int) {
+    if stop.install.get(key.0) == key.1 and seen.editions.get(key) != true {
+      load.contents.get(key.0) is some(packed) and promised.get(key) == packed.title.bytes
+    } else {
+      promised.get(key) == (old promised).get(key)
+    }
+  }
+
   for title, edition in stop.install {
+    invariant every key: (Text, Int) {
+      if stop.install.get(key.0) == key.1
+          and seen.editions.get(key) != true
+          and not _rest.has(key.0) {
+        load.contents.get(key.0) is some(packed) and promised.get(key) == packed.title.bytes
+      } else {
+        promised.get(key) == (old promised).get(key)
+      }
+    }
+
     if not seen.has_complete(title, edition) {
       promised[(title, edition)] = load.contents[title].title.bytes
     }
@@ -106,8 +143,10 @@ pub fn Space.has_promised(self, need: Need) -> Bool { @promised.has((need.id, ne
 
 fn Space.promised_bytes(self) -> i128 { @promised.values().sum(bytes => i128(bytes)) }
 
+pub spec fn Space.room(self) -> Int { max(@free_bytes - @promised.values().sum(), 0) }
+
 pub fn Space.room_bytes(self) -> DiskBytes {
-  claim result == max(@free_bytes - @promised.values().sum(), 0)
+  claim result == @room()
 
   Int(max(@free_bytes - @promised_bytes(), 0))
 }

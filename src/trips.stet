@@ -5,12 +5,13 @@ import server/http { Request, Response }
 import server/verbs { Verbs }
 import ./access { CourierOrLibrarian, Librarian }
 import ./catalog { ByteCount }
+import ./delivery { Stop }
 import ./names { Id }
 import ./needs
 import ./packing { Load }
 import ./paging { Page, Wanted }
 import ./planning { Leg }
-import ./space
+import ./space { Space }
 import ./state { database, State, Trip }
 import ./trip_views { Instructions, TripSummary, TripView }
 
@@ -96,6 +97,7 @@ fn save(
   require not route.is_empty()
   claim identical(state.trips.row(id), some(result))
   claim result.drive == drive and result.packed_at == now and result.checked_in_at is none
+  claim result.load.capacity == capacity
   claim result.schools == route.map(leg => leg.school)
   claim every leg in route {
     has_stop(state, id, leg, result.load, route[route.size - 1].expected_at)
@@ -149,11 +151,14 @@ fn save(
   trip
 }
 
-spec fn is_leg_for(leg: Leg, stop: StopInput, state: State, now: Moment) -> Bool {
+spec fn is_leg_for(leg: Leg, stop: StopInput, state: State, capacity: Int, now: Moment) -> Bool {
   leg.school == stop.school
     and leg.expected_at == now + 24h * stop.in_days
     and state.schools.row(stop.school) is some(school)
     and needs.are_needs_of(leg.needs, state, stop.school, school, now)
+    and any disk: Space? {
+      space.is_space_of(disk, state, stop.school, school) and leg.keeps_to(disk, capacity)
+    }
 }
 
 // Whether the schools are known, each is there once, and the days never go back.
@@ -184,14 +189,12 @@ fn check_route(state: State, stops: [StopInput]) {
 }
 
 fn leg_for(state: State, stop: StopInput, capacity: ByteCount, now: Moment) -> Leg {
-  claim is_leg_for(result, stop, state, now)
+  claim is_leg_for(result, stop, state, capacity, now)
 
   school = state.schools.get(stop.school) else panic("the route has been checked")
-  expected_at = now + 24h * stop.in_days
   all = needs.of_school(state, stop.school, school, now)
   disk = space.of_school(state, stop.school, school)
-  no_space = planning.without_space(all, expected_at, disk, capacity)
-  Leg { school: stop.school, expected_at, needs: all, no_space }
+  Leg(stop.school, now + 24h * stop.in_days, all, disk, capacity)
 }
 
 // A route's legs, with the revision of the needs and the size of the drive that they're for.
@@ -202,11 +205,52 @@ fn plan(state: State, input: TripInput, now: Moment) -> Plan {
   claim if succeeds {
     state.drives.row(input.drive)?.capacity == result.capacity
       and result.route.size == input.route.size
-      and every i in 0..input.route.size { is_leg_for(result.route[i], input.route[i], state, now) }
+      and every i in 0..input.route.size {
+        is_leg_for(result.route[i], input.route[i], state, result.capacity, now)
+      }
   }
 
   check_route(state, input.route)
   capacity = state.drives.get(input.drive)?.capacity else fail names.unknown("drive")
   route = input.route.map(stop => leg_for(state, stop, capacity, now))
   Plan { revision: state.needs_revision, capacity, route }
+}
+
+// Given what `plan` and `save` claim, no stop overfills its school's disk or misspends its reserve.
+pub proof fn stops_fit_their_disks(
+  state: State,
+  stops: [StopInput],
+  route: [Leg],
+  load: Load,
+  at: Int,
+  saved: Stop,
+  now: Moment,
+) {
+  require route.size == stops.size and 0 <= at < route.size
+  require every i in 0..route.size { is_leg_for(route[i], stops[i], state, load.capacity, now) }
+  require every _, packed in load.contents { planning.is_demanded(packed, route) }
+  require planning.installs_needs(saved, route[at], load)
+  claim state.schools.row(route[at].school) is some(school) and any disk: Space? {
+    space.is_space_of(disk, state, route[at].school, school)
+      and if disk is some(limited) { planning.fits_on_disk(saved, route[at], limited) }
+  }
+
+  leg = route[at]
+  school = state.schools.row(leg.school) else return
+  prove every id, packed in load.contents { state.titles.row(id) == packed.title }
+  prove every need in leg.needs { state.titles.row(need.id) == need.title }
+  prove every need in leg.needs {
+    if need.status is :in_transit | :probably_delivered {
+      needs.is_awaited(state, leg.school, need.id, need.title.edition, now)
+    }
+  }
+
+  prove every limited: Space {
+    if space.is_space_of(limited, state, leg.school, school)
+        and leg.keeps_to(limited, load.capacity) {
+      planning.fits_on_disk(saved, leg, limited)
+    }
+  } by {
+    planning.installs_fit(saved, leg, limited, load)
+  }
 }
