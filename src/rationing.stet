@@ -113,6 +113,4 @@ proof fn one_more_bid(bids: [Bid], at: Int, before: Set<Text>, after: Set<Text>,
       } else {
         0
       }
-
-  prove bytes_given(bids[..at], after, last) == bytes_given(bids[..at], before, last)
 }

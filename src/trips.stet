@@ -238,7 +238,6 @@ pub proof fn stops_fit_their_disks(
   leg = route[at]
   school = state.schools.row(leg.school) else return
   prove every id, packed in load.contents { state.titles.row(id) == packed.title }
-  prove every need in leg.needs { state.titles.row(need.id) == need.title }
   prove every need in leg.needs {
     if need.status is :in_transit | :probably_delivered {
       needs.is_awaited(state, leg.school, need.id, need.title.edition, now)
