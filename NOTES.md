@@ -73,8 +73,9 @@
 - A promised edition takes its full size even if part of it is installed. An old edition isn't
   removed to make room for its replacement, so a disk has to hold both for a while.
 - Room that's taken by a title that's then left off the drive isn't given to another on that trip.
-- A stop's `install` has its urgent titles first, and each part by id. Trips that were packed by a
-  build that didn't plan for disks keep their order, and make promises like any other.
+- A stop's `no_space` is fixed at packing, and is in the order of ids.
+- Trips that were packed by a build that didn't plan for disks keep the order of their `install`,
+  have an empty `no_space`, and make promises like any other.
 - Titles may fill a drive's whole capacity, so the librarian allows for spare room when setting it.
 - A title is never split between drives. One that's larger than the drive is listed as left out.
 - A drive with nothing to carry can still go, to remove old editions and collect inventories.

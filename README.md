@@ -14,6 +14,9 @@ come back, however late. It keeps the plans, and not the files themselves.
 `PORT` (127.0.0.1:8080), and keeps its data in `DATA` (data/). When you deploy it, set `HOSTS` to
 the names that it answers to.
 
+Keep the service's clock right. While it's behind, a true inventory can seem to be from the future,
+and its time is then refused for good.
+
 ## A first trip
 
 In another shell, with curl and Python:
@@ -63,7 +66,7 @@ reaches only their own school.
 | `PUT`, `DELETE /schools/:school/requests/:title` | teacher | Requests a title: `{urgent?}` |
 | `GET /schools/:school/requests` | all | Lists the requests |
 | `GET /schools/:school/status` | all | Shows each title's status, or just `?status=overdue` |
-| `POST /schools/:school/inventory` | courier | Takes an inventory without a trip: `{taken_at, items}` |
+| `POST /schools/:school/inventory` | courier | Takes an inventory without a trip: `{taken_at, items, free_bytes?}` |
 | `GET /status` | courier | Counts each school's titles by status |
 | `PUT /drives/:id` | | Adds a drive: `{capacity}`, in bytes |
 | `GET /drives`, `/drives/:id` | courier | Shows drives, and the trip that each is out on |
@@ -97,14 +100,45 @@ ask for the clock to be checked, just before the inventory is taken.
 | `overdue` | The stop was skipped, an inventory since lacks it, or there's no word 30 days after the route's last stop | yes |
 | `confirmed` | The newest inventory has the current edition complete | no |
 
-Titles are packed in order of how many stops need them urgently, then how many need them at all, and
-then smallest first. One that doesn't fit is passed over for the next.
+A title that the table says to pack is *due*. Each stop first chooses the due titles that its disk
+can hold. They're then packed in order of how many stops chose them as urgent, then how many chose
+them at all, and then smallest first. One that doesn't fit is passed over for the next. A stop's
+`install` lists its urgent titles first, and each part by id.
 
 The limits are 5,000 each of titles, schools and drives, 1,000 collections and 100,000 keys. A
 school has up to 100 collections and 10,000 requests, and a route 30 stops within 180 days. A
-check-in has up to 16 MiB and 100 visits, with 20,000 items in each inventory. Packing the largest
-route takes under two seconds, or about three if the needs change meanwhile and it's planned again.
-Other writes then wait for over a second. All data is held in memory, including past trips.
+check-in has up to 16 MiB and 100 visits, with 20,000 items in each inventory. An inventory without
+a trip may be as large. Packing the largest route takes under two seconds, or about three if the
+needs change meanwhile and it's planned again. Other writes then wait for over a second. All data is
+held in memory, including past trips.
+
+## Planning for a school's disk
+
+An inventory may have `free_bytes`, from 0 to 10^15. A school whose stored inventory has none has no
+limit. To avoid packing a first drive blind, send an inventory without a trip. It's judged as in a
+check-in, reports no visit, and is answered with `{school, result, unknown_items}`.
+
+**Free space can be weeks old.** The service allows for what it has sent since, but not for anything
+else that has been put on the disk, so an install can still fail. A school's `reserve_bytes`, which
+starts at 0 and stays if omitted, keeps some space for urgent titles and new editions.
+
+An edition is *promised* while a stop installs it and the stored inventory doesn't have it complete.
+That stop's promise ends when it's reported skipped, or the stored inventory is from its reported
+visit or later. Time alone ends none, so check in a lost drive to get its room back. A school's
+*room* is its free space less its promised editions. A removal gives none until an inventory shows
+it.
+
+A stop chooses its urgent titles, then those of which it has an earlier edition complete, and then
+the rest, which have to leave the reserve. Each group goes smallest first, and then by id. An
+edition that's promised, or larger than the drive, is chosen and takes no room. A title that doesn't
+fit is in that stop's `no_space`, as `{title, edition, bytes, urgent}`, and isn't installed there
+even if it's on the drive. It keeps its status, and is sent when there's room. If no stop chose it,
+it's in neither `contents` nor `left_out`, so look at the `no_space` count in each of a trip's
+`stops`.
+
+Both status routes give `free_bytes`, `room_bytes` and `short_bytes` for a school that has a limit.
+`short_bytes` is how much more disk it needs for its promised editions, the other titles that it
+wants and hasn't confirmed, and its reserve.
 
 ## What's proved, and what's tested
 
@@ -132,15 +166,19 @@ none that it skips. This assumes that nothing else changes a title's edition or 
 an inventory.
 - It's accepted exactly when its trip and its schools are known.
 - A school's inventory stays as it was, or becomes one that was sent for that school, under that
-  one's own time to the millisecond. It has just the published editions that were listed, and one is
-  complete exactly when every item for it says so. Editions from before a title entered the catalog
-  count as published.
+  one's own time to the millisecond and with its free space. It has just the published editions that
+  were listed, and one is complete exactly when every item for it says so. Editions from before a
+  title entered the catalog count as published.
 - An inventory from the future isn't stored, and its time is refused for that school. No other time
   is newly refused.
 - An inventory is judged `dated_in_future` exactly when it's from the future or its time has been
   refused, and then it isn't stored. Any other leaves the stored one at least as new.
 - The trip ends, and each stop is made if a check-in has listed it, or else skipped. The time that a
   visit is given is proved of `Visit.reported` alone.
+
+**An inventory by either route** (`check_in.receive`, rules 3, 8 and 9). It's accepted and stored
+exactly when it isn't from the future, its time was never refused and it's newer than the stored
+one. It changes no visit, and nothing of another school's.
 
 **A school's needs** (`needs.of_school`, rules 5 to 7).
 - Each assigned or requested title is there once, in its current edition. It's urgent exactly when
@@ -150,16 +188,26 @@ an inventory.
   is waiting if there's none. It's in transit or probably delivered only while such a stop is within
   its deadline, wasn't skipped, and has had no inventory since its reported visit.
 
-**A trip** (`trips.legs` and `trips.save`, rules 2, 6 and 7).
-- A route is accepted exactly when its schools are known, each is there once and its days are in
-  order. Each stop then has that school's needs.
-- Only titles that are due are packed, as the table of statuses says. Each has the right count of
-  stops that need it, and that need it urgently.
-- A title that's due at a stop is installed there, or is listed as left out. One that's left out
-  wouldn't fit even without all the less urgent and less needed ones. So an urgent title only loses
-  its place to other urgent ones.
-- A stop installs just those titles on the drive that its school wants and hasn't confirmed. Its
-  deadline is 30 days after the route's last stop.
+**A school's disk** (`space.of_school`, `trips.plan` and `trips.stops_fit_their_disks`, rules 10 to
+12). These are about one packing, and go by the stored inventory.
+- A school has a limit exactly when that has `free_bytes`. Its promised editions are just those
+  described above, each once and at the size that a trip packed it with.
+- What a stop installs, beyond what was promised, fits in its school's room. If any of that is
+  neither urgent nor a new edition, it also leaves the reserve.
+- A title has no space only if it's due, isn't promised, isn't larger than the drive, and wouldn't
+  fit even without the later groups. So an urgent title only loses room to other urgent ones, and to
+  promised editions. At a school with no limit, every title has space.
+
+**A trip** (`trips.plan` and `trips.save`, rules 2, 6 and 7).
+- A route is accepted exactly when its drive and its schools are known, each school is there once
+  and its days are in order. Each stop then has that school's needs.
+- A title is packed only if some stop chose it, which means that it's due and has space there. Each
+  has the right count of stops that chose it, and of those that need it urgently.
+- A title that a stop chose is installed there, or is listed as left out. One that's left out
+  wouldn't fit even without all the less urgent and less needed ones. So a title that's urgent where
+  it was chosen only loses its place to other urgent ones.
+- A stop installs just those titles on the drive that its school wants, hasn't confirmed and has
+  space for. Its deadline is 30 days after the route's last stop.
 
 **Removals** (`planning.stop_for`, rule 4). Given a school's inventory, a stop removes each of its
 editions that has a complete successor, and nothing that doesn't. None of them is the replacement
@@ -181,11 +229,14 @@ may be are checked at every change. So is the rule that a drive is out on one tr
 ### Only tested
 - That each handler gives those functions the right request, caller and time, and sends what they
   return. That includes saving assignments and requests, reading and writing JSON, and the counts by
-  status. Generated runs compare loads, instructions, inventories' results and statuses with a plain
-  model.
+  status. Generated runs compare loads, instructions, inventories' results, statuses and each disk's
+  numbers with a plain model.
 - That a refused time doesn't date a visit.
-- That a trip is planned again if the needs change while it's being packed.
-- That the smaller of two equally needed titles goes first.
+- That a trip is planned again if the needs, a disk or the drive's capacity change while it's being
+  packed.
+- That the smaller of two equally needed titles goes first, on a drive and within a stop's groups.
+- `short_bytes`, the order of `install`, and saving and showing `no_space`.
+- That data from before disks were planned for still opens.
 - Signing in, which roles may use each route, and who may withdraw a request. A test in two worlds
   checks that no reply tells a teacher whether another school exists, or what it has requested or
   holds. That's with no trip packed in between, since what other schools need does affect what a
