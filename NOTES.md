@@ -1,18 +1,20 @@
 # Notes
 
 ## Open questions
-- **Should room be saved for an urgent title that can't go yet?** None is, so rule 11 holds within
-  one packing and not across several. If an urgent title is larger than the drive, or than the room,
-  ordinary titles may take the room that it will need. They're then promised or installed, and it
-  waits until someone frees more of the disk.
+- **Should a damage report count against a drive that had already been?** It doesn't, since a
+  damaged edition follows the usual rules, and those go by inventories. If a drive brought the
+  edition after the stored inventory was taken, the title is probably delivered, even though the
+  report came later. It's sent again once that delivery is overdue, and not on the next drive.
 
 ## Rules that must always hold
 1. A drive is never given more than it can hold.
 2. A title that several stops need is on the drive once.
 3. An old inventory that arrives late never replaces a newer one.
 4. A school is never told to remove an edition until its own inventory shows a later edition
-   completely installed, so it always keeps a copy that works.
-5. Nothing is called confirmed unless the school's newest inventory shows it complete.
+   completely installed, so it always keeps a copy that works. One that's reported damaged doesn't
+   count.
+5. Nothing is called confirmed unless the school's newest inventory shows it complete, and no damage
+   report on it stands.
 6. A title that never arrives is sent again, once its school has room for it. It doesn't stay
    "probably delivered" forever.
 7. An urgent title never loses its place on the drive to one that isn't urgent. It counts as urgent
@@ -23,6 +25,8 @@
 10. Beyond what was already promised, a stop never installs more than its school's room at packing.
 11. An urgent title never loses room at a school to a non-urgent one that wasn't already promised.
 12. A school's reserve is spent only on urgent titles and new editions.
+13. A copy that's reported damaged is sent again, if the school still wants it and has room.
+14. An inventory that was taken before a report never ends it, however late it arrives.
 
 ## Other rules
 - Each person has their own request for a title. A teacher withdraws only theirs, and a librarian
@@ -33,7 +37,7 @@
 - An urgent request stops being urgent once the school has the edition that was current when it was
   made, or a later one, and is urgent again if the school loses it. An urgent assignment stays
   urgent until a librarian changes it.
-- The school's clock orders its inventories, so rule 3 holds as far as that clock is right.
+- The school's clock orders its inventories, so rules 3 and 14 hold as far as that clock is right.
 - Of two inventories with the same time, to the millisecond, the first to arrive stays.
 - An inventory is the school's whole list, so a title that it omits is missing. An item that the
   catalog doesn't have, or whose edition isn't published yet or was skipped, is ignored: it's never
@@ -58,9 +62,9 @@
 - If this service's own clock is behind, a true inventory's time can be refused for good like any
   other. Refused times have no quota.
 - A stop's instructions are set when the drive is packed, except that a removal is left out while
-  the school's newest inventory doesn't have its replacement complete. The trip's `removals` still
-  counts it. Those already on a drive can't be recalled, so they tell the school to check that a
-  replacement is still complete before it removes an edition.
+  the school's newest inventory doesn't have its replacement complete, or that's reported damaged.
+  The trip's `removals` still counts it. Those already on a drive can't be recalled, so they tell
+  the school to check that a replacement is still complete before it removes an edition.
 - If a title is on a drive anyway, every stop that wants it and hasn't confirmed it installs it,
   unless it has no space there.
 - A drive is packed for the needs, the disks and its own capacity as they are when its trip is
@@ -73,6 +77,8 @@
 - A promised edition takes its full size even if part of it is installed. An old edition isn't
   removed to make room for its replacement, so a disk has to hold both for a while.
 - Room that's taken by a title that's then left off the drive isn't given to another on that trip.
+- No room is saved for an urgent title that can't go yet, so rule 11 holds within one packing and
+  not across several.
 - A stop's `no_space` is fixed at packing, and is in the order of ids.
 - Trips that were packed by a build that didn't plan for disks keep the order of their `install`,
   have an empty `no_space`, and make promises like any other.
@@ -80,5 +86,11 @@
 - A title is never split between drives. One that's larger than the drive is listed as left out.
 - A drive with nothing to carry can still go, to remove old editions and collect inventories.
 - A drive that's out can't be packed again or given another capacity. A route has a school once.
+- A damage report outlasts a new edition. The damaged one then still meets no urgent request,
+  replaces no older edition, and gives the new one no claim on the reserve.
+- If this service's clock has been set back, a report is still dated no earlier than the stored
+  inventory, or than the report that it renews.
+- A title can be reported damaged even if the school no longer wants it. A report can't be
+  withdrawn, so a mistaken one is ended by a newer inventory.
 - Titles, collections, schools, drives and trips are never deleted. Past trips are kept for good, in
   memory, where one with 5,000 titles for each of 30 stops takes about 17 MB.

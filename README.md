@@ -120,7 +120,9 @@ check-in, reports no visit, and is answered with `{school, result, unknown_items
 
 **Free space can be weeks old.** The service allows for what it has sent since, but not for anything
 else that has been put on the disk, so an install can still fail. A school's `reserve_bytes`, which
-starts at 0 and stays if omitted, keeps some space for urgent titles and new editions.
+starts at 0 and stays if omitted, keeps some space for urgent titles and new editions. No room is
+saved for an urgent title that can't go yet, as when it's larger than the drive. A librarian can
+raise the reserve to keep room for it.
 
 An edition is *promised* while a stop installs it and the stored inventory doesn't have it complete.
 That stop's promise ends when it's reported skipped, or the stored inventory is from its reported
