@@ -148,7 +148,7 @@ pub data Instructions is Json {
 // The inventory behind a removal is weeks old by the time it's carried out, so the stop checks the
 // replacement again.
 const steps: List<Text> = [
-  "Install each file in `install` that isn't complete here, and check it against its sha256.",
+  "Install each file in `install` unless the copy here matches its sha256, and check it afterwards.",
   "Delete each edition in `remove`, but only if its `replaced_by` edition is still complete here.",
   "Check this server's date and time, and correct them if they're wrong.",
   "Take an inventory last, with the disk's free space, and save it on the drive.",

@@ -52,7 +52,8 @@ test "a stop installs, deletes, checks its clock and then takes an inventory" {
     add_drive("red", 100)
     told = librarian().get("/trips/{send("red", [("tsengel", 2)]).text_at("id")}/stops/tsengel")
     expect told.int_at("steps.size") == 4
-    expect told.text_at("steps.0").starts_with("Install ")
+    expect told.text_at("steps.0")
+      == "Install each file in `install` unless the copy here matches its sha256, and check it afterwards."
     expect told.text_at("steps.1").starts_with("Delete ")
     expect told.text_at("steps.2")
       == "Check this server's date and time, and correct them if they're wrong."
