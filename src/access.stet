@@ -69,7 +69,8 @@ pub proof fn other_schools_are_hidden(a: State, b: State, caller: SignedIn<Text>
     and identical(first, second)
 }
 
-// Returns the caller's name, if they may make and withdraw requests for this school.
+// Returns the caller's name, if they may make and withdraw requests for this school, and report its
+// damaged copies.
 pub fn requester_name(state: State, caller: SignedIn<Text>, school: Str) -> Text {
   claim succeeds
     == (state.schools.row(school) is not none

@@ -11,6 +11,7 @@ import ./access
 import ./access_keys
 import ./check_in
 import ./collections
+import ./damage
 import ./drives
 import ./requests
 import ./schools
@@ -25,6 +26,7 @@ fn add_routes(edit router: http.Router<Text>) {
   schools.add_routes(edit router)
   access_keys.add_routes(edit router)
   requests.add_routes(edit router)
+  damage.add_routes(edit router)
   tracking.add_routes(edit router)
   drives.add_routes(edit router)
   trips.add_routes(edit router)

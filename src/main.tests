@@ -110,7 +110,7 @@ test "each route keeps one school's teachers out of another's affairs" {
   ])
 }
 
-type Secret = school | request | inventory
+type Secret = school | request | inventory | damage
 
 test "a teacher can't tell whether another school exists, or what it has asked for or holds" {
   set_time_limit(5m)
@@ -119,11 +119,18 @@ test "a teacher can't tell whether another school exists, or what it has asked f
     set_up_route()
     oyuna = teacher("oyuna", "tsengel")
     trip = send("red", [("ulaanhus", 1)])
+    scenes.report("tsengel", none, [("math", 1, true)])
+    if secret is :damage { scenes.report("ulaanhus", none, [("math", 1, true)]) }
     _ = worlds.secretly(owner: librarian(), outsiders: [oyuna, anonymous()], () => match secret {
       :school => librarian().put("/schools/altai", `{"name":"Altai"}`)
       :request => librarian().put("/schools/ulaanhus/requests/math", `{"urgent":true}`)
       :inventory => scenes.check_in(trip, [visit("ulaanhus", Clock.now(), [("math", 1, true)], 60)])
+      :damage => librarian().post("/schools/ulaanhus/damaged/math", `{}`)
     })
+
+    for school in ["tsengel", "ulaanhus", "altai"] {
+      _ = oyuna.post("/schools/{school}/damaged/math", `{}`)
+    }
   })
 }
 

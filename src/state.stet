@@ -73,6 +73,10 @@ pub type State {
   // By school and time, each that an inventory was refused for because it was in the future.
   pub refused_times: store.Table<(Text, Moment), ()> = store.Table(),
 
+  // By school, title and edition, when that copy was last reported damaged. A report that has ended
+  // is kept, so use `damaged_editions` for those that stand.
+  pub damage_reports: store.Table<(Text, Text, Int), Moment> = store.Table(),
+
   // Both by school and trip. They're apart so that a check-in doesn't rewrite the instructions.
   pub stops: store.Table<(Text, Text), Stop> = store.Table(),
   pub visits: store.Table<(Text, Text), Visit> = store.Table(),
@@ -108,6 +112,18 @@ pub fn State.visit(self, school: Str, trip: Str) -> Visit {
   }
 
   @visits.get((school, trip)) else :awaited
+}
+
+// Returns the editions, by title and number, on which a damage report stands at this school.
+pub fn State.damaged_editions(self, school: Str) -> Set<(Text, Int)> {
+  var damaged = Set<(Text, Int)>()
+  seen_at = @inventories.read(school, it => it.taken_at)
+  for row in @damage_reports.all().under(school) {
+    (_, title, edition) = row.key()
+    if not (seen_at is some(seen) and seen > row.value()) { damaged.add((title, edition)) }
+  }
+
+  damaged
 }
 
 pub fn State.open_trip(self, drive: Str) -> Text? {
@@ -155,6 +171,7 @@ pub State is saved_state.Stored {
       requests,
       inventories,
       refused_times,
+      damage_reports,
       stops,
       visits: _,
       needs_revision: _,
@@ -190,6 +207,15 @@ pub State is saved_state.Stored {
 
     kept_out = tx.keeps_rule("no inventory is stored under a refused time", no_refused_time)
     proved require kept_out
+
+    // Otherwise an inventory from before a report could end it.
+    reports_stay = damage_reports.all_changes(before.damage_reports, (_, earlier, later) => {
+      was = earlier else return true
+      later is some(reported_at) and reported_at >= was
+    })
+
+    kept_reports = tx.keeps_rule("a damage report is never dropped or backdated", reports_stay)
+    proved require kept_reports
 
     // A Load is never over the capacity that it was packed for, so that has to be its drive's.
     load_fits = trips.all_changes(before.trips, (_, earlier, later) => {

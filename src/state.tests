@@ -14,6 +14,7 @@ fn sample() -> State {
   state.schools.put("tsengel", School { name: "Tsengel" })
   state.inventories.put("tsengel", inventory_at(10h))
   refuse(edit state, "tsengel", 20h)
+  report_damage(edit state, 2, 5h)
   state.drives.put("red", Drive { capacity: 100 })
   state.drives.put("blue", Drive { capacity: 200 })
 
@@ -34,6 +35,10 @@ fn inventory_at(time: Duration) -> Inventory {
 
 fn refuse(edit state: State, school: Text, time: Duration) {
   state.refused_times.put((school, Moment.epoch() + time), ())
+}
+
+fn report_damage(edit state: State, edition: Int, time: Duration) {
+  state.damage_reports.put(("tsengel", "math", edition), Moment.epoch() + time)
 }
 
 fn trip(drive: Str, capacity: Int) -> Trip {
@@ -88,6 +93,12 @@ test "no inventory is stored under a refused time" {
     refuse(edit state, "ulaanhus", 5h)
     state.inventories.put("ulaanhus", inventory_at(5h))
   })
+}
+
+test "a damage report is never dropped or backdated" {
+  expect is_allowed(state => report_damage(edit state, each(2, 3), each(5h, 11h)))
+  expect not is_allowed(state => report_damage(edit state, 2, 5h - 1ms))
+  expect not is_allowed(state => state.damage_reports.remove(("tsengel", "math", 2)))
 }
 
 test "a load is packed for its own drive, and never changes" {

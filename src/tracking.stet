@@ -22,11 +22,13 @@ data Counts is Json {
   confirmed: Int,
 }
 
+// `damaged` is true, or is left out.
 data NeedView is Json {
   title: Text,
   edition: Int,
   urgent: Bool,
   status: Status,
+  damaged: Bool?,
   trip: Text?,
   expected_at: Moment?,
   overdue_at: Moment?,
@@ -43,7 +45,7 @@ data StatusView is Json {
   titles: List<NeedView>? = none,
 }
 
-fn need_view(need: Need) -> NeedView {
+fn need_view(need: Need, damaged: Set<(Text, Int)>) -> NeedView {
   claim result.title == need.id and result.edition == need.title.edition
   claim result.status == need.status and result.urgent == need.is_urgent
 
@@ -52,6 +54,7 @@ fn need_view(need: Need) -> NeedView {
     edition: need.title.edition,
     urgent: need.is_urgent,
     status: need.status,
+    damaged: if damaged.has((need.id, need.title.edition)) { true } else { none },
     trip: need.delivery?.trip,
     expected_at: need.delivery?.expected_at,
     overdue_at: need.delivery?.overdue_at,
@@ -104,6 +107,8 @@ fn show(caller: SignedIn<Text>, request: Request, school: Id, filter: Filter) ->
     row = access.school_to_read(state, caller, school)
     all = needs.of_school(state, school, row, now)
     shown = all.filter(need => filter.status is none or filter.status == need.status)
-    StatusView { ..summary(state, school, row, all), titles: shown.map(need_view) }
+    damaged = state.damaged_editions(school)
+    titles = shown.map(need => need_view(need, damaged))
+    StatusView { ..summary(state, school, row, all), titles }
   })
 }

@@ -1,0 +1,123 @@
+import server/scenarios { Reply, TestClient, day, kill, move_clock, start, wait }
+import ./scenes { courier, expect_refusal, librarian, publish, request, send_inventory, teacher }
+
+with scenarios
+
+const just_bio: List<(Str, Int, Bool)> = [("bio", 1, true)]
+
+// The schools "a" and "b" have each requested bio, and had it an hour ago. The scene is given a's
+// teacher.
+fn with_copies(free_bytes: Int? = none, scene: fn(TestClient)) {
+  scenes.with_catalog(() => {
+    for school in ["a", "b"] {
+      request(school, "bio", is_urgent: false)
+      expect send_inventory(school, Clock.now() - 1h, just_bio, free_bytes) == "accepted"
+    }
+
+    scene(teacher("oyuna", "a"))
+  })
+}
+
+fn try_to_report(by: TestClient, title: Str = "bio") -> Reply {
+  by.post("/schools/a/damaged/{title}", `{}`)
+}
+
+// Reports a's copy of bio, and returns the report's time, which is apart from the next step.
+fn report_bio(by: TestClient) -> Moment {
+  reply = try_to_report(by)
+  expect reply.status() == 200
+  wait(1s)
+  json.decode<ReportView>(reply.body).reported_at
+}
+
+// Whether bio is shown as damaged. If it isn't, the field has to be omitted.
+fn is_shown_damaged(school: Str = "a") -> Bool {
+  shown = librarian().get("/schools/{school}/status")
+  if not shown.contains("damaged") { return false }
+  expect shown.text_at("titles.0.title") == "bio" and shown.json_at("titles.0.damaged") == "true"
+  true
+}
+
+test "a teacher or a librarian reports the current edition, at that school alone" {
+  is_teacher = each(true, false)
+  with_copies(scene: oyuna => {
+    began = Clock.now()
+    reply = try_to_report(if is_teacher { oyuna } else { librarian() })
+    reported_at = json.decode_strict<ReportView>(reply.body).reported_at
+    expect reply.status() == 200 and began - 1ms < reported_at <= Clock.now()
+    expect reply.text_at("school") == "a" and reply.text_at("title") == "bio"
+    expect reply.int_at("edition") == 1
+
+    kill()
+    start([])
+    expect is_shown_damaged("a") and not is_shown_damaged("b")
+  })
+}
+
+test "a report that's refused changes no status" {
+  with_copies(scene: oyuna => {
+    before = librarian().get("/schools/a/status").body
+    expect_refusal(try_to_report(oyuna, "chem"), 409, "not_installed")
+    expect try_to_report(librarian(), "poems").status() == 404
+    expect librarian().post("/schools/c/damaged/bio", `{}`).status() == 404
+    expect try_to_report(courier("bat")).status() == 403
+    expect try_to_report(teacher("naran", "b")).status() == 404
+    expect oyuna.post("/schools/a/damaged/bio", `{"edition":1}`).status() == 400
+    expect librarian().get("/schools/a/status").body == before
+  })
+}
+
+test "a copy that's incomplete, or that no inventory has shown, can't be reported" {
+  scenes.with_catalog(() => {
+    expect_refusal(try_to_report(librarian()), 409, "not_installed")
+    scenes.report("a", none, [("bio", 1, false)])
+    expect_refusal(try_to_report(librarian()), 409, "not_installed")
+  })
+}
+
+test "a report stands until an inventory is taken after it, to the millisecond" {
+  with_copies(scene: oyuna => {
+    reported_at = report_bio(oyuna)
+    for (offset, answer) in [(-30m, "accepted"), (day, "dated_in_future"), (999us, "accepted")] {
+      expect send_inventory("a", reported_at + offset, just_bio) == answer
+      expect is_shown_damaged()
+    }
+
+    expect send_inventory("a", reported_at + 1ms, just_bio) == "accepted"
+    expect not is_shown_damaged()
+  })
+}
+
+test "reporting again renews the report's time" {
+  with_copies(scene: oyuna => {
+    first = report_bio(oyuna)
+    wait(1h)
+    expect report_bio(oyuna) >= first + 1h
+    expect send_inventory("a", first + 30m, just_bio) == "accepted"
+    expect is_shown_damaged()
+  })
+}
+
+test "an older inventory that lacks the title doesn't end its report" {
+  with_copies(scene: oyuna => {
+    expect send_inventory("a", report_bio(oyuna) - 30m, []) == "accepted"
+    expect is_shown_damaged()
+    expect_refusal(try_to_report(oyuna), 409, "not_installed")
+  })
+}
+
+test "setting the server's clock back doesn't let an older inventory end a report" {
+  with_copies(scene: oyuna => {
+    move_clock(-2h)
+    _ = report_bio(oyuna)
+    expect is_shown_damaged()
+
+    move_clock(2h)
+    renewed = report_bio(oyuna)
+    move_clock(-20m)
+    expect report_bio(oyuna) == renewed
+    move_clock(20m)
+    expect send_inventory("a", renewed - 10m, just_bio) == "accepted"
+    expect is_shown_damaged()
+  })
+}
