@@ -1,5 +1,8 @@
 import server/scenarios { Reply, TestClient, day, kill, move_clock, start, wait }
-import ./scenes { courier, expect_refusal, librarian, publish, request, send_inventory, teacher }
+import ./scenes {
+  check_in, courier, disk_of, expect_refusal, librarian, publish, request, send, send_inventory,
+  status_of, teacher, titles_in, visit,
+}
 
 with scenarios
 
@@ -80,11 +83,11 @@ test "a report stands until an inventory is taken after it, to the millisecond" 
     reported_at = report_bio(oyuna)
     for (offset, answer) in [(-30m, "accepted"), (day, "dated_in_future"), (999us, "accepted")] {
       expect send_inventory("a", reported_at + offset, just_bio) == answer
-      expect is_shown_damaged()
+      expect is_shown_damaged() and status_of("a", "bio") == "waiting"
     }
 
     expect send_inventory("a", reported_at + 1ms, just_bio) == "accepted"
-    expect not is_shown_damaged()
+    expect not is_shown_damaged() and status_of("a", "bio") == "confirmed"
   })
 }
 
@@ -94,7 +97,7 @@ test "reporting again renews the report's time" {
     wait(1h)
     expect report_bio(oyuna) >= first + 1h
     expect send_inventory("a", first + 30m, just_bio) == "accepted"
-    expect is_shown_damaged()
+    expect is_shown_damaged() and status_of("a", "bio") == "waiting"
   })
 }
 
@@ -119,5 +122,122 @@ test "setting the server's clock back doesn't let an older inventory end a repor
     move_clock(20m)
     expect send_inventory("a", renewed - 10m, just_bio) == "accepted"
     expect is_shown_damaged()
+  })
+}
+
+fn pack(drive: Str) -> Reply { send(drive, [("a", 0)]) }
+
+fn told(trip: Reply, school: Str = "a") -> Reply {
+  librarian().get("/trips/{trip.text_at("id")}/stops/{school}")
+}
+
+fn is_bio_urgent() -> Bool {
+  librarian().get("/schools/a/status").json_at("titles.0.urgent") == "true"
+}
+
+test "the next drive brings a damaged title, to the school that reported it" {
+  with_copies(scene: oyuna => {
+    _ = report_bio(oyuna)
+    expect status_of("a", "bio") == "waiting" and status_of("b", "bio") == "confirmed"
+
+    red = send("red", [("a", 0), ("b", 0)])
+    expect titles_in(red, "contents") == ["bio"] and titles_in(told(red), "install") == ["bio"]
+    expect told(red, "b").json_at("install") == "[]"
+    expect status_of("a", "bio") == "probably_delivered" and is_shown_damaged()
+    kill()
+    start([])
+    expect status_of("a", "bio") == "probably_delivered" and is_shown_damaged()
+
+    _ = check_in(red, [visit("a", Clock.now(), just_bio)])
+    expect status_of("a", "bio") == "confirmed" and not is_shown_damaged()
+  })
+}
+
+test "a damaged title is sent again if its drive is called off" {
+  with_copies(scene: oyuna => {
+    _ = report_bio(oyuna)
+    _ = check_in(pack("red"), [])
+    expect status_of("a", "bio") == "overdue" and is_shown_damaged()
+
+    blue = pack("blue")
+    expect titles_in(blue, "contents") == ["bio"]
+    _ = check_in(blue, [visit("a", Clock.now(), [])])
+    expect status_of("a", "bio") == "overdue" and not is_shown_damaged()
+  })
+}
+
+test "a copy that a drive brought is overdue once it's reported, or else at that trip's deadline" {
+  has_inventory = each(true, false)
+  with_copies(scene: oyuna => {
+    _ = report_bio(oyuna)
+    red = pack("red")
+    wait(1h)
+    _ = check_in(red, [
+      if has_inventory { visit("a", Clock.now(), just_bio) } else { `{"school":"a"}` },
+    ])
+    _ = report_bio(oyuna)
+    if not has_inventory {
+      expect status_of("a", "bio") == "probably_delivered"
+      wait(day * 30)
+    }
+
+    expect status_of("a", "bio") == "overdue" and titles_in(pack("blue"), "contents") == ["bio"]
+  })
+}
+
+test "an urgent request is urgent again once its copy is reported" {
+  with_copies(scene: oyuna => {
+    request("a", "chem", is_urgent: false)
+    request("a", "bio", is_urgent: true)
+    expect status_of("a", "bio") == "confirmed" and not is_bio_urgent()
+
+    _ = report_bio(oyuna)
+    expect is_bio_urgent()
+    small = pack("small")
+    expect titles_in(small, "contents") == ["bio"] and titles_in(small, "left_out") == ["chem"]
+  })
+}
+
+test "a damaged title takes its full room" {
+  with_copies(45, oyuna => {
+    _ = report_bio(oyuna)
+    expect titles_in(pack("red"), "contents") == ["bio"] and disk_of("a") == (45, 15, 0)
+    request("a", "chem", is_urgent: false)
+    expect disk_of("a") == (45, 15, 5)
+
+    blue = pack("blue")
+    expect blue.json_at("contents") == "[]" and titles_in(told(blue), "no_space") == ["chem"]
+  })
+}
+
+test "a new edition isn't damaged, and is sent in place of the one that is" {
+  with_copies(scene: oyuna => {
+    _ = report_bio(oyuna)
+    publish("bio", 2, 30)
+    expect status_of("a", "bio") == "waiting" and not is_shown_damaged()
+    expect pack("red").int_at("contents.0.edition") == 2
+    expect_refusal(try_to_report(oyuna), 409, "not_installed")
+  })
+}
+
+test "after a new edition, the damaged one still meets no request and has no claim on the reserve" {
+  with_copies(30, oyuna => {
+    scenes.set_reserve("a", 1)
+    request("a", "bio", is_urgent: true)
+    _ = report_bio(oyuna)
+    publish("bio", 2, 30)
+    expect is_bio_urgent()
+
+    request("a", "bio", is_urgent: false)
+    expect titles_in(told(pack("red")), "no_space") == ["bio"]
+  })
+}
+
+test "a report doesn't request the title" {
+  with_copies(scene: oyuna => {
+    expect librarian().delete("/schools/a/requests/bio").status() == 204
+    _ = report_bio(oyuna)
+    expect oyuna.get("/schools/a/status").json_at("titles") == "[]"
+    expect pack("red").json_at("contents") == "[]"
   })
 }

@@ -23,6 +23,10 @@ pub fn Inventory.add(edit self, title: Str, edition: Int, is_complete: Bool) {
   @editions[key] = is_complete and (@editions.get(key) else true)
 }
 
+pub fn Inventory.mark_incomplete(edit self, key: (Text, Int)) {
+  if edit @editions.get(key) is some(is_complete) { is_complete = false }
+}
+
 pub fn Inventory.has_complete(self, title: Text, edition: Int) -> Bool {
   claim result == (@editions.get((title, edition)) == true)
 

@@ -106,7 +106,7 @@ pub fn of_school(state: State, id: Str, school: School, now: Moment) -> List<Nee
     }
   }
 
-  inventory = state.inventories.get(id)
+  inventory = state.working_inventory(id)
   deliveries = deliveries_to(state, id, inventory?.taken_at, now)
   wanted = wanted_titles(state, id, school, inventory)
   wanted.keys().sorted().map(title_id => {

@@ -76,7 +76,7 @@ pub fn of_school(state: State, id: Str, school: School) -> Space? {
 
   // Getting the inventory copies it, which a school with no limit can do without.
   free_bytes = try try state.inventories.read(id, it => it.free_bytes)
-  seen = try state.inventories.get(id)
+  seen = try state.working_inventory(id)
   Space {
     free_bytes,
     reserve_bytes: school.reserve_bytes,

@@ -126,6 +126,14 @@ pub fn State.damaged_editions(self, school: Str) -> Set<(Text, Int)> {
   damaged
 }
 
+// Returns the school's stored inventory, but with each edition that's reported damaged as
+// incomplete. This is the one to plan by.
+pub fn State.working_inventory(self, school: Str) -> Inventory? {
+  var inventory = try @inventories.get(school)
+  for key in @damaged_editions(school) { inventory.mark_incomplete(key) }
+  inventory
+}
+
 pub fn State.open_trip(self, drive: Str) -> Text? {
   @trips.all_with_key(it => it.drive_out, drive).keys().first()
 }
@@ -145,6 +153,7 @@ fn State.has_same_needs(self, before: State) -> Bool {
     and @stops.all_changes(before.stops, (_, _, _) => false)
     and @visits.all_changes(before.visits, (_, _, _) => false)
     and @inventories.all_changes(before.inventories, (_, _, _) => false)
+    and @damage_reports.all_changes(before.damage_reports, (_, _, _) => false)
 }
 
 pub State is saved_state.Stored {

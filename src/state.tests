@@ -167,13 +167,14 @@ test "any change to what a school needs or has been sent puts a plan out of date
   after.drives.put("green", Drive { capacity: 1 })
   expect after.has_same_needs(before)
 
-  match each(0..7) {
+  match each(0..8) {
     0 => after.titles.put("math", title(3, 50))
     1 => after.collections.put("exams", Collection { name: "Exams", titles: [] })
     2 => after.schools.put("ulaanhus", School { name: "Ulaanhus" })
     3 => add_requests(edit after, 1)
     4 => after.stops.put(("tsengel", "t2"), stop([]))
     5 => after.visits.put(("tsengel", "t1"), :skipped)
+    6 => report_damage(edit after, 2, 11h)
     else => after.inventories.put("tsengel", inventory_at(11h))
   }
 

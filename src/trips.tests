@@ -167,6 +167,15 @@ test "an edition that's published while a drive is being packed is the one that 
   })
 }
 
+test "a copy that's reported damaged while a drive is being packed goes on that drive" {
+  scenes.with_catalog(() => {
+    want("tsengel", ["bio"])
+    scenes.report("tsengel", none, [("bio", 1, true)])
+    later = pack_during(() => _ = librarian().post("/schools/tsengel/damaged/bio", `{}`))
+    if later is some(trip) { expect titles_in(trip, "contents") == ["bio"] }
+  })
+}
+
 type Squeeze = inventory | reserve
 
 test "a disk that gets fuller while a drive is being packed isn't overfilled" {
