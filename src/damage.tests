@@ -241,3 +241,31 @@ test "a report doesn't request the title" {
     expect pack("red").json_at("contents") == "[]"
   })
 }
+
+test "no edition is removed for one that's reported damaged, even by a drive that's packed" {
+  with_copies(scene: oyuna => {
+    both: List<(Str, Int, Bool)> = [("bio", 1, true), ("bio", 2, true)]
+    removal = `[{"title":"bio","edition":1,"replaced_by":2}]`
+    publish("bio", 2, 30)
+    scenes.report("a", none, both)
+    red = pack("red")
+    expect told(red).json_at("remove") == removal
+
+    _ = report_bio(oyuna)
+    blue = pack("blue")
+    expect titles_in(told(blue), "install") == ["bio"] and blue.int_at("stops.0.removals") == 0
+    for trip in [red, blue] { expect told(trip).json_at("remove") == "[]" }
+
+    _ = check_in(blue, [visit("a", Clock.now(), both)])
+    for trip in [red, pack("green")] { expect told(trip).json_at("remove") == removal }
+  })
+}
+
+test "an edition that works still replaces those before it, if a later one is damaged" {
+  with_copies(scene: oyuna => {
+    for edition in 2..=3 { publish("bio", edition, 30) }
+    scenes.report("a", none, [("bio", 1, true), ("bio", 2, true), ("bio", 3, true)])
+    _ = report_bio(oyuna)
+    expect told(pack("red")).json_at("remove") == `[{"title":"bio","edition":1,"replaced_by":2}]`
+  })
+}

@@ -264,7 +264,7 @@ pub State is saved_state.Stored {
     removals_are_safe = stops.all_changes(before.stops, ((school, _), earlier, later) => {
       stop = later else return true
       if earlier is some(was) { return stop.remove == was.remove }
-      inventory = inventories.get(school)
+      inventory = after.working_inventory(school)
       stop.remove.all(removal => {
         removal.edition < removal.replaced_by
           and inventory is some(seen)

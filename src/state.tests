@@ -137,6 +137,10 @@ test "an edition is removed only once a later one is complete" {
   expect not is_allowed(state => state.stops.put(("tsengel", "t2"), stop([(2, 2)])))
   expect not is_allowed(state => state.stops.put(("ulaanhus", "t2"), stop([(1, 2)])))
   expect not is_allowed(state => state.stops.put(("tsengel", "t1"), stop([(2, 3)])))
+  expect not is_allowed(state => {
+    report_damage(edit state, 2, 10h)
+    state.stops.put(("tsengel", "t2"), stop([(1, 2)]))
+  })
 }
 
 test "no collection, school, drive or trip is deleted" {

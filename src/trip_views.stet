@@ -176,7 +176,7 @@ pub fn instructions(state: State, id: Str, trip: Trip, school: Str, stop: Stop) 
     }
   }
 
-  inventory = state.inventories.get(school)
+  inventory = state.working_inventory(school)
   safe = stop.remove.filter(it => inventory?.has_complete(it.title, it.replaced_by) == true)
   Instructions {
     trip: id,

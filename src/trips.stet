@@ -135,7 +135,7 @@ fn save(
   for at, leg in route {
     invariant every done in route[..at] { has_stop(state, id, done, load, last_stop_at) }
 
-    stop = planning.stop_for(leg, load, state.inventories.get(leg.school), last_stop_at)
+    stop = planning.stop_for(leg, load, state.working_inventory(leg.school), last_stop_at)
     state.stops.insert((leg.school, id), stop)
   }
 
