@@ -1,5 +1,5 @@
 // Plays the schools and couriers against the real server. The schools obey their instructions
-// blindly and pick up drafts, installs fail, and drives are overtaken and lost.
+// blindly and pick up drafts, installs fail, copies are damaged, and drives are overtaken and lost.
 import server/scenarios { Reply, day, wait }
 import ./scenes {
   add_drive, check_in, librarian, publish, send, status_of, titles_in, visit, want, with_server,
@@ -18,6 +18,7 @@ const book_bytes = 40
 type Step =
   | revise(Book)
   | pick_up_draft(Place, Book, is_superseded: Bool)
+  | damage(Place, Book)
   | leave(Van, installs_work: Bool)
   | come_back(Van)
   | lose(Van)
@@ -53,6 +54,13 @@ fn World.next_number(self, book: Book) -> Int {
 
 fn World.has(self, school: Text, title: Text, edition: Int) -> Bool {
   @copies.get((school, title, edition)) == true
+}
+
+// The service can't be told of a copy that no inventory has shown it, so that one is left alone.
+fn World.damage(edit self, school: Text, book: Book) {
+  reply = librarian().post("/schools/{school}/damaged/{book.name}", `{}`)
+  if reply.status() != 200 { return scenes.expect_refusal(reply, 409, "not_installed") }
+  @copies[(school, book.name, @editions[book])] = false
 }
 
 // Carries out one stop's instructions, and returns the visit's report.
@@ -111,6 +119,7 @@ fn World.take_step(edit self, step: Step) {
       @drafts.add((place.name, book, @next_number(book)))
       if is_superseded { @revise(book) }
     }
+    :damage(place, book) => @damage(place.name, book)
     :leave(van, installs_work) => @leave(van, installs_work)
     :come_back(van) => @come_back(van, has_inventories: true)
     :lose(van) => @come_back(van, has_inventories: false)

@@ -51,6 +51,7 @@ type Step =
   | check_in(Van, [Report; 2])
   | report(Place, Survey)
   | reserve(Place, Tens)
+  | damage(Place, Book)
   | pass(Days)
 
 data Listing { taken_at: Moment, items: List<(Book, Int, Bool)>, free_bytes: Int? }
@@ -80,12 +81,15 @@ type Model {
   listings: Map<Place, Listing> = Map(),
   reserves: Map<Place, Int> = Map(),
   refusals: List<(Place, Moment)> = [],
+  damage: Map<(Place, Book, Int), Moment> = Map(),  // the reports that stand
   parcels: List<Parcel> = [],
   last_journeys: Map<Van, Journey> = Map(),
 }
 
 fn Model.items(self, place: Place) -> List<(Book, Int, Bool)> {
-  @listings.get(place)?.items else []
+  (@listings.get(place)?.items else []).map(((book, edition, is_complete)) => {
+    (book, edition, is_complete and not @damage.has((place, book, edition)))
+  })
 }
 
 fn Model.has_from(self, place: Place, book: Book, edition: Int) -> Bool {
@@ -294,7 +298,19 @@ fn Model.receive(edit self, place: Place, listing: Listing) -> Text {
   if @refusals.has((place, listing.taken_at)) { return "dated_in_future" }
   if @listings.get(place) is some(kept) and kept.taken_at >= listing.taken_at { return "not_newer" }
   @listings[place] = listing
+  @damage.retain(((at, _, _), reported_at) => at != place or listing.taken_at <= reported_at)
   "accepted"
+}
+
+fn Model.report_damage(edit self, place: Place, book: Book) {
+  (edition, now) = (@editions[book], Clock.now())
+  reply = librarian().post("/schools/{place.name}/damaged/{book.name}", `{}`)
+  if @listings.get(place)?.items.has((book, edition, true)) != true {
+    return scenes.expect_refusal(reply, 409, "not_installed")
+  }
+
+  expect reply.status() == 200 and reply.int_at("edition") == edition
+  @damage[(place, book, edition)] = now
 }
 
 // Checks in the van's last trip, even if it has been checked in before.
@@ -376,6 +392,7 @@ fn Model.take_step(edit self, step: Step) {
       @reserves[place] = tens * 10
       scenes.set_reserve(place.name, tens * 10)
     }
+    :damage(place, book) => @report_damage(place, book)
     :pass(days) => wait(day * days.count)
   }
 
@@ -390,6 +407,8 @@ fn Model.expect_statuses(self, place: Place) {
     expect shown.text_at("titles.{i}.title") == book.name
     expect shown.text_at("titles.{i}.status") == @status(place, book)
     expect shown.json_at("titles.{i}.urgent") == "{@interest(place, book) is :urgent}"
+    expect shown.json_at("titles.{i}").contains("damaged")
+      == @damage.has((place, book, @editions[book]))
   }
 
   for status in ["waiting", "overdue", "in_transit", "probably_delivered", "confirmed"] {
@@ -463,6 +482,12 @@ data SmallSchool { interests: [Interest; 3], holdings: [Holding; 3], free: Tens,
 data Outing { first: Step, van: Van, days: Days, reports: [Report; 2]? }
 type Outings = List<Outing> where it.size <= 6
 
+fn Model.go_on(edit self, outing: Outing) {
+  @take_step(outing.first)
+  @take_step(:send(outing.van, :tsengel, outing.days, true))
+  if outing.reports is some(reports) { @take_step(:check_in(outing.van, reports)) }
+}
+
 // Room only matters to a drive that's packed after an inventory, and the runs above have few.
 test "a run of trips to schools with small disks agrees with the model" (
   schools: [SmallSchool; 2],
@@ -478,10 +503,35 @@ test "a run of trips to schools with small disks agrees with the model" (
       model.take_step(:report(place, Survey { dating: :ago(:zero), holdings, free }))
     }
 
-    for outing in outings {
-      model.take_step(outing.first)
-      model.take_step(:send(outing.van, :tsengel, outing.days, true))
-      if outing.reports is some(reports) { model.take_step(:check_in(outing.van, reports)) }
+    for outing in outings { model.go_on(outing) }
+  })
+}
+
+data Mishap { place: Place, book: Book, then: Outing }
+type Mishaps = List<Mishap> where it.size <= 5
+
+// Only a copy that's installed can be reported, and the runs above report few.
+test "a run of damage reports and trips agrees with the model" (
+  interests: [Interest; 6],
+  free: [Tens?; 2],
+  mishaps: Mishaps,
+) {
+  set_time_limit(120s)
+  with_server(() => {
+    var model = new_model()
+    for i, interest in interests {
+      model.take_step(:request(Place.all[i % 2], Book.all[i / 2], interest))
+    }
+
+    for place in Place.all {
+      holdings: [Holding; 3] = [:both, :current, :both]
+      survey = Survey { dating: :ago(:nine), holdings, free: free[Int(place)] }
+      model.take_step(:report(place, survey))
+    }
+
+    for mishap in mishaps {
+      model.take_step(:damage(mishap.place, mishap.book))
+      model.go_on(mishap.then)
     }
   })
 }
