@@ -1,3 +1,4 @@
+import tasks
 import server/scenarios { Reply, TestClient, day, kill, move_clock, start, wait }
 import ./scenes {
   check_in, courier, disk_of, expect_refusal, librarian, publish, request, send, send_inventory,
@@ -106,6 +107,23 @@ test "an older inventory that lacks the title doesn't end its report" {
     expect send_inventory("a", report_bio(oyuna) - 30m, []) == "accepted"
     expect is_shown_damaged()
     expect_refusal(try_to_report(oyuna), 409, "not_installed")
+  })
+}
+
+test "a report stands in whatever order it's saved with another, and with an older inventory" {
+  with_copies(scene: oyuna => {
+    (dorj, taken_at) = (teacher("dorj", "a"), Clock.now())
+    (first, second, answer) = simulate(
+      only: [],
+      () => tasks.all(
+        () => try_to_report(oyuna),
+        () => try_to_report(dorj),
+        () => send_inventory("a", taken_at, just_bio),
+      ),
+    )
+
+    expect first.status() == 200 and second.status() == 200 and answer == "accepted"
+    expect is_shown_damaged() and status_of("a", "bio") == "waiting"
   })
 }
 
