@@ -1,6 +1,7 @@
 // Runs the built server at its limits: a full catalog with the longest ids, and the longest route,
 // whose schools each have every collection and the largest inventory. Then it kills the server, and
-// checks that the trip is really on the disk. Last, it packs for schools whose disks are full.
+// checks that the trip is really on the disk. Last, it packs for schools whose disks are full,
+// and for one that has reported every title damaged.
 import error
 import exec
 import json { Json }
@@ -137,6 +138,28 @@ fn pack_for_full_disks(api: web.Client) {
   told = timed("instructions", () => api.get_json<json.Tree>("/trips/{id}/stops/{long_id(1)}"))
   check("no space", told.at("no_space").items().count(), title_count)
   check("removals", told.at("remove").items().count(), item_count - 1)
+  check_in(api, id)
+}
+
+// The school has the last four editions of each title. Two are removed, and the third has to stay.
+fn pack_for_damaged_copies(api: web.Client) {
+  items = List.filled_by(item_count, i => {
+    ItemJson { title: long_id(i / 4), edition: last_edition - i % 4, complete: true }
+  })
+
+  inventory = InventoryJson { taken_at: Clock.now(), items, free_bytes: catalog_bytes }
+  _ = report(api, 0, inventory)
+  _ = tasks.map_index(title_count, i => {
+    api.post_json<json.Tree>("/schools/{long_id(0)}/damaged/{long_id(i)}", `{}`)
+  })
+
+  status = timed("status", () => api.get_json<json.Tree>("/schools/{long_id(0)}/status"))
+  damaged = status.at("titles").items().filter(it => it.at("damaged").bool())
+  check("damaged", damaged.size, title_count)
+  id = pack_during_request(api).at("id").text()
+  told = timed("instructions", () => api.get_json<json.Tree>("/trips/{id}/stops/{long_id(0)}"))
+  check("installs", told.at("install").items().count(), title_count)
+  check("removals", told.at("remove").items().count(), 2 * title_count)
 }
 
 fn main() {
@@ -163,6 +186,7 @@ fn main() {
   check("room", status.at("room_bytes").int(), 0)
   check_in(api, id)
   pack_for_full_disks(api)
+  pack_for_damaged_copies(api)
 
   if exec.stop(server, :term, 20s) is not :exited(0) { panic("the server didn't stop cleanly") }
 }
