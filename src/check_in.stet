@@ -216,6 +216,15 @@ fn receive(edit state: State, school: Str, sent: InventoryInput, now: Moment) ->
     identical(state, State { ..old state, refused_times: state.refused_times })
   }
 
+  // A damage report is ended by an inventory that's accepted and was taken after it, and no other.
+  claim every key: (Text, Int) {
+    if (old state).is_damaged(school, key)
+        and (old state).damage_reports.row((school, key.0, key.1)) is some(reported_at) {
+      state.is_damaged(school, key)
+        == (result.result is not :accepted or sent.time() <= reported_at)
+    }
+  }
+
   (taken, unknown_items) = read_inventory(sent, state)
   stored_at = state.inventories.get(school)?.taken_at
   was_refused = state.refused_times.has((school, taken.taken_at))

@@ -29,6 +29,26 @@ fn report(
 
 // Reports the school's copy of the title's current edition, or renews that report.
 fn record(edit state: State, school: Text, title: Text, now: Moment) -> ReportView {
+  claim succeeds
+    == ((old state).titles.row(title) is some(current)
+      and (old state).inventories.row(school) is some(seen)
+      and seen.editions.get((title, current.edition)) == true)
+
+  // It stands at once, whatever the clock says, and only an inventory from after `now` can end it.
+  claim if succeeds {
+    state.titles.row(title)?.edition == result.edition
+      and state.is_damaged(school, (title, result.edition))
+      and state.damage_reports.row((school, title, result.edition)) == result.reported_at
+      and result.reported_at >= now
+  }
+
+  // It requests nothing, and reports no other copy.
+  claim identical(state, State { ..old state, damage_reports: state.damage_reports })
+  claim every key: (Text, Text, Int) {
+    state.damage_reports.row(key) == (old state).damage_reports.row(key)
+      or (key.0 == school and key.1 == title and state.titles.row(title)?.edition == key.2)
+  }
+
   edition = error.found(state.titles.get(title)).edition
   found = state.inventories.read(school, it => (it.has_complete(title, edition), it.taken_at))
   some((true, seen_at)) = found else fail error.conflict(

@@ -23,8 +23,16 @@ pub fn Inventory.add(edit self, title: Str, edition: Int, is_complete: Bool) {
   @editions[key] = is_complete and (@editions.get(key) else true)
 }
 
-pub fn Inventory.mark_incomplete(edit self, key: (Text, Int)) {
-  if edit @editions.get(key) is some(is_complete) { is_complete = false }
+pub fn Inventory.mark_incomplete(edit self, keys: Set<(Text, Int)>) {
+  claim @taken_at == old @taken_at and @free_bytes == old @free_bytes
+  claim every key: (Text, Int) {
+    @editions.has(key) == (old @editions).has(key)
+      and (@editions.get(key) == true) == ((old @editions).get(key) == true and not keys.has(key))
+  }
+
+  for key in keys {
+    if @editions.has(key) { @editions[key] = false }
+  }
 }
 
 pub fn Inventory.has_complete(self, title: Text, edition: Int) -> Bool {

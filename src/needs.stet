@@ -24,17 +24,15 @@ spec fn is_urgently_assigned(state: State, school: School, title: Text) -> Bool 
   }
 }
 
-// Whether the inventory has the title complete, in this edition or a later one.
-spec fn has_reached(inventory: Inventory?, title: Text, edition: Int) -> Bool {
-  inventory is some(seen) and any key, is_complete in seen.editions {
-    is_complete and key.0 == title and key.1 >= edition
-  }
+// Whether the school has a working copy of the title, in this edition or a later one.
+spec fn has_reached(state: State, id: Str, title: Text, edition: Int) -> Bool {
+  any held: Int { held >= edition and state.has_working(id, (title, held)) }
 }
 
 spec fn has_urgent_request(state: State, id: Str, title: Text, requester: Text) -> Bool {
   state.requests.row((id, title, requester)) is some(asked)
     and asked.is_urgent
-    and not has_reached(state.inventories.row(id), title, asked.edition)
+    and not has_reached(state, id, title, asked.edition)
 }
 
 pub spec fn is_wanted(state: State, id: Str, school: School, title: Text) -> Bool {
@@ -62,7 +60,7 @@ spec fn is_accurate(need: Need, state: State, id: Str, school: School, now: Mome
   key = (need.id, need.title.edition)
   state.titles.row(need.id) == need.title
     and need.is_urgent == is_urgently_wanted(state, id, school, need.id)
-    and (need.status is :confirmed) == (inventory is some(seen) and seen.editions.get(key) == true)
+    and (need.status is :confirmed) == state.has_working(id, key)
     and follows_delivery(need)
     and (need.status is :confirmed
       or is_best_delivery(need.delivery, state, id, key, inventory?.taken_at, now))
@@ -175,7 +173,7 @@ fn deliveries_to(state: State, school: Str, seen_at: Moment?, now: Moment) -> De
 
 // Returns whether each title that the school should have is urgent.
 fn wanted_titles(state: State, id: Str, school: School, inventory: Inventory?) -> Map<Text, Bool> {
-  proved require identical(inventory, state.inventories.row(id))
+  proved require state.is_working_inventory(id, inventory)
   claim every title: Text { result.has(title) == is_wanted(state, id, school, title) }
   claim every title: Text {
     (result.get(title) == true) == is_urgently_wanted(state, id, school, title)
@@ -205,7 +203,7 @@ fn wanted_titles(state: State, id: Str, school: School, inventory: Inventory?) -
 
     (title, asked) = (row.key().1, row.value())
     is_met = installed.get(title) is some(edition) and edition >= asked.edition
-    prove is_met == has_reached(inventory, title, asked.edition)
+    prove is_met == has_reached(state, id, title, asked.edition)
     want(edit wanted, title, asked.is_urgent and not is_met)
   }
 

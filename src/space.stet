@@ -10,7 +10,7 @@ import ./state { School, State }
 // total may not fit in an Int.
 pub type Promises = Map<(Text, Int), ByteCount>
 
-// `installed` is the latest edition of each title that the school has complete.
+// `installed` is the latest edition of each title that the school has a working copy of.
 pub data Space {
   free_bytes: DiskBytes,
   reserve_bytes: DiskBytes,
@@ -18,13 +18,13 @@ pub data Space {
   installed: Map<Text, Int>,
 }
 
-// Whether this trip's stop installs the edition, which the school's inventory doesn't have
-// complete, and wasn't reported skipped, or made by the time of that inventory.
+// Whether this trip's stop installs the edition, which the school has no working copy of, and
+// wasn't reported skipped, or made by the time of the school's inventory.
 spec fn promises(state: State, school: Str, trip: Text, key: (Text, Int)) -> Bool {
   state.stops.row((school, trip)) is some(stop)
     and stop.install.get(key.0) == key.1
     and state.inventories.row(school) is some(seen)
-    and seen.editions.get(key) != true
+    and not state.has_working(school, key)
     and match state.visits.row((school, trip)) {
       some(:skipped) => false
       some(:made(visited)) => seen.taken_at < visited
@@ -50,10 +50,10 @@ spec fn packed_as(state: State, trip: Text, title: Text, bytes: Int) -> Bool {
     and packed.title.bytes == bytes
 }
 
-spec fn are_latest_in(installed: Map<Text, Int>, seen: Inventory) -> Bool {
-  (every title, edition in installed { seen.editions.get((title, edition)) == true })
-    and every (title, edition), is_complete in seen.editions {
-      if is_complete { installed.get(title) is some(latest) and latest >= edition }
+spec fn are_latest_in(installed: Map<Text, Int>, state: State, school: Str) -> Bool {
+  (every title, edition in installed { state.has_working(school, (title, edition)) })
+    and every key: (Text, Int) {
+      if state.has_working(school, key) { installed.get(key.0) is some(latest) and latest >= key.1 }
     }
 }
 
@@ -64,7 +64,7 @@ pub spec fn is_space_of(found: Space?, state: State, id: Str, school: School) ->
       and seen.free_bytes == space.free_bytes
       and space.reserve_bytes == school.reserve_bytes
       and are_promises_to(space.promised, state, id)
-      and are_latest_in(space.installed, seen)
+      and are_latest_in(space.installed, state, id)
   } else {
     not (state.inventories.row(id) is some(seen) and seen.free_bytes is not none)
   }
@@ -86,7 +86,7 @@ pub fn of_school(state: State, id: Str, school: School) -> Space? {
 }
 
 fn promises_to(state: State, school: Str, seen: Inventory) -> Promises {
-  proved require identical(state.inventories.row(school), some(seen))
+  proved require state.is_working_inventory(school, seen)
   claim are_promises_to(result, state, school)
 
   var promised = Promises()

@@ -114,11 +114,43 @@ pub fn State.visit(self, school: Str, trip: Str) -> Visit {
   @visits.get((school, trip)) else :awaited
 }
 
+// Whether a damage report stands on the school's copy of this title and edition.
+pub spec fn State.is_damaged(self, school: Str, key: (Text, Int)) -> Bool {
+  @damage_reports.row((school, key.0, key.1)) is some(reported_at)
+    and not (@inventories.row(school) is some(seen) and seen.taken_at > reported_at)
+}
+
+// Whether the school's stored inventory has this edition complete, and no report on it stands.
+pub spec fn State.has_working(self, school: Str, key: (Text, Int)) -> Bool {
+  @inventories.row(school) is some(seen)
+    and seen.editions.get(key) == true
+    and not @is_damaged(school, key)
+}
+
+// Whether `found` is the school's stored inventory, with just its working editions complete.
+pub spec fn State.is_working_inventory(self, school: Str, found: Inventory?) -> Bool {
+  stored = @inventories.row(school) else return found is none
+  found is some(working)
+    and working.taken_at == stored.taken_at
+    and working.free_bytes == stored.free_bytes
+    and every key: (Text, Int) {
+      working.editions.has(key) == stored.editions.has(key)
+        and (working.editions.get(key) == true) == @has_working(school, key)
+    }
+}
+
 // Returns the editions, by title and number, on which a damage report stands at this school.
 pub fn State.damaged_editions(self, school: Str) -> Set<(Text, Int)> {
+  claim every key: (Text, Int) { result.has(key) == @is_damaged(school, key) }
+
   var damaged = Set<(Text, Int)>()
   seen_at = @inventories.read(school, it => it.taken_at)
   for row in @damage_reports.all().under(school) {
+    invariant every key: (Text, Int) {
+      damaged.has(key)
+        == (@is_damaged(school, key) and not _rest.rows_left().has((school, key.0, key.1)))
+    }
+
     (_, title, edition) = row.key()
     if not (seen_at is some(seen) and seen > row.value()) { damaged.add((title, edition)) }
   }
@@ -129,8 +161,10 @@ pub fn State.damaged_editions(self, school: Str) -> Set<(Text, Int)> {
 // Returns the school's stored inventory, but with each edition that's reported damaged as
 // incomplete. This is the one to plan by.
 pub fn State.working_inventory(self, school: Str) -> Inventory? {
+  claim @is_working_inventory(school, result)
+
   var inventory = try @inventories.get(school)
-  for key in @damaged_editions(school) { inventory.mark_incomplete(key) }
+  inventory.mark_incomplete(@damaged_editions(school))
   inventory
 }
 

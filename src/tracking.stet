@@ -48,6 +48,8 @@ data StatusView is Json {
 fn need_view(need: Need, damaged: Set<(Text, Int)>) -> NeedView {
   claim result.title == need.id and result.edition == need.title.edition
   claim result.status == need.status and result.urgent == need.is_urgent
+  claim (result.damaged is not none) == damaged.has((need.id, need.title.edition))
+  claim result.damaged != false
 
   NeedView {
     title: need.id,

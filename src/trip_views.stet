@@ -124,11 +124,6 @@ spec fn RemovalView.is_of(self, stored: Removal) -> Bool {
   @title == stored.title and @edition == stored.edition and @replaced_by == stored.replaced_by
 }
 
-// Whether the school's newest inventory has this edition complete.
-spec fn holds(state: State, school: Str, title: Text, edition: Int) -> Bool {
-  state.inventories.row(school) is some(seen) and seen.editions.get((title, edition)) == true
-}
-
 pub data NoSpaceView is Json { title: Text, edition: Int, bytes: Int, urgent: Bool }
 
 fn no_space_view(stored: NoSpace) -> NoSpaceView {
@@ -156,8 +151,8 @@ const steps: List<Text> = [
 
 pub fn instructions(state: State, id: Str, trip: Trip, school: Str, stop: Stop) -> Instructions {
   // However long ago the drive was packed, no school is told to remove an edition unless its newest
-  // inventory has the replacement complete.
-  claim every told in result.remove { holds(state, school, told.title, told.replaced_by) }
+  // inventory has the replacement complete, and that isn't reported damaged.
+  claim every told in result.remove { state.has_working(school, (told.title, told.replaced_by)) }
 
   // Otherwise it's told just what was stored for its stop, which is what the rules are about.
   claim result.install.size == stop.install.size
@@ -171,7 +166,7 @@ pub fn instructions(state: State, id: Str, trip: Trip, school: Str, stop: Stop) 
   }
 
   claim every stored in stop.remove {
-    if holds(state, school, stored.title, stored.replaced_by) {
+    if state.has_working(school, (stored.title, stored.replaced_by)) {
       any told in result.remove { told.is_of(stored) }
     }
   }

@@ -85,6 +85,18 @@ spec fn has_stop(state: State, id: Str, leg: Leg, load: Load, last_stop_at: Mome
     and stop.overdue_at == last_stop_at + 24h * 30
 }
 
+spec fn has_safe_removals(state: State, before: State) -> Bool {
+  every key: (Text, Text) {
+    identical(state.stops.row(key), before.stops.row(key))
+      or (before.stops.row(key) is none
+        and state.stops.row(key) is some(stop)
+        and every removal in stop.remove {
+          removal.edition < removal.replaced_by
+            and before.has_working(key.0, (removal.title, removal.replaced_by))
+        })
+  }
+}
+
 // Packs the drive for the route, and stores the trip and its stops.
 fn save(
   edit state: State,
@@ -128,12 +140,16 @@ fn save(
     }
   }
 
+  // No edition is to be removed unless the school has a working copy of a later one.
+  claim has_safe_removals(state, old state)
+
   candidates = planning.candidates(route)
   load = packing.pack(capacity, candidates)
 
   last_stop_at = route[route.size - 1].expected_at
   for at, leg in route {
     invariant every done in route[..at] { has_stop(state, id, done, load, last_stop_at) }
+    invariant has_safe_removals(state, old state)
 
     stop = planning.stop_for(leg, load, state.working_inventory(leg.school), last_stop_at)
     state.stops.insert((leg.school, id), stop)
@@ -252,4 +268,25 @@ pub proof fn stops_fit_their_disks(
   } by {
     planning.installs_fit(saved, leg, limited, load)
   }
+}
+
+// A school that wants a damaged title chooses it unless it has no space, or a drive may yet turn
+// out to have brought it. `save` claims that what's chosen is installed, or is listed as left out.
+pub proof fn damaged_copies_are_chosen(
+  state: State,
+  stop: StopInput,
+  leg: Leg,
+  capacity: Int,
+  title: Text,
+  edition: Int,
+  now: Moment,
+) {
+  require is_leg_for(leg, stop, state, capacity, now)
+  require state.schools.row(leg.school) is some(school)
+    and needs.is_wanted(state, leg.school, school, title)
+  require state.titles.row(title)?.edition == edition
+    and state.is_damaged(leg.school, (title, edition))
+  claim (any need in leg.needs { need.id == title and leg.chooses(need) })
+    or leg.no_space.has(title)
+    or needs.is_awaited(state, leg.school, title, edition, now)
 }
