@@ -108,6 +108,13 @@ fn record(edit state: State, id: Str, visits: [VisitInput], now: Moment) -> Chec
         })
   }
 
+  // Nor does it become one whose time has been refused.
+  claim every school: Text {
+    identical(state.inventories.row(school), (old state).inventories.row(school))
+      or (state.inventories.row(school) is some(kept)
+        and not is_refused(state, school, kept.taken_at))
+  }
+
   // It ends up at least as new as each one that was sent, unless that's dated in the future or its
   // time has been refused before.
   claim if succeeds {
@@ -212,6 +219,7 @@ fn receive(edit state: State, school: Str, sent: InventoryInput, now: Moment) ->
     state.inventories.row(school) is some(kept)
       and is_copy_of(kept, sent, state)
       and kept.taken_at <= now
+      and not is_refused(state, school, kept.taken_at)
   } else {
     identical(state, State { ..old state, refused_times: state.refused_times })
   }
