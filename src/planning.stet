@@ -388,10 +388,10 @@ pub proof fn installs_fit(stop: Stop, leg: Leg, space: Space, load: Load) {
 
   claim fits_on_disk(stop, leg, space)
 
+  // What's on the drive isn't larger than it.
   prove every _, packed in load.contents { packed.title.bytes <= load.capacity }
 
-  // What isn't due is promised, and what's on the drive isn't larger than it. So each new install
-  // was given room.
+  // What isn't due is promised. So each new install was given room.
   prove every need in leg.needs {
     if is_new_install(need, stop, space) {
       must_find_room(need, leg.expected_at, space, load.capacity) and not leg.no_space.has(need.id)
