@@ -65,6 +65,7 @@ reaches only their own school.
 | `PUT`, `DELETE /schools/:school/collections/:collection` | | Assigns a collection: `{urgent?}` |
 | `PUT`, `DELETE /schools/:school/requests/:title` | teacher | Requests a title: `{urgent?}` |
 | `GET /schools/:school/requests` | all | Lists the requests |
+| `POST /schools/:school/damaged/:title` | teacher | Reports that the school's copy is damaged: `{}` |
 | `GET /schools/:school/status` | all | Shows each title's status, or just `?status=overdue` |
 | `POST /schools/:school/inventory` | courier | Takes an inventory without a trip: `{taken_at, items, free_bytes?}` |
 | `GET /status` | courier | Counts each school's titles by status |
@@ -98,7 +99,7 @@ ask for the clock to be checked, just before the inventory is taken.
 | `in_transit` | A drive is on its way | if it's urgent, and this drive gets there sooner |
 | `probably_delivered` | The drive has been, or should have, and no inventory says either way | no |
 | `overdue` | The stop was skipped, an inventory since lacks it, or there's no word 30 days after the route's last stop | yes |
-| `confirmed` | The newest inventory has the current edition complete | no |
+| `confirmed` | The newest inventory has the current edition complete, and it isn't reported damaged | no |
 
 A title that the table says to pack is *due*. Each stop first chooses the due titles that its disk
 can hold. They're then packed in order of how many stops chose them as urgent, then how many chose
@@ -110,7 +111,7 @@ school has up to 100 collections and 10,000 requests, and a route 30 stops withi
 check-in has up to 16 MiB and 100 visits, with 20,000 items in each inventory. An inventory without
 a trip may be as large. Packing the largest route takes under two seconds, or about three if the
 needs change meanwhile and it's planned again. Other writes then wait for over a second. All data is
-held in memory, including past trips.
+held in memory, including past trips, and the last damage report on each copy.
 
 ## Planning for a school's disk
 
@@ -142,10 +143,26 @@ Both status routes give `free_bytes`, `room_bytes` and `short_bytes` for a schoo
 `short_bytes` is how much more disk it needs for its promised editions, the other titles that it
 wants and hasn't confirmed, and its reserve.
 
+## Reporting a damaged copy
+
+A report is about the school's copy of the title's current edition, and is answered with `{school,
+title, edition, reported_at}`. If the stored inventory doesn't list that edition as complete, the
+answer is 409, `not_installed`. A report doesn't request the title.
+
+It stands until the school's stored inventory is one taken after it, to the millisecond, and
+reporting again renews its time. Meanwhile that edition counts as incomplete there, for its status,
+its urgency and its room, and no older edition is removed for it. The school's status shows
+`damaged: true` for a title while a report on its current edition stands.
+
+Each stop's `steps` say to install a file unless the copy there matches its sha256, so the next
+drive repairs it. If a later inventory lists the copy as complete while it's still damaged, it's
+`confirmed` again, and has to be reported again.
+
 ## What's proved, and what's tested
 
 The rules are numbered as in NOTES.md. The proofs assume that the store's own code works, and cover
-calls that don't panic.
+calls that don't panic. A *working* edition is one that the school's stored inventory has complete,
+and on which no damage report stands.
 
 ### Proved for every route
 These hold for any change to the stored data, including one by a route that's added later.
@@ -155,8 +172,10 @@ These hold for any change to the stored data, including one by a route that's ad
   school's own clock.
 - A time that has been refused for a school stays refused, and no inventory with that time ever
   becomes the school's (8).
-- A stop is stored with a removal only if, when the drive is packed, that school's stored inventory
-  has a later edition of the title complete (4).
+- A stop is stored with a removal only if, when the drive is packed, that school has a later edition
+  of the title working (4).
+- A damage report is never dropped, and its time never goes back. So only an inventory with a later
+  time can end it (14). That's by the school's own clock too.
 - A title's edition never goes back, and never comes to mean another file.
 - No title, collection, school, drive or trip is deleted.
 
@@ -178,20 +197,28 @@ an inventory.
 - The trip ends, and each stop is made if a check-in has listed it, or else skipped. The time that a
   visit is given is proved of `Visit.reported` alone.
 
-**An inventory by either route** (`check_in.receive`, rules 3, 8 and 9). It's accepted and stored
+**An inventory by either route** (`check_in.receive`, rules 3, 8, 9 and 14). It's accepted and stored
 exactly when it isn't from the future, its time was never refused and it's newer than the stored
-one. It changes no visit, and nothing of another school's.
+one. It ends a damage report exactly when it's accepted and was taken after that. It changes no
+visit, and nothing of another school's.
+
+**A damage report** (`damage.record` and `trips.damaged_copies_are_chosen`, rules 13 and 14).
+- It's accepted exactly when the stored inventory has the title's current edition complete. It then
+  stands, is dated no earlier than the service's clock, and reports no other copy.
+- While it stands on the current edition, a stop at a school that wants the title chooses it, unless
+  it has no space, or another stop that brings it is within its deadline, wasn't skipped, and has
+  had no inventory since its reported visit.
 
 **A school's needs** (`needs.of_school`, rules 5 to 7).
 - Each assigned or requested title is there once, in its current edition. It's urgent exactly when
   an assignment, or a request that hasn't been met, says so.
-- It's confirmed exactly when the stored inventory has that edition complete.
+- It's confirmed exactly when that edition is working.
 - Otherwise it has the status of the most hopeful stop that brings that edition to that school, or
   is waiting if there's none. It's in transit or probably delivered only while such a stop is within
   its deadline, wasn't skipped, and has had no inventory since its reported visit.
 
 **A school's disk** (`space.of_school`, `trips.plan` and `trips.stops_fit_their_disks`, rules 10 to
-12). These are about one packing, and go by the stored inventory.
+12). These are about one packing, and go by the stored inventory and the damage reports.
 - A school has a limit exactly when that has `free_bytes`. Its promised editions are just those
   described above, each once and at the size that a trip packed it with.
 - What a stop installs, beyond what was promised, fits in its school's room. If any of that is
@@ -217,9 +244,9 @@ for another.
 
 **Replies** (`trip_views`, `tracking.need_view`). A trip's `contents` are its stored load, and a
 stop's `install` is its stored one. Its `remove` has just those stored removals whose replacement is
-complete in the school's newest inventory (4). That can be weeks old, so if the copy has broken
-since, only the stop's own check protects the old edition. A title is shown with its need's status
-and urgency.
+working (4). The inventory can be weeks old, so if the copy has broken since and nobody reported it
+before the instructions were saved on the drive, only the stop's own check protects the old edition.
+A title is shown with its need's status and urgency.
 
 **Access** (`access.school_to_read`, `access.requester_name`). These admit a teacher to their own
 school alone, and the first's refusal doesn't depend on what's stored about another school.
@@ -234,15 +261,17 @@ may be are checked at every change. So is the rule that a drive is out on one tr
   status. Generated runs compare loads, instructions, inventories' results, statuses and each disk's
   numbers with a plain model.
 - That a refused time doesn't date a visit.
-- That a trip is planned again if the needs, a disk or the drive's capacity change while it's being
-  packed.
+- That a trip is planned again if the needs, a disk or the drive's capacity change, or a copy is
+  reported damaged, while it's being packed.
+- That a report is dated no later than it should be, and that a status shows that school's reports
+  as `damaged`.
 - That the smaller of two equally needed titles goes first, on a drive and within a stop's groups.
 - `short_bytes`, the order of `install`, and saving and showing `no_space`.
-- That data from before disks were planned for still opens.
+- That data from before disks were planned for, and damage was reported, still opens.
 - Signing in, which roles may use each route, and who may withdraw a request. A test in two worlds
-  checks that no reply tells a teacher whether another school exists, or what it has requested or
-  holds. That's with no trip packed in between, since what other schools need does affect what a
-  drive brings.
+  checks that no reply tells a teacher whether another school exists, or what it has requested,
+  holds or has reported. That's with no trip packed in between, since what other schools need does
+  affect what a drive brings.
 - Crashes, races and the largest inputs.
 - That every school ends up with the latest editions and never loses its working copy, in generated
-  journeys with failed installs, lost drives and drafts that are never published.
+  journeys with failed installs, damaged copies, lost drives and drafts that are never published.
