@@ -197,10 +197,10 @@ an inventory.
 - The trip ends, and each stop is made if a check-in has listed it, or else skipped. The time that a
   visit is given is proved of `Visit.reported` alone.
 
-**An inventory by either route** (`check_in.receive`, rules 3, 8, 9 and 14). It's accepted and stored
-exactly when it isn't from the future, its time was never refused and it's newer than the stored
-one. It ends a damage report exactly when it's accepted and was taken after that. It changes no
-visit, and nothing of another school's.
+**An inventory by either route** (`check_in.receive`, rules 3, 8, 9 and 14). It's accepted and
+stored exactly when it isn't from the future, its time was never refused and it's newer than the
+stored one. It ends a damage report exactly when it's accepted and was taken after that. It changes
+no visit, and nothing of another school's.
 
 **A damage report** (`damage.record` and `trips.damaged_copies_are_chosen`, rules 13 and 14).
 - It's accepted exactly when the stored inventory has the title's current edition complete. It then
