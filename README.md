@@ -162,20 +162,20 @@ drive repairs it. If a later inventory lists the copy as complete while it's sti
 
 The rules are numbered as in NOTES.md. The proofs assume that the store's own code works, and cover
 calls that don't panic. A *working* edition is one that the school's stored inventory has complete,
-and on which no damage report stands.
+and on which no damage report stands. The proofs take the school's word for what's complete, and go
+by its clock for when an inventory was taken.
 
 ### Proved for every route
 These hold for any change to the stored data, including one by a route that's added later.
 - A drive that's out can hold what its trip carries, and no title is on it twice (1, 2). Its load
   and its capacity don't change until it has checked in, and that trip never goes out again.
-- A school's stored inventory is only ever replaced by one with a later time (3). That's by the
-  school's own clock.
+- A school's stored inventory is only ever replaced by one with a later time (3).
 - A time that has been refused for a school stays refused, and no inventory with that time ever
   becomes the school's (8).
 - A stop is stored with a removal only if, when the drive is packed, that school has a later edition
   of the title working (4).
 - A damage report is never dropped, and its time never goes back. So only an inventory with a later
-  time can end it (14). That's by the school's own clock too.
+  time can end it (14).
 - A title's edition never goes back, and never comes to mean another file.
 - No title, collection, school, drive or trip is deleted.
 
@@ -194,8 +194,7 @@ an inventory.
   is newly refused.
 - An inventory is judged `dated_in_future` exactly when it's from the future or its time has been
   refused, and then it isn't stored. Any other leaves the stored one at least as new.
-- The trip ends, and each stop is made if a check-in has listed it, or else skipped. The time that a
-  visit is given is proved of `Visit.reported` alone.
+- The trip ends, and each stop is made if a check-in has listed it, or else skipped.
 
 **An inventory by either route** (`check_in.receive`, rules 3, 8, 9 and 14). It's accepted and
 stored exactly when it isn't from the future, its time was never refused and it's newer than the
@@ -205,17 +204,17 @@ no visit, and nothing of another school's.
 **A damage report** (`damage.record` and `trips.damaged_copies_are_chosen`, rules 13 and 14).
 - It's accepted exactly when the stored inventory has the title's current edition complete. It then
   stands, is dated no earlier than the service's clock, and reports no other copy.
-- While it stands on the current edition, a stop at a school that wants the title chooses it, unless
-  it has no space, or another stop that brings it is within its deadline, wasn't skipped, and has
-  had no inventory since its reported visit.
+- While it stands on the current edition, and the school wants the title, a new stop there chooses
+  it, unless it has no space or an earlier delivery is still open. A delivery is *open* until its
+  deadline passes, its stop is skipped, or the stored inventory is from its reported visit or later.
 
 **A school's needs** (`needs.of_school`, rules 5 to 7).
 - Each assigned or requested title is there once, in its current edition. It's urgent exactly when
   an assignment, or a request that hasn't been met, says so.
 - It's confirmed exactly when that edition is working.
 - Otherwise it has the status of the most hopeful stop that brings that edition to that school, or
-  is waiting if there's none. It's in transit or probably delivered only while such a stop is within
-  its deadline, wasn't skipped, and has had no inventory since its reported visit.
+  is waiting if there's none. It's in transit or probably delivered only while such a delivery is
+  open.
 
 **A school's disk** (`space.of_school`, `trips.plan` and `trips.stops_fit_their_disks`, rules 10 to
 12). These are about one packing, and go by the stored inventory and the damage reports.
@@ -228,19 +227,21 @@ no visit, and nothing of another school's.
   promised editions. At a school with no limit, every title has space.
 
 **A trip** (`trips.plan` and `trips.save`, rules 2, 6 and 7).
-- A route is accepted exactly when its drive and its schools are known, each school is there once
+- A route can be planned exactly when its drive and its schools are known, each school is there once
   and its days are in order. Each stop then has that school's needs.
-- A title is packed only if some stop chose it, which means that it's due and has space there. Each
-  has the right count of stops that chose it, and of those that need it urgently.
+- A title is packed only if some stop chose it. Each has the right count of stops that chose it, and
+  of those that need it urgently. That a stop chooses just the titles that are due and have space
+  there is only tested, apart from the rule for damaged copies above.
 - A title that a stop chose is installed there, or is listed as left out. One that's left out
   wouldn't fit even without all the less urgent and less needed ones. So a title that's urgent where
   it was chosen only loses its place to other urgent ones.
 - A stop installs just those titles on the drive that its school wants, hasn't confirmed and has
   space for. Its deadline is 30 days after the route's last stop.
 
-**Removals** (`planning.stop_for`, rule 4). Given a school's inventory, a stop removes each of its
-editions that has a complete successor, and nothing that doesn't. None of them is the replacement
-for another.
+**Removals** (`trips.save` and `planning.stop_for`, rule 4). A stop removes an edition only if the
+school has a later one working, and never removes the replacement for another. That it removes every
+such edition is proved of the function that lists them. Giving that function the school's inventory
+is only tested.
 
 **Replies** (`trip_views`, `tracking.need_view`). A trip's `contents` are its stored load, and a
 stop's `install` is its stored one. Its `remove` has just those stored removals whose replacement is
@@ -260,13 +261,15 @@ may be are checked at every change. So is the rule that a drive is out on one tr
   return. That includes saving assignments and requests, reading and writing JSON, and the counts by
   status. Generated runs compare loads, instructions, inventories' results, statuses and each disk's
   numbers with a plain model.
-- That a refused time doesn't date a visit.
+- That a check-in dates each visit by the right time, and never by a refused one. That date decides
+  when a failed delivery is overdue, and when its promise ends.
+- That a check-in's reply gives the right `result`, `unknown_items` and `skipped`.
 - That a trip is planned again if the needs, a disk or the drive's capacity change, or a copy is
   reported damaged, while it's being packed.
 - That a report is dated no later than it should be, and that a status shows that school's reports
   as `damaged`.
 - That the smaller of two equally needed titles goes first, on a drive and within a stop's groups.
-- `short_bytes`, the order of `install`, and saving and showing `no_space`.
+- `short_bytes`, the order of `install`, showing `left_out`, and saving and showing `no_space`.
 - That data from before disks were planned for, and damage was reported, still opens.
 - Signing in, which roles may use each route, and who may withdraw a request. A test in two worlds
   checks that no reply tells a teacher whether another school exists, or what it has requested,
