@@ -49,3 +49,61 @@ Each was seen, and the worst is first. `bio` has 30 bytes, and the school `a` wa
 7. **A drive that's written off and then turns up can overfill a disk.** `a` has 30 bytes free. Red
    takes `bio` and is called off, so blue takes an urgent `chem` of 30. Red then reports its visit.
    Both are `probably_delivered`, and only `short_bytes` shows that they can't both fit.
+
+## 2027-01-07, second review, at 98639bd
+**No bug was found.** This looked where the first review didn't, and adds eight gaps.
+
+### What was tried
+In tests that run the real server on a simulated clock and disk:
+- The service's clock set a year ahead or 20 days back, and then corrected.
+- A second each side of the 30-day deadline, across a power loss, and a drive lost for a year.
+- A check-in while the service's disk is full. It saves nothing, and works when it's sent again.
+
+Against the built server:
+- Every list, in pages of 1, 7 and 50. A key revoked in the middle of an upload. Inventories that
+  are cut short, doubled or not UTF-8, or have a repeated field, which all get 400.
+- Data upgraded through bf3c3dd and 52bbef5, which keeps its keys, reserves, refused times,
+  `no_space` and saved replies. A data folder behind a link works. If it's replaced while in use,
+  writes get 503.
+- 240 trips of 30 stops and 5,000 titles. Packing during a request then takes 1.7 s, a restart 4 s,
+  and the server 4.6 GB. Eight routes of that size at once, and a title with 3,650 editions.
+- `GET /status` for 50 schools with 100 full collections each, beside busy callers, on one core and
+  on four. It never failed, except as in gap 14.
+
+### Gaps for the owner to decide
+Each was seen, and the worst is first. `bio` has 30 bytes, and the school `a` wants it.
+
+8. **An inventory that's sent for the wrong school can't be taken back.** `a` has just edition 1,
+   and `b`, the next stop, has 1 and 2. A courier swaps their inventories in a check-in, and then
+   sends them the right way round. `a`'s own is `not_newer`. So edition 2 stays `confirmed` at `a`,
+   and the next drive doesn't carry it and tells `a` to remove edition 1. Only the stop's own check
+   saves that copy. Should a librarian be able to discard an inventory?
+9. **An inventory can confirm an edition that didn't exist when it was taken.** `a` has edition 1,
+   and a draft that's numbered 2. Its inventory arrives 20 days later, just after the real edition 2
+   is published. That's `confirmed` and isn't sent, and `a` is told to remove edition 1. The owner
+   has said that a number is enough, but a moment earlier this item would have been ignored.
+   Likewise, if bf3c3dd published editions 1 and 3, a stray 2 still has edition 1 removed.
+10. **A failed install can block its own retry for good.** `a` has 40 bytes free, and `bio` is
+    urgent. The install stops at 25 bytes, so the inventory has it incomplete, with 15 free. `bio`
+    is then in `no_space`, and so is its next edition. No step deletes the partial file, though the
+    disk would then have room. This is gap 6, but on a disk that was large enough.
+11. **What's saved while the service's clock is ahead stays wrong once it's corrected.** With the
+    clock a year ahead, report `bio`, which is urgent. Correct the clock. Three trips over 120 days
+    each install it and bring back an `accepted` inventory that has it complete. It stays `overdue`
+    and `damaged`, and each time keeps `chem` off a drive of 30. Reporting again keeps the false
+    date. A trip that's packed under that clock, and checked in without an inventory, still holds
+    back an urgent title 100 days later. README.md says only what a clock that's behind does.
+12. **A title that always fails to install keeps the others off the drive.** `bio` is urgent, and
+    every inventory has it incomplete, as it would if its sha256 were mistyped. Five trips in a row
+    of a drive of 30 carry just `bio`, and leave out `chem`. No reply counts the failures.
+13. **A drive that's never checked in holds a school's room without end.** `a` has 40 bytes free,
+    and red is lost with `bio`. Edition 2, of 30 bytes, is published, and is urgent. A year later, a
+    new inventory has no items and 40 free, but edition 2 is in `no_space`. Checking red in cures
+    it, as README.md says, but `a`'s status no longer names that trip.
+14. **Past trips fill the memory, and then a large route can't be packed.** With `STET_MEMORY=1G`,
+    after 41 trips of 30 stops and 5,000 titles, each further one gets 500, `unsure`, and isn't
+    saved. `GET /status` gets 500, `over_cpu`, even after a restart. A page of 10 schools, a route
+    of one stop and an inventory still work, and with 1200M so does the whole page.
+15. **One malformed item rejects every school's inventory in a check-in.** `b` lists a file of its
+    own, with no `edition`. The answer is 400, naming that field, and `a`'s inventory isn't stored
+    either. The courier has to edit or drop `b`'s, and send it all again.
