@@ -8,6 +8,7 @@ import ./scenes {
 with scenarios
 
 const just_bio: List<(Str, Int, Bool)> = [("bio", 1, true)]
+const both: List<(Str, Int, Bool)> = [("bio", 1, true), ("bio", 2, true)]
 
 // The schools "a" and "b" have each requested bio, and had it an hour ago. The scene is given a's
 // teacher.
@@ -262,7 +263,6 @@ test "a report doesn't request the title" {
 
 test "no edition is removed for one that's reported damaged, even by a drive that's packed" {
   with_copies(scene: oyuna => {
-    both: List<(Str, Int, Bool)> = [("bio", 1, true), ("bio", 2, true)]
     removal = `[{"title":"bio","edition":1,"replaced_by":2}]`
     publish("bio", 2, 30)
     scenes.report("a", none, both)
@@ -285,5 +285,32 @@ test "an edition that works still replaces those before it, if a later one is da
     scenes.report("a", none, [("bio", 1, true), ("bio", 2, true), ("bio", 3, true)])
     _ = report_bio(oyuna)
     expect told(pack("red")).json_at("remove") == `[{"title":"bio","edition":1,"replaced_by":2}]`
+  })
+}
+
+// Checks in with a new inventory from "a", at a time that's apart from the steps around it.
+fn come_back(trip: Reply, items: [(Str, Int, Bool)], free_bytes: Int? = none) {
+  wait(1s)
+  _ = check_in(trip, [visit("a", Clock.now(), items, free_bytes)])
+  wait(1s)
+}
+
+test "a drive that repairs nothing doesn't end a report" {
+  with_copies(scene: oyuna => {
+    publish("bio", 2, 30)
+    scenes.report("a", none, both)
+    red = pack("red")
+    _ = report_bio(oyuna)
+    come_back(red, both)
+    expect status_of("a", "bio") == "waiting" and is_shown_damaged()
+    kill()
+    start([])
+    expect status_of("a", "bio") == "waiting" and is_shown_damaged()
+
+    blue = pack("blue")
+    expect told(blue).int_at("install.0.edition") == 2 and told(blue).json_at("remove") == "[]"
+    come_back(blue, both)
+    expect status_of("a", "bio") == "confirmed"
+    expect told(pack("green")).json_at("remove") == `[{"title":"bio","edition":1,"replaced_by":2}]`
   })
 }
