@@ -19,7 +19,7 @@ type Step =
   | revise(Book)
   | pick_up_draft(Place, Book, is_superseded: Bool)
   | damage(Place, Book)
-  | leave(Van, installs_work: Bool)
+  | leave(Van, installs_work: Bool, damaged_meanwhile: (Place, Book)?)
   | come_back(Van)
   | lose(Van)
   | month
@@ -27,9 +27,12 @@ type Step =
 // A drive that has made its visits, and hasn't checked in.
 data Away { trip: Reply, visits: List<Text> }
 
+// An inventory can't tell a damaged copy from one that works.
+type Condition = works | partial | damaged
+
 type World {
   editions: Map<Book, Int> = Map(),
-  copies: Map<(Text, Text, Int), Bool> = Map(),  // whether each school's edition of a title works
+  copies: Map<(Text, Text, Int), Condition> = Map(),  // by school, title and edition
   away: Map<Van, Away> = Map(),
 
   // Files that schools got elsewhere, under numbers that are never published. They're no use as
@@ -53,14 +56,15 @@ fn World.next_number(self, book: Book) -> Int {
 }
 
 fn World.has(self, school: Text, title: Text, edition: Int) -> Bool {
-  @copies.get((school, title, edition)) == true
+  @copies.get((school, title, edition)) is some(:works)
 }
 
 // The service can't be told of a copy that no inventory has shown it, so that one is left alone.
 fn World.damage(edit self, school: Text, book: Book) {
   reply = librarian().post("/schools/{school}/damaged/{book.name}", `{}`)
   if reply.status() != 200 { return scenes.expect_refusal(reply, 409, "not_installed") }
-  @copies[(school, book.name, @editions[book])] = false
+  edition = reply.int_at("edition")
+  if @has(school, book.name, edition) { @copies[(school, book.name, edition)] = :damaged }
 }
 
 // Carries out one stop's instructions, and returns the visit's report.
@@ -69,14 +73,17 @@ fn World.stop_at(edit self, school: Text, trip: Reply, installs_work: Bool) -> T
   for i, title in titles_in(told, "install") {
     edition = told.int_at("install.{i}.edition")
     expect titles_in(trip, "contents").has(title)
-    if not @has(school, title, edition) { @copies[(school, title, edition)] = installs_work }
+    if not @has(school, title, edition) {
+      @copies[(school, title, edition)] = if installs_work { :works } else { :partial }
+    }
   }
 
   for i, title in titles_in(told, "remove") {
     edition = told.int_at("remove.{i}.edition")
-    expect @copies.any(
-      ((at, other, later), works) => at == school and other == title and later > edition and works
-    )
+    expect @copies.any(((at, other, later), condition) => {
+      at == school and other == title and later > edition and condition is :works
+    })
+
     expect not @drafts.any(
       ((at, book, number)) => at == school and book.name == title and number == edition
     )
@@ -84,8 +91,8 @@ fn World.stop_at(edit self, school: Text, trip: Reply, installs_work: Bool) -> T
   }
 
   var items = List<(Str, Int, Bool)>()
-  for (at, title, edition), works in @copies {
-    if at == school { items.push((title, edition, works)) }
+  for (at, title, edition), condition in @copies {
+    if at == school { items.push((title, edition, condition is not :partial)) }
   }
 
   for (at, book, number) in @drafts {
@@ -95,12 +102,13 @@ fn World.stop_at(edit self, school: Text, trip: Reply, installs_work: Bool) -> T
   visit(school, Clock.now(), items)
 }
 
-fn World.leave(edit self, van: Van, installs_work: Bool) {
+fn World.leave(edit self, van: Van, installs_work: Bool, damaged_meanwhile: (Place, Book)?) {
   if @away.has(van) { return }
   trip = send(van.name, Place.all.map(place => (place.name[..], 1)))
   contents = titles_in(trip, "contents")
   expect contents.size * book_bytes <= capacity and Set.of(contents).size == contents.size
 
+  if damaged_meanwhile is some((place, book)) { @damage(place.name, book) }
   wait(day)
   var visits = List<Text>()
   for place in Place.all { visits.push(@stop_at(place.name, trip, installs_work)) }
@@ -113,6 +121,7 @@ fn World.come_back(edit self, van: Van, has_inventories: Bool) {
 }
 
 fn World.take_step(edit self, step: Step) {
+  wait(1h)
   match step {
     :revise(book) => @revise(book)
     :pick_up_draft(place, book, is_superseded) => {
@@ -120,7 +129,7 @@ fn World.take_step(edit self, step: Step) {
       if is_superseded { @revise(book) }
     }
     :damage(place, book) => @damage(place.name, book)
-    :leave(van, installs_work) => @leave(van, installs_work)
+    :leave(van, installs_work, damaged_meanwhile) => @leave(van, installs_work, damaged_meanwhile)
     :come_back(van) => @come_back(van, has_inventories: true)
     :lose(van) => @come_back(van, has_inventories: false)
     :month => wait(day * 31)
@@ -135,6 +144,33 @@ fn World.take_step(edit self, step: Step) {
   }
 }
 
+fn World.make_good_trips(edit self, count: Int) {
+  for _ in 0..count {
+    @take_step(:leave(:red, true, none))
+    @take_step(:come_back(:red))
+  }
+}
+
+fn new_world() -> World {
+  var world = World {}
+  for book in Book.all { world.revise(book) }
+  for place in Place.all { want(place.name, ["math", "atlas", "poems"]) }
+  for van in Van.all { add_drive(van.name, capacity) }
+  world
+}
+
+// Two trips bring the three books, and a third removes what they replaced. The blue drive may still
+// be away, so allow one more to find out what it failed to install.
+fn World.expect_recovery(edit self) {
+  @take_step(:come_back(:red))
+  @make_good_trips(4)
+
+  expect @copies.size == 6
+  for place in Place.all {
+    for book in Book.all { expect status_of(place.name, book.name) == "confirmed" }
+  }
+}
+
 type Steps = List<Step> where it.size <= 20
 
 test "no school loses its working copy, and a few good trips leave just the latest editions" (
@@ -142,23 +178,30 @@ test "no school loses its working copy, and a few good trips leave just the late
 ) {
   set_time_limit(120s)
   with_server(() => {
-    var world = World {}
-    for book in Book.all { world.revise(book) }
-    for place in Place.all { want(place.name, ["math", "atlas", "poems"]) }
-    for van in Van.all { add_drive(van.name, capacity) }
+    var world = new_world()
     for step in steps { world.take_step(step) }
+    world.expect_recovery()
+  })
+}
 
-    // Two trips bring the three books, and a third removes what they replaced. The blue drive may
-    // still be away, so allow one more to find out what it failed to install.
-    world.take_step(:come_back(:red))
-    for _ in 0..4 {
-      world.take_step(:leave(:red, true))
-      world.take_step(:come_back(:red))
-    }
+data RoundTrip { first: Step, installs_work: Bool, damaged_meanwhile: (Place, Book)? }
+type RoundTrips = List<RoundTrip> where it.size <= 6
 
-    expect world.copies.size == 6
-    for place in Place.all {
-      for book in Book.all { expect status_of(place.name, book.name) == "confirmed" }
-    }
+fn World.go_on(edit self, trip: RoundTrip) {
+  @take_step(trip.first)
+  @take_step(:leave(:red, trip.installs_work, trip.damaged_meanwhile))
+  @take_step(:come_back(:red))
+}
+
+// Only a copy that's installed can be damaged, and the runs above have few of those.
+test "no damaged copy is confirmed or replaces another, and a few good trips repair them all" (
+  trips: RoundTrips,
+) {
+  set_time_limit(120s)
+  with_server(() => {
+    var world = new_world()
+    world.make_good_trips(2)
+    for trip in trips { world.go_on(trip) }
+    world.expect_recovery()
   })
 }
