@@ -27,6 +27,8 @@
 12. A school's reserve is spent only on urgent titles and new editions.
 13. A copy that's reported damaged is sent again, if the school still wants it and has room.
 14. An inventory that was taken before a report never ends it, however late it arrives.
+15. A reported copy isn't confirmed, and replaces no older edition, until a later inventory follows
+    its repair or shows it missing or incomplete.
 
 ## Other rules
 - Each person has their own request for a title. A teacher withdraws only theirs, and a librarian
@@ -37,7 +39,7 @@
 - An urgent request stops being urgent once the school has the edition that was current when it was
   made, or a later one, and is urgent again if the school loses it. An urgent assignment stays
   urgent until a librarian changes it.
-- The school's clock orders its inventories, so rules 3 and 14 hold as far as that clock is right.
+- The school's clock orders its inventories, so rules 3, 14 and 15 hold as far as it's right.
 - Of two inventories with the same time, to the millisecond, the first to arrive stays.
 - An inventory is the school's whole list, so a title that it omits is missing. An item that the
   catalog doesn't have, or whose edition isn't published yet or was skipped, is ignored: it's never
@@ -91,6 +93,10 @@
 - If this service's clock has been set back, a report is still dated no earlier than the stored
   inventory, or than the report that it renews.
 - A title can be reported damaged even if the school no longer wants it. A report can't be
-  withdrawn, so a mistaken one is ended by a newer inventory.
+  withdrawn, so a mistaken one costs a resend. Only a current edition that's wanted is sent, so a
+  report on any other stands until an inventory shows that copy missing or incomplete, or follows a
+  repair that was already packed.
+- A check-in's visits count in the order that they're listed. A report that one of them ends stays
+  ended, even if another, or a later check-in, dates that stop's visit before the report.
 - Titles, collections, schools, drives and trips are never deleted. Past trips are kept for good, in
   memory, where one with 5,000 titles for each of 30 stops takes about 17 MB.

@@ -6,6 +6,7 @@ import server/http { Request, Response }
 import server/verbs { Verbs }
 import ./access { CourierOrLibrarian }
 import ./catalog { DiskBytes }
+import ./damage
 import ./inventory { Inventory, Verdict }
 import ./names { Id }
 import ./state { database, State, Trip }
@@ -181,7 +182,9 @@ fn record(edit state: State, id: Str, visits: [VisitInput], now: Moment) -> Chec
     if trip.schools.has(visit.school) {
       known = state.visit(visit.school, id)
       made = known.reported(taken_at, trip.packed_at, now)
+      stood = state.standing_reports(visit.school)
       state.visits.put((visit.school, id), made)
+      damage.review(edit state, visit.school, stood)
     }
   }
 
@@ -209,6 +212,7 @@ fn receive(edit state: State, school: Str, sent: InventoryInput, now: Moment) ->
     ..old state,
     inventories: state.inventories,
     refused_times: state.refused_times,
+    unrepaired: state.unrepaired,
   })
 
   claim every other: Text {
@@ -224,13 +228,12 @@ fn receive(edit state: State, school: Str, sent: InventoryInput, now: Moment) ->
     identical(state, State { ..old state, refused_times: state.refused_times })
   }
 
-  // A damage report is ended by an inventory that's accepted and was taken after it, and no other.
+  // A damage report is ended by an inventory that's accepted and answers it, and no other. One that
+  // has ended stays so.
   claim every key: (Text, Int) {
-    if (old state).is_damaged(school, key)
-        and (old state).damage_reports.row((school, key.0, key.1)) is some(reported_at) {
-      state.is_damaged(school, key)
-        == (result.result is not :accepted or sent.time() <= reported_at)
-    }
+    state.is_damaged(school, key)
+      == ((old state).is_damaged(school, key)
+        and not (result.result is :accepted and damage.is_answered(state, school, key)))
   }
 
   (taken, unknown_items) = read_inventory(sent, state)
@@ -238,7 +241,11 @@ fn receive(edit state: State, school: Str, sent: InventoryInput, now: Moment) ->
   was_refused = state.refused_times.has((school, taken.taken_at))
   verdict = inventory.judge(taken.taken_at, stored_at, was_refused, now)
   match verdict {
-    :accepted => state.inventories.put(school, taken)
+    :accepted => {
+      stood = state.standing_reports(school)
+      state.inventories.put(school, taken)
+      damage.review(edit state, school, stood)
+    }
     :not_newer => {}
     :dated_in_future => state.refused_times.put((school, taken.taken_at), ())
   }

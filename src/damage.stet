@@ -1,9 +1,11 @@
-// The route by which a teacher reports that their school's copy of a title has stopped working.
+// The route by which a teacher reports that their school's copy of a title has stopped working,
+// and what ends such a report.
 import error
 import json { Json }
 import server/http { Request, Response, SignedIn }
 import server/verbs { Verbs }
 import ./access
+import ./delivery { Reports }
 import ./names { Id }
 import ./state { database, State }
 
@@ -61,4 +63,58 @@ fn record(edit state: State, school: Text, title: Text, now: Moment) -> ReportVi
   reported_at = max(max(now, seen_at), state.damage_reports.get(key) else now)
   state.damage_reports.put(key, reported_at)
   ReportView { school, title, edition, reported_at }
+}
+
+// Whether the stored inventory was taken after this copy's last report, and either doesn't list it
+// as complete or follows a repair.
+pub spec fn is_answered(state: State, school: Str, key: (Text, Int)) -> Bool {
+  state.damage_reports.row((school, key.0, key.1)) is some(reported_at)
+    and state.inventories.row(school) is some(seen)
+    and seen.taken_at > reported_at
+    and (seen.editions.get(key) != true
+      or any trip: Text { shows_repair(state, school, trip, key, reported_at) })
+}
+
+// Whether this trip's stop installs the edition, was both expected and made after the report, and
+// was made by the time of the stored inventory.
+spec fn shows_repair(
+  state: State,
+  school: Str,
+  trip: Text,
+  key: (Text, Int),
+  reported_at: Moment,
+) -> Bool {
+  state.stops.row((school, trip)) is some(stop)
+    and stop.install.get(key.0) == key.1
+    and stop.expected_at.ms() > reported_at.ms()
+    and state.visits.row((school, trip)) is some(:made(visited))
+    and visited.ms() > reported_at.ms()
+    and state.inventories.row(school) is some(seen)
+    and seen.taken_at >= visited
+}
+
+// Ends those of the school's reports that its inventory and visits now answer. Call it after each
+// change to either, with the reports that stood before that, so that none that had ended comes
+// back.
+pub fn review(edit state: State, school: Str, stood: Reports) {
+  if stood.is_empty() { return }
+  state.unrepaired.put(school, Set.of(unrepaired(state, school, stood).keys()))
+}
+
+// Returns the reports on copies that the stored inventory lists as complete, but follows no repair
+// of.
+fn unrepaired(state: State, school: Str, reports: Reports) -> Reports {
+  seen = state.inventories.get(school) else return Reports()
+  var left = reports.filter(((title, edition), _) => seen.has_complete(title, edition))
+  for row in state.stops.all().under(school) {
+    visit = state.visit(school, row.key().1)
+    if visit is :made(visited) and visited <= seen.taken_at {
+      stop = row.value()
+      left.retain(((title, edition), reported_at) => {
+        not (stop.is_after(visit, reported_at) and stop.install.get(title) == edition)
+      })
+    }
+  }
+
+  left
 }

@@ -80,16 +80,18 @@ test "a copy that's incomplete, or that no inventory has shown, can't be reporte
   })
 }
 
-test "a report stands until an inventory is taken after it, to the millisecond" {
+test "an inventory that shows the copy incomplete ends a report if it's a millisecond later" {
+  is_complete = each(true, false)
+  items: List<(Str, Int, Bool)> = [("bio", 1, is_complete)]
   with_copies(scene: oyuna => {
     reported_at = report_bio(oyuna)
     for (offset, answer) in [(-30m, "accepted"), (day, "dated_in_future"), (999us, "accepted")] {
-      expect send_inventory("a", reported_at + offset, just_bio) == answer
+      expect send_inventory("a", reported_at + offset, items) == answer
       expect is_shown_damaged() and status_of("a", "bio") == "waiting"
     }
 
-    expect send_inventory("a", reported_at + 1ms, just_bio) == "accepted"
-    expect not is_shown_damaged() and status_of("a", "bio") == "confirmed"
+    expect send_inventory("a", reported_at + 1ms, items) == "accepted"
+    expect is_shown_damaged() == is_complete and status_of("a", "bio") == "waiting"
   })
 }
 
@@ -312,5 +314,65 @@ test "a drive that repairs nothing doesn't end a report" {
     come_back(blue, both)
     expect status_of("a", "bio") == "confirmed"
     expect told(pack("green")).json_at("remove") == `[{"title":"bio","edition":1,"replaced_by":2}]`
+  })
+}
+
+test "a repair's visit ends a report if its inventory came first, and an ended report stays so" {
+  with_copies(scene: oyuna => {
+    _ = report_bio(oyuna)
+    red = pack("red")
+    wait(1s)
+    taken_at = Clock.now()
+    expect send_inventory("a", taken_at, just_bio) == "accepted"
+    expect status_of("a", "bio") == "overdue" and is_shown_damaged()
+    reply = check_in(red, [visit("a", taken_at, just_bio)])
+    expect reply.text_at("inventories.0.result") == "not_newer"
+    expect status_of("a", "bio") == "confirmed"
+
+    _ = report_bio(oyuna)
+    scenes.report("a", none)
+    expect status_of("a", "bio") == "overdue" and not is_shown_damaged()
+    scenes.report("a", none, just_bio)
+    expect status_of("a", "bio") == "confirmed"
+  })
+}
+
+test "a stop is a repair only if it's made a millisecond or more after the report" {
+  offset = each(-1ms, 0ms, 999us, 1ms)
+  with_copies(scene: oyuna => {
+    _ = report_bio(oyuna)
+    red = send("red", [("a", 5)])
+    wait(day)
+    _ = check_in(red, [visit("a", report_bio(oyuna) + offset, just_bio)])
+    scenes.report("a", none, just_bio)
+    expect is_shown_damaged() == (offset < 1ms)
+  })
+}
+
+test "a check-in's inventories count in turn, so one that lacks the copy ends its report" {
+  with_copies(scene: oyuna => {
+    red = send("red", [("b", 0)])
+    at = report_bio(oyuna)
+    _ = check_in(red, [visit("a", at + 1ms, []), visit("a", at + 2ms, just_bio)])
+    expect status_of("a", "bio") == "confirmed"
+  })
+}
+
+test "a report stands in whatever order it's saved with the check-in of an earlier repair" {
+  with_copies(scene: oyuna => {
+    _ = report_bio(oyuna)
+    (red, visited) = (pack("red"), Clock.now())
+    wait(1s)
+    (reply, _, _) = simulate(
+      only: [],
+      () => tasks.all(
+        () => try_to_report(oyuna),
+        () => check_in(red, [visit("a", visited, just_bio)]),
+        () => send_inventory("a", Clock.now(), just_bio),
+      ),
+    )
+
+    scenes.report("a", none, just_bio)
+    expect reply.status() == 200 and is_shown_damaged() and status_of("a", "bio") == "overdue"
   })
 }

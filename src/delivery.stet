@@ -42,6 +42,16 @@ pub data Stop {
   no_space: List<NoSpace> = [],
 }
 
+// When each copy at one school was reported damaged, by title and edition.
+pub type Reports = Map<(Text, Int), Moment>
+
+// Whether the stop comes after a damage report, to the millisecond, and so repairs that copy if it
+// installs it. A visit may be dated by a late check-in, so the stop has to be expected later too.
+pub fn Stop.is_after(self, visit: Visit, reported_at: Moment) -> Bool {
+  earliest = if visit is :made(visited) { min(visited, @expected_at) } else { @expected_at }
+  earliest.ms() > reported_at.ms()
+}
+
 // How far a delivery has got, if no inventory has confirmed it. Later cases are more hopeful.
 pub type Progress = overdue | in_transit | probably_delivered
 

@@ -23,7 +23,7 @@ pub fn Inventory.add(edit self, title: Str, edition: Int, is_complete: Bool) {
   @editions[key] = is_complete and (@editions.get(key) else true)
 }
 
-pub fn Inventory.mark_incomplete(edit self, keys: Set<(Text, Int)>) {
+pub fn Inventory.mark_incomplete(edit self, keys: [(Text, Int)]) {
   claim @taken_at == old @taken_at and @free_bytes == old @free_bytes
   claim every key: (Text, Int) {
     @editions.has(key) == (old @editions).has(key)

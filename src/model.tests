@@ -72,6 +72,10 @@ data Parcel {
   visited_at: Moment? = none,
 }
 
+fn Parcel.repairs(self, reported_at: Moment) -> Bool {
+  @expected_at > reported_at and (@visited_at else @expected_at) > reported_at
+}
+
 data Journey { reply: Reply, packed_at: Moment, is_out: Bool }
 
 type Model {
@@ -107,8 +111,8 @@ fn Model.interest(self, place: Place, book: Book) -> Interest {
   if assigned is :withdrawn and requested is :withdrawn { :withdrawn } else { :ordinary }
 }
 
-fn Model.sent(self, place: Place, book: Book) -> List<Parcel> {
-  @parcels.filter(it => it.place == place and it.book == book and it.edition == @editions[book])
+fn Model.sent(self, place: Place, book: Book, edition: Int) -> List<Parcel> {
+  @parcels.filter(it => it.place == place and it.book == book and it.edition == edition)
 }
 
 fn Model.parcel_status(self, parcel: Parcel) -> Text {
@@ -122,15 +126,17 @@ fn Model.parcel_status(self, parcel: Parcel) -> Text {
 fn Model.status(self, place: Place, book: Book) -> Text {
   if @has_from(place, book, @editions[book]) { return "confirmed" }
   for status in ["probably_delivered", "in_transit", "overdue"] {
-    if @sent(place, book).any(parcel => @parcel_status(parcel) == status) { return status }
+    if @sent(place, book, @editions[book]).any(parcel => @parcel_status(parcel) == status) {
+      return status
+    }
   }
 
   "waiting"
 }
 
 fn Model.is_due(self, place: Place, book: Book, arrival: Moment) -> Bool {
-  is_first =
-    @sent(place, book).all(it => @parcel_status(it) != "in_transit" or arrival < it.expected_at)
+  is_first = @sent(place, book, @editions[book])
+    .all(it => @parcel_status(it) != "in_transit" or arrival < it.expected_at)
   match (@interest(place, book), @status(place, book)[..]) {
     (:withdrawn, _) => false
     (_, "waiting" | "overdue") => true
@@ -298,8 +304,21 @@ fn Model.receive(edit self, place: Place, listing: Listing) -> Text {
   if @refusals.has((place, listing.taken_at)) { return "dated_in_future" }
   if @listings.get(place) is some(kept) and kept.taken_at >= listing.taken_at { return "not_newer" }
   @listings[place] = listing
-  @damage.retain(((at, _, _), reported_at) => at != place or listing.taken_at <= reported_at)
   "accepted"
+}
+
+fn Model.end_reports(edit self) {
+  for (place, book, edition), reported_at in copy @damage {
+    listing = @listings.get(place) else continue
+    follows_repair = @sent(place, book, edition).any(parcel => {
+      parcel.repairs(reported_at) and parcel.visited_at is some(at) and listing.taken_at >= at
+    })
+
+    is_listed = listing.items.has((book, edition, true))
+    if listing.taken_at > reported_at and (follows_repair or not is_listed) {
+      _ = @damage.swap_remove((place, book, edition))
+    }
+  }
 }
 
 fn Model.report_damage(edit self, place: Place, book: Book) {
@@ -396,6 +415,7 @@ fn Model.take_step(edit self, step: Step) {
     :pass(days) => wait(day * days.count)
   }
 
+  @end_reports()
   for place in Place.all { @expect_statuses(place) }
 }
 

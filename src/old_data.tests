@@ -1,25 +1,26 @@
-// test/before_disks is a data folder from the last build that didn't plan for disks. School "a" has
-// chem, and has requested bio, and zoo urgently. The red drive is taking both of those to it.
 import server/scenarios
 import ./scenes { disk_of, librarian, titles_in }
 
 with scenarios
 
-const marker: [u8] = embed "../test/before_disks/state.0"
-const journal: [u8] = embed "../test/before_disks/state.1"
-const journal_end: [u8] = embed "../test/before_disks/state.end"
+// test/before_disks is a data folder from the last build that didn't plan for disks. School "a" has
+// chem, and has requested bio, and zoo urgently. The red drive is taking both of those to it.
+const before_disks = embed "../test/before_disks/"
 
-fn with_old_data(scene: fn()) {
-  files: List<(Str, [u8])> = [
-    ("data/state.0", marker),
-    ("data/state.1", journal),
-    ("data/state.end", journal_end),
-  ]
+// test/before_repairs is from the last build in which any later inventory ended a report. School
+// "a" has bio, whose report ended that way, and chem, whose report stands. It has part of zoo, and
+// the red drive's stop has no space for chem or zoo.
+const before_repairs = embed "../test/before_repairs/"
+
+fn with_old_data(folder: [(Str, [u8])], scene: fn()) {
+  paths = folder.map(((name, _)) => "data/{name}")
+  var files = List<(Str, [u8])>()
+  for at, path in paths { files.push((path, folder[at].1)) }
   scenes.with_server_on(files, scene)
 }
 
 test "an old trip keeps its order, has nothing without space, and makes promises" {
-  with_old_data(() => {
+  with_old_data(before_disks, () => {
     expect librarian().get("/schools/a").int_at("reserve_bytes") == 0
     expect disk_of("a") is none and scenes.status_of("a", "chem") == "confirmed"
 
@@ -34,9 +35,25 @@ test "an old trip keeps its order, has nothing without space, and makes promises
 }
 
 test "old data has no damage reports, and a copy in its inventory can be reported" {
-  with_old_data(() => {
+  with_old_data(before_disks, () => {
     expect not librarian().get("/schools/a/status").contains("damaged")
     expect librarian().post("/schools/a/damaged/chem", `{}`).status() == 200
     expect scenes.status_of("a", "chem") == "waiting"
+  })
+}
+
+test "an old report that had ended stays so, and one that stood waits for its repair" {
+  with_old_data(before_repairs, () => {
+    items: List<(Str, Int, Bool)> = [("bio", 1, true), ("chem", 1, true)]
+    for _ in 0..3 {
+      expect scenes.status_of("a", "bio") == "confirmed"
+      expect scenes.status_of("a", "chem") == "waiting"
+      scenes.report("a", none, items)
+    }
+
+    scenes.add_drive("blue", 100)
+    blue = scenes.send("blue", [("a", 0)])
+    _ = scenes.check_in(blue, [scenes.visit("a", Clock.now(), items)])
+    for title in ["bio", "chem"] { expect scenes.status_of("a", title) == "confirmed" }
   })
 }

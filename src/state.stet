@@ -3,7 +3,7 @@ import error
 import server/saved_state { Tx }
 import server/store
 import ./catalog { ByteCount, Collection, DiskBytes, Edition, History, Title }
-import ./delivery { Stop, Visit }
+import ./delivery { Reports, Stop, Visit }
 import ./inventory { Inventory }
 import ./names { Name }
 import ./packing { Candidate, Load }
@@ -74,8 +74,11 @@ pub type State {
   pub refused_times: store.Table<(Text, Moment), ()> = store.Table(),
 
   // By school, title and edition, when that copy was last reported damaged. A report that has ended
-  // is kept, so use `damaged_editions` for those that stand.
+  // is kept, so use `standing_reports` for those that stand.
   pub damage_reports: store.Table<(Text, Text, Int), Moment> = store.Table(),
+
+  // By school, the titles and editions whose reports stand even if its inventory is a later one.
+  pub unrepaired: store.Table<Text, Set<(Text, Int)>> = store.Table(),
 
   // Both by school and trip. They're apart so that a check-in doesn't rewrite the instructions.
   pub stops: store.Table<(Text, Text), Stop> = store.Table(),
@@ -117,7 +120,13 @@ pub fn State.visit(self, school: Str, trip: Str) -> Visit {
 // Whether a damage report stands on the school's copy of this title and edition.
 pub spec fn State.is_damaged(self, school: Str, key: (Text, Int)) -> Bool {
   @damage_reports.row((school, key.0, key.1)) is some(reported_at)
-    and not (@inventories.row(school) is some(seen) and seen.taken_at > reported_at)
+    and (not (@inventories.row(school) is some(seen) and seen.taken_at > reported_at)
+      or (@unrepaired.row(school) is some(copies) and copies.has(key)))
+}
+
+// The time of the report that stands on that copy.
+pub spec fn State.damaged_at(self, school: Str, key: (Text, Int)) -> Moment? {
+  if @is_damaged(school, key) { @damage_reports.row((school, key.0, key.1)) } else { none }
 }
 
 // Whether the school's stored inventory has this edition complete, and no report on it stands.
@@ -139,23 +148,29 @@ pub spec fn State.is_working_inventory(self, school: Str, found: Inventory?) -> 
     }
 }
 
-// Returns the editions, by title and number, on which a damage report stands at this school.
-pub fn State.damaged_editions(self, school: Str) -> Set<(Text, Int)> {
-  claim every key: (Text, Int) { result.has(key) == @is_damaged(school, key) }
+pub fn State.standing_reports(self, school: Str) -> Reports {
+  claim every key: (Text, Int) { result.get(key) == @damaged_at(school, key) }
 
-  var damaged = Set<(Text, Int)>()
+  var standing = Reports()
   seen_at = @inventories.read(school, it => it.taken_at)
+  unrepaired = @unrepaired.get(school) else Set()
   for row in @damage_reports.all().under(school) {
     invariant every key: (Text, Int) {
-      damaged.has(key)
-        == (@is_damaged(school, key) and not _rest.rows_left().has((school, key.0, key.1)))
+      standing.get(key)
+        == if _rest.rows_left().has((school, key.0, key.1)) {
+          none
+        } else {
+          @damaged_at(school, key)
+        }
     }
 
     (_, title, edition) = row.key()
-    if not (seen_at is some(seen) and seen > row.value()) { damaged.add((title, edition)) }
+    if not (seen_at is some(seen) and seen > row.value()) or unrepaired.has((title, edition)) {
+      standing[(title, edition)] = row.value()
+    }
   }
 
-  damaged
+  standing
 }
 
 // Returns the school's stored inventory, but with each edition that's reported damaged as
@@ -164,7 +179,7 @@ pub fn State.working_inventory(self, school: Str) -> Inventory? {
   claim @is_working_inventory(school, result)
 
   var inventory = try @inventories.get(school)
-  inventory.mark_incomplete(@damaged_editions(school))
+  inventory.mark_incomplete(@standing_reports(school).keys())
   inventory
 }
 
@@ -188,6 +203,7 @@ fn State.has_same_needs(self, before: State) -> Bool {
     and @visits.all_changes(before.visits, (_, _, _) => false)
     and @inventories.all_changes(before.inventories, (_, _, _) => false)
     and @damage_reports.all_changes(before.damage_reports, (_, _, _) => false)
+    and @unrepaired.all_changes(before.unrepaired, (_, _, _) => false)
 }
 
 pub State is saved_state.Stored {
@@ -215,6 +231,7 @@ pub State is saved_state.Stored {
       inventories,
       refused_times,
       damage_reports,
+      unrepaired: _,
       stops,
       visits: _,
       needs_revision: _,

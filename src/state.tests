@@ -171,7 +171,7 @@ test "any change to what a school needs or has been sent puts a plan out of date
   after.drives.put("green", Drive { capacity: 1 })
   expect after.has_same_needs(before)
 
-  match each(0..8) {
+  match each(0..9) {
     0 => after.titles.put("math", title(3, 50))
     1 => after.collections.put("exams", Collection { name: "Exams", titles: [] })
     2 => after.schools.put("ulaanhus", School { name: "Ulaanhus" })
@@ -179,6 +179,7 @@ test "any change to what a school needs or has been sent puts a plan out of date
     4 => after.stops.put(("tsengel", "t2"), stop([]))
     5 => after.visits.put(("tsengel", "t1"), :skipped)
     6 => report_damage(edit after, 2, 11h)
+    7 => after.unrepaired.put("tsengel", Set())
     else => after.inventories.put("tsengel", inventory_at(11h))
   }
 

@@ -3,6 +3,7 @@ import json { Json }
 import server/http { Request, SignedIn }
 import server/verbs { Verbs }
 import ./access { CourierOrLibrarian }
+import ./delivery { Reports }
 import ./names { Id }
 import ./needs { Need, Status }
 import ./paging { Page }
@@ -45,7 +46,7 @@ data StatusView is Json {
   titles: List<NeedView>? = none,
 }
 
-fn need_view(need: Need, damaged: Set<(Text, Int)>) -> NeedView {
+fn need_view(need: Need, damaged: Reports) -> NeedView {
   claim result.title == need.id and result.edition == need.title.edition
   claim result.status == need.status and result.urgent == need.is_urgent
   claim (result.damaged is not none) == damaged.has((need.id, need.title.edition))
@@ -109,7 +110,7 @@ fn show(caller: SignedIn<Text>, request: Request, school: Id, filter: Filter) ->
     row = access.school_to_read(state, caller, school)
     all = needs.of_school(state, school, row, now)
     shown = all.filter(need => filter.status is none or filter.status == need.status)
-    damaged = state.damaged_editions(school)
+    damaged = state.standing_reports(school)
     titles = shown.map(need => need_view(need, damaged))
     StatusView { ..summary(state, school, row, all), titles }
   })
