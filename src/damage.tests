@@ -35,6 +35,14 @@ fn report_bio(by: TestClient) -> Moment {
   json.decode<ReportView>(reply.body).reported_at
 }
 
+// Reports bio, at a time that's apart from the steps around it.
+fn expect_report_of(edition: Int, by: TestClient) {
+  wait(1s)
+  reply = try_to_report(by)
+  expect reply.status() == 200 and reply.int_at("edition") == edition
+  wait(1s)
+}
+
 // Whether bio is shown as damaged. If it isn't, the field has to be omitted.
 fn is_shown_damaged(school: Str = "a") -> Bool {
   shown = librarian().get("/schools/{school}/status")
@@ -374,5 +382,21 @@ test "a report stands in whatever order it's saved with the check-in of an earli
 
     scenes.report("a", none, just_bio)
     expect reply.status() == 200 and is_shown_damaged() and status_of("a", "bio") == "overdue"
+  })
+}
+
+test "a copy can be reported after a new edition is published, and then replaces no older one" {
+  with_copies(scene: oyuna => {
+    publish("bio", 2, 30)
+    scenes.report("a", none, both)
+    publish("bio", 3, 30)
+    expect_report_of(2, oyuna)
+    expect status_of("a", "bio") == "waiting" and not is_shown_damaged()
+
+    red = pack("red")
+    expect told(red).int_at("install.0.edition") == 3 and told(red).json_at("remove") == "[]"
+    come_back(red, both + [("bio", 3, true)])
+    expect told(pack("blue")).json_at("remove")
+      == `[{"title":"bio","edition":1,"replaced_by":3},{"title":"bio","edition":2,"replaced_by":3}]`
   })
 }
