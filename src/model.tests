@@ -321,13 +321,16 @@ fn Model.end_reports(edit self) {
   }
 }
 
-fn Model.report_damage(edit self, place: Place, book: Book) {
-  (edition, now) = (@editions[book], Clock.now())
-  reply = librarian().post("/schools/{place.name}/damaged/{book.name}", `{}`)
-  if @listings.get(place)?.items.has((book, edition, true)) != true {
-    return scenes.expect_refusal(reply, 409, "not_installed")
-  }
+fn Model.can_report(self, place: Place, book: Book, edition: Int) -> Bool {
+  @listings.get(place)?.items.has((book, edition, true)) == true
+    or @damage.has((place, book, edition))
+}
 
+fn Model.report_damage(edit self, place: Place, book: Book) {
+  now = Clock.now()
+  editions = List.filled_by(@editions[book], i => i + 1).filter(it => @can_report(place, book, it))
+  reply = librarian().post("/schools/{place.name}/damaged/{book.name}", `{}`)
+  edition = editions.max() else return scenes.expect_refusal(reply, 409, "not_installed")
   expect reply.status() == 200 and reply.int_at("edition") == edition
   @damage[(place, book, edition)] = now
 }
