@@ -29,18 +29,40 @@ fn report(
   })
 }
 
-// Reports the school's copy of the title's current edition, or renews that report.
+// Whether the school is known to have this edition, working or not.
+spec fn can_report(state: State, school: Str, key: (Text, Int)) -> Bool {
+  (state.inventories.row(school) is some(seen) and seen.editions.get(key) == true)
+    or state.is_damaged(school, key)
+}
+
+fn edition_to_report(state: State, school: Str, title: Text) -> Int? {
+  claim if result is some(latest) { can_report(state, school, (title, latest)) }
+  claim every edition: Int {
+    if can_report(state, school, (title, edition)) { result is some(latest) and latest >= edition }
+  }
+
+  var editions = state.inventories.read(school, it => it.complete_editions(title)) else []
+  for (other, edition), _ in state.standing_reports(school) {
+    if other == title { editions.push(edition) }
+  }
+
+  editions.max()
+}
+
+// Reports the school's latest copy of the title, or renews that report.
 fn record(edit state: State, school: Text, title: Text, now: Moment) -> ReportView {
   claim succeeds
-    == ((old state).titles.row(title) is some(current)
-      and (old state).inventories.row(school) is some(seen)
-      and seen.editions.get((title, current.edition)) == true)
+    == (old state.titles.has(title)
+      and any edition: Int { can_report(old state, school, (title, edition)) })
+  claim if succeeds {
+    can_report(old state, school, (title, result.edition)) and every edition: Int {
+      if can_report(old state, school, (title, edition)) { edition <= result.edition }
+    }
+  }
 
   // It stands at once, whatever the clock says, and only an inventory from after `now` can end it.
   claim if succeeds {
-    state.titles.row(title)?.edition == result.edition
-      and state.is_damaged(school, (title, result.edition))
-      and state.damage_reports.row((school, title, result.edition)) == result.reported_at
+    state.damaged_at(school, (title, result.edition)) == result.reported_at
       and result.reported_at >= now
   }
 
@@ -48,19 +70,19 @@ fn record(edit state: State, school: Text, title: Text, now: Moment) -> ReportVi
   claim identical(state, State { ..old state, damage_reports: state.damage_reports })
   claim every key: (Text, Text, Int) {
     state.damage_reports.row(key) == (old state).damage_reports.row(key)
-      or (key.0 == school and key.1 == title and state.titles.row(title)?.edition == key.2)
+      or (succeeds and key.0 == school and key.1 == title and key.2 == result.edition)
   }
 
-  edition = error.found(state.titles.get(title)).edition
-  found = state.inventories.read(school, it => (it.has_complete(title, edition), it.taken_at))
-  some((true, seen_at)) = found else fail error.conflict(
-    "the school's inventory doesn't have edition {edition} complete",
+  if not state.titles.has(title) { fail error.not_found() }
+  edition = edition_to_report(state, school, title) else fail error.conflict(
+    "the school isn't known to have a complete copy",
     code: "not_installed",
   )
 
   // If the server's clock has been set back, `now` alone would let an older inventory end it.
   key = (school, title, edition)
-  reported_at = max(max(now, seen_at), state.damage_reports.get(key) else now)
+  seen_at = state.inventories.read(school, it => it.taken_at)
+  reported_at = max(max(now, seen_at else now), state.damage_reports.get(key) else now)
   state.damage_reports.put(key, reported_at)
   ReportView { school, title, edition, reported_at }
 }

@@ -117,7 +117,7 @@ test "an older inventory that lacks the title doesn't end its report" {
   with_copies(scene: oyuna => {
     expect send_inventory("a", report_bio(oyuna) - 30m, []) == "accepted"
     expect is_shown_damaged()
-    expect_refusal(try_to_report(oyuna), 409, "not_installed")
+    expect_report_of(1, oyuna)
   })
 }
 
@@ -245,7 +245,7 @@ test "a new edition isn't damaged, and is sent in place of the one that is" {
     publish("bio", 2, 30)
     expect status_of("a", "bio") == "waiting" and not is_shown_damaged()
     expect pack("red").int_at("contents.0.edition") == 2
-    expect_refusal(try_to_report(oyuna), 409, "not_installed")
+    expect_report_of(1, oyuna)
   })
 }
 

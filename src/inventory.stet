@@ -41,6 +41,19 @@ pub fn Inventory.has_complete(self, title: Text, edition: Int) -> Bool {
   @editions.get((title, edition)) else false
 }
 
+pub fn Inventory.complete_editions(self, title: Text) -> List<Int> {
+  claim every edition: Int {
+    result.has(edition) == (@editions.get((title, edition)) == true)
+  }
+
+  var complete = List<Int>()
+  for (other, edition), is_complete in @editions {
+    if is_complete and other == title { complete.push(edition) }
+  }
+
+  complete
+}
+
 // Returns the latest edition of each title that's completely installed.
 pub fn Inventory.latest_complete(self) -> Map<Text, Int> {
   claim every title, edition in result { @editions.get((title, edition)) == true }
