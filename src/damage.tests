@@ -400,3 +400,30 @@ test "a copy can be reported after a new edition is published, and then replaces
       == `[{"title":"bio","edition":1,"replaced_by":3},{"title":"bio","edition":2,"replaced_by":3}]`
   })
 }
+
+test "a reported copy is replaced in place, on a disk with no room for a second" {
+  with_copies(29, oyuna => {
+    request("a", "chem", is_urgent: false)
+    _ = report_bio(oyuna)
+    red = told(pack("red"))
+    expect titles_in(red, "install") == ["bio", "chem"] and red.json_at("no_space") == "[]"
+    expect disk_of("a") == (29, 9, 0) and red.json_at("discard") == "[]"
+  })
+}
+
+test "a partial file that leaves no room for its retry is discarded" {
+  with_copies(scene: _ => {
+    scenes.report("a", 40)
+    come_back(pack("red"), [("bio", 1, false)], 15)
+    blue = pack("blue")
+    expect told(blue).json_at("install") == "[]" and told(blue).json_at("remove") == "[]"
+    expect titles_in(told(blue), "no_space") == ["bio"] and disk_of("a") == (15, 15, 15)
+    kill()
+    start([])
+    expect told(blue).json_at("discard") == `[{"title":"bio","edition":1}]`
+
+    come_back(blue, [], 40)
+    green = told(pack("green"))
+    expect titles_in(green, "install") == ["bio"] and green.json_at("discard") == "[]"
+  })
+}
