@@ -28,12 +28,17 @@ type Step =
 data Away { trip: Reply, visits: List<Text> }
 
 // An inventory can't tell a damaged copy from one that works.
-type Condition = works | partial | damaged
+table Condition | bytes: Int {
+  works         | book_bytes
+  partial       | book_bytes / 2
+  damaged       | book_bytes
+}
 
 type World {
   editions: Map<Book, Int> = Map(),
   copies: Map<(Text, Text, Int), Condition> = Map(),  // by school, title and edition
   away: Map<Van, Away> = Map(),
+  disk_bytes: Int?,  // at each school
 
   // Files that schools got elsewhere, under numbers that are never published. They're no use as
   // copies of the title, and not ours to remove.
@@ -65,6 +70,16 @@ fn World.damage(edit self, school: Text, book: Book) {
   if reply.status() != 200 { return scenes.expect_refusal(reply, 409, "not_installed") }
   edition = reply.int_at("edition")
   if @has(school, book.name, edition) { @copies[(school, book.name, edition)] = :damaged }
+}
+
+fn World.free_bytes(self, school: Text) -> Int? {
+  var free = try @disk_bytes
+  for (at, _, _), condition in @copies {
+    if at == school { free -= condition.bytes }
+  }
+
+  expect free >= 0
+  free
 }
 
 // Carries out one stop's instructions, and returns the visit's report.
@@ -99,7 +114,7 @@ fn World.stop_at(edit self, school: Text, trip: Reply, installs_work: Bool) -> T
     if at == school { items.push((book.name, number, true)) }
   }
 
-  visit(school, Clock.now(), items)
+  visit(school, Clock.now(), items, @free_bytes(school))
 }
 
 fn World.leave(edit self, van: Van, installs_work: Bool, damaged_meanwhile: (Place, Book)?) {
@@ -151,8 +166,8 @@ fn World.make_good_trips(edit self, count: Int) {
   }
 }
 
-fn new_world() -> World {
-  var world = World {}
+fn new_world(disk_bytes: Int? = none) -> World {
+  var world = World { disk_bytes }
   for book in Book.all { world.revise(book) }
   for place in Place.all { want(place.name, ["math", "atlas", "poems"]) }
   for van in Van.all { add_drive(van.name, capacity) }
@@ -202,6 +217,30 @@ test "no damaged copy is confirmed or replaces another, and a few good trips rep
     var world = new_world()
     world.make_good_trips(2)
     for trip in trips { world.go_on(trip) }
+    world.expect_recovery()
+  })
+}
+
+type SpareBytes = Int where 0 <= it <= book_bytes
+
+test "a disk that can hold the books ends up with them all, whatever failed or broke on it" (
+  spare: SpareBytes,
+  trips: RoundTrips,
+) {
+  set_time_limit(120s)
+  with_server(() => {
+    var world = new_world(3 * book_bytes + spare)
+    for trip in trips {
+      // These disks can't hold a second edition of a book.
+      first: Step = if trip.first is :revise(_) | :pick_up_draft(_, _, _) {
+        :month
+      } else {
+        trip.first
+      }
+
+      world.go_on(RoundTrip { ..trip, first })
+    }
+
     world.expect_recovery()
   })
 }
