@@ -22,13 +22,16 @@
 8. An inventory whose date was once found to be in the future never becomes a school's inventory.
 9. An inventory whose time was never refused is accepted exactly when it isn't in the future and is
    newer than the school's stored one.
-10. Beyond what was already promised, a stop never installs more than its school's room at packing.
+10. Beyond what was already promised, or is replaced in place, a stop never installs more than its
+    school's room at packing.
 11. An urgent title never loses room at a school to a non-urgent one that wasn't already promised.
 12. A school's reserve is spent only on urgent titles and new editions.
 13. A copy that's reported damaged is sent again, if the school still wants it and has room.
 14. An inventory that was taken before a report never ends it, however late it arrives.
 15. A reported copy isn't confirmed, and replaces no older edition, until a later inventory follows
     its repair or shows it missing or incomplete.
+16. A bad copy of the current edition never keeps its own replacement out for good.
+17. A school that follows its steps never deletes a good copy because of `install` or `discard`.
 
 ## Other rules
 - Each person has their own request for a title. A teacher withdraws only theirs, and a librarian
@@ -63,7 +66,7 @@
   a removal until an inventory shows it done.
 - If this service's own clock is behind, a true inventory's time can be refused for good like any
   other. Refused times have no quota.
-- A stop's instructions are set when the drive is packed, except that a removal is left out while
+- A stop's `install` and `remove` are set at packing, except that a removal is left out while
   the school's newest inventory doesn't have its replacement complete, or that's reported damaged.
   The trip's `removals` still counts it. Those already on a drive can't be recalled, so they tell
   the school to check that a replacement is still complete before it removes an edition.
@@ -81,7 +84,8 @@
 - Room that's taken by a title that's then left off the drive isn't given to another on that trip.
 - No room is saved for an urgent title that can't go yet, so rule 11 holds within one packing and
   not across several.
-- A stop's `no_space` is fixed at packing, and is in the order of ids.
+- A stop's `no_space` is fixed at packing, even if a copy in it is later installed and reported, and
+  is in the order of ids. A trip that was packed by a build without `discard` discards nothing.
 - Trips that were packed by a build that didn't plan for disks keep the order of their `install`,
   have an empty `no_space`, and make promises like any other.
 - Titles may fill a drive's whole capacity, so the librarian allows for spare room when setting it.

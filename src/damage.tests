@@ -227,15 +227,25 @@ test "an urgent request is urgent again once its copy is reported" {
   })
 }
 
-test "a damaged title takes its full room" {
+test "a damaged title takes no room" {
   with_copies(45, oyuna => {
     _ = report_bio(oyuna)
-    expect titles_in(pack("red"), "contents") == ["bio"] and disk_of("a") == (45, 15, 0)
+    expect titles_in(pack("red"), "contents") == ["bio"] and disk_of("a") == (45, 45, 0)
     request("a", "chem", is_urgent: false)
-    expect disk_of("a") == (45, 15, 5)
+    expect disk_of("a") == (45, 45, 0)
 
     blue = pack("blue")
-    expect blue.json_at("contents") == "[]" and titles_in(told(blue), "no_space") == ["chem"]
+    expect titles_in(blue, "contents") == ["chem"] and told(blue).json_at("no_space") == "[]"
+  })
+}
+
+test "a damaged title needn't leave the reserve, unless the stored inventory doesn't have it whole" {
+  is_complete = each(true, false)
+  with_copies(scene: oyuna => {
+    scenes.set_reserve("a", 5)
+    expect send_inventory("a", report_bio(oyuna) - 30m, [("bio", 1, is_complete)], 0) == "accepted"
+    expect is_shown_damaged() and disk_of("a") == (0, 0, if is_complete { 5 } else { 35 })
+    expect titles_in(told(pack("red")), if is_complete { "install" } else { "no_space" }) == ["bio"]
   })
 }
 
@@ -425,5 +435,24 @@ test "a partial file that leaves no room for its retry is discarded" {
     come_back(blue, [], 40)
     green = told(pack("green"))
     expect titles_in(green, "install") == ["bio"] and green.json_at("discard") == "[]"
+  })
+}
+
+test "only partial files without space are discarded, and none while it's listed as complete" {
+  with_copies(scene: oyuna => {
+    scenes.want("a", ["zoo", "huge", "dict", "chem"])
+    publish("chem", 2, 20)
+    partial = ["zoo", "huge", "dict", "chem", "bio"].map(title => (title, 1, false))
+    scenes.report("a", 10, partial)
+    red = pack("red")
+    expect titles_in(told(red), "no_space") == ["bio", "chem", "zoo"]
+    expect titles_in(told(red), "discard") == ["bio", "zoo"]
+
+    scenes.report("a", 10, [("bio", 1, true), ("chem", 2, false)])
+    expect titles_in(told(red), "discard") == ["zoo"]
+    _ = report_bio(oyuna)
+    expect titles_in(told(red), "discard") == ["zoo"]
+    scenes.report("a", 10, partial)
+    expect titles_in(told(red), "discard") == ["bio", "zoo"]
   })
 }

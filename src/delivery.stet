@@ -33,6 +33,9 @@ pub fn Visit.is_accounted_for(self, seen_at: Moment) -> Bool {
 // A title that was due at a stop, but that the school's disk had no room for.
 pub data NoSpace { title: Text, edition: Int, bytes: Int, is_urgent: Bool }
 
+// A partial file that's to be deleted, so that its retry can have that room.
+pub data Discard { title: Text, edition: Int }
+
 // `install` is the edition of each title, in the order that they're to be installed.
 pub data Stop {
   expected_at: Moment,
@@ -40,6 +43,7 @@ pub data Stop {
   install: Map<Text, Int>,
   remove: List<Removal>,
   no_space: List<NoSpace> = [],
+  discard: List<Discard> = [],
 }
 
 // When each copy at one school was reported damaged, by title and edition.

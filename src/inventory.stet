@@ -41,6 +41,10 @@ pub fn Inventory.has_complete(self, title: Text, edition: Int) -> Bool {
   @editions.get((title, edition)) else false
 }
 
+pub fn Inventory.has_incomplete(self, title: Text, edition: Int) -> Bool {
+  @editions.get((title, edition)) == false
+}
+
 pub fn Inventory.complete_editions(self, title: Text) -> List<Int> {
   claim every edition: Int {
     result.has(edition) == (@editions.get((title, edition)) == true)

@@ -1,5 +1,5 @@
-// Plays the schools and couriers against the real server. The schools obey their instructions
-// blindly and pick up drafts, installs fail, copies are damaged, and drives are overtaken and lost.
+// Plays the schools and couriers against the real server. The schools obey their removals blindly
+// and pick up drafts, installs fail, copies are damaged, and drives are overtaken and lost.
 import server/scenarios { Reply, day, wait }
 import ./scenes {
   add_drive, check_in, librarian, publish, send, status_of, titles_in, visit, want, with_server,
@@ -103,6 +103,12 @@ fn World.stop_at(edit self, school: Text, trip: Reply, installs_work: Bool) -> T
       ((at, book, number)) => at == school and book.name == title and number == edition
     )
     _ = @copies.swap_remove((school, title, edition))
+  }
+
+  // As its step says, the school checks that the file is still incomplete.
+  for i, title in titles_in(told, "discard") {
+    key: (Text, Text, Int) = (school, title, told.int_at("discard.{i}.edition"))
+    if @copies.get(key) is some(:partial) { _ = @copies.swap_remove(key) }
   }
 
   var items = List<(Str, Int, Bool)>()

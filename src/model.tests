@@ -96,6 +96,14 @@ fn Model.items(self, place: Place) -> List<(Book, Int, Bool)> {
   })
 }
 
+fn Model.lists(self, place: Place, book: Book, edition: Int, is_complete: Bool) -> Bool {
+  @listings.get(place)?.items.has((book, edition, is_complete)) == true
+}
+
+fn Model.is_replaced_in_place(self, place: Place, book: Book) -> Bool {
+  @damage.has((place, book, @editions[book])) and @lists(place, book, @editions[book], true)
+}
+
 fn Model.has_from(self, place: Place, book: Book, edition: Int) -> Bool {
   @items(place)
     .any(((other, held, is_complete)) => other == book and held >= edition and is_complete)
@@ -150,7 +158,7 @@ fn Model.size(self, book: Book) -> Int { book.size_of(@editions[book]) }
 fn Model.promised(self, place: Place) -> List<(Book, Int)> {
   var promised = List<(Book, Int)>()
   for parcel in @parcels {
-    if parcel.place != place or @items(place).has((parcel.book, parcel.edition, true)) { continue }
+    if parcel.place != place or @lists(place, parcel.book, parcel.edition, true) { continue }
     if parcel.is_reported {
       visited_at = parcel.visited_at else continue
       if @listings.get(place) is some(listing) and listing.taken_at >= visited_at { continue }
@@ -168,6 +176,7 @@ fn Model.disk(self, place: Place) -> (Int, Int, Int)? {
   var editions = @promised(place)
   promised_bytes = editions.sum(((book, edition)) => book.size_of(edition))
   for book in Book.all {
+    if @is_replaced_in_place(place, book) { continue }
     if @interest(place, book) is not :withdrawn and @status(place, book) != "confirmed" {
       editions.push_unique((book, @editions[book]))
     }
@@ -190,6 +199,7 @@ fn Model.no_space(self, van: Van, place: Place, arrival: Moment) -> List<Book> {
     undecided.retain(book => not members.has(book))
     for book in members.sorted_by(it => (@size(it), it.name)) {
       if @promised(place).has((book, @editions[book])) or @size(book) > van.capacity { continue }
+      if @is_replaced_in_place(place, book) { continue }
       after = room - @size(book)
       if after < 0 or (group == 3 and after < (@reserves.get(place) else 0)) {
         no_space.push(book)
@@ -254,6 +264,9 @@ fn Model.send(edit self, van: Van, route: [(Place, Int)]) {
     told = librarian().get("/trips/{trip}/stops/{place.name}")
     no_space = @no_space(van, place, expected_at)
     expect titles_in(told, "no_space").join(" ") == no_space.map(it => it.name).sorted().join(" ")
+
+    partial = no_space.filter(book => @lists(place, book, @editions[book], false))
+    expect editions_in(told, "discard") == partial.map(it => "{it.name} {@editions[it]}").sorted()
 
     installed = packed
       .filter(
@@ -322,8 +335,7 @@ fn Model.end_reports(edit self) {
 }
 
 fn Model.can_report(self, place: Place, book: Book, edition: Int) -> Bool {
-  @listings.get(place)?.items.has((book, edition, true)) == true
-    or @damage.has((place, book, edition))
+  @lists(place, book, edition, true) or @damage.has((place, book, edition))
 }
 
 fn Model.report_damage(edit self, place: Place, book: Book) {

@@ -57,3 +57,14 @@ test "an old report that had ended stays so, and one that stood waits for its re
     for title in ["bio", "chem"] { expect scenes.status_of("a", title) == "confirmed" }
   })
 }
+
+test "an old trip discards nothing, and the next one does" {
+  with_old_data(before_repairs, () => {
+    red = librarian().get("/trips/{librarian().get("/drives/red").text_at("trip")}/stops/a")
+    expect titles_in(red, "no_space") == ["chem", "zoo"] and red.json_at("discard") == "[]"
+
+    scenes.add_drive("blue", 100)
+    blue = librarian().get("/trips/{scenes.send("blue", [("a", 0)]).text_at("id")}/stops/a")
+    expect titles_in(blue, "install") == ["chem"] and titles_in(blue, "discard") == ["zoo"]
+  })
+}

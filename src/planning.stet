@@ -1,6 +1,6 @@
 // Turns the needs of the schools on a route into titles to pack and instructions for each stop.
 import ./catalog { ByteCount, Title }
-import ./delivery { NoSpace, Stop }
+import ./delivery { Discard, NoSpace, Stop }
 import ./inventory { Inventory }
 import ./needs { Need }
 import ./packing { Candidate, Load }
@@ -29,10 +29,10 @@ pub fn is_due(need: Need, expected_at: Moment) -> Bool {
   }
 }
 
-// Whether a title is due at the stop, isn't promised and could go on the drive.
+// Whether a title is due at the stop, has no room there yet and could go on the drive.
 spec fn must_find_room(need: Need, expected_at: Moment, space: Space, capacity: Int) -> Bool {
   is_due(need, expected_at)
-    and not space.promised.has((need.id, need.title.edition))
+    and not space.is_promised_or_in_place(need)
     and need.title.bytes <= capacity
 }
 
@@ -297,7 +297,7 @@ spec fn is_listing_of(listed: NoSpace, need: Need) -> Bool {
 
 // Writes a stop's instructions. If a title is on the drive anyway, a school that hasn't confirmed
 // it installs it too, in case its own delivery fails. That takes no more room, on the drive or on
-// the disk, where it's already promised.
+// the disk, where it's already promised or is replaced in place.
 pub fn stop_for(leg: Leg, load: Load, inventory: Inventory?, last_stop_at: Moment) -> Stop {
   claim installs_needs(result, leg, load)
   claim result.expected_at == leg.expected_at and result.overdue_at == last_stop_at + 24h * 30
@@ -357,12 +357,26 @@ fn no_space_for(need: Need) -> NoSpace {
   NoSpace { title: need.id, edition, bytes, is_urgent: need.is_urgent }
 }
 
-spec fn is_new_install(need: Need, stop: Stop, space: Space) -> Bool {
-  stop.install.has(need.id) and not space.promised.has((need.id, need.title.edition))
+// Returns the editions without space that the school's stored inventory lists as incomplete.
+pub fn discards(no_space: [NoSpace], stored: Inventory) -> List<Discard> {
+  claim every file: Discard {
+    result.has(file)
+      == (stored.editions.get((file.title, file.edition)) == false and any listed in no_space {
+        listed.title == file.title and listed.edition == file.edition
+      })
+  }
+
+  no_space
+    .filter(it => stored.has_incomplete(it.title, it.edition))
+    .map(it => Discard { title: it.title, edition: it.edition })
 }
 
-// Whether what a stop installs, beyond what was promised, fits in its school's room, and leaves the
-// reserve unless all of it is urgent or a new edition.
+spec fn is_new_install(need: Need, stop: Stop, space: Space) -> Bool {
+  stop.install.has(need.id) and not space.is_promised_or_in_place(need)
+}
+
+// Whether what a stop installs, beyond what was promised or is replaced in place, fits in its
+// school's room, and leaves the reserve unless all of it is urgent or a new edition.
 pub spec fn fits_on_disk(stop: Stop, leg: Leg, space: Space) -> Bool {
   added =
     leg.needs.sum(need => if is_new_install(need, stop, space) { need.title.bytes } else { 0 })
@@ -381,9 +395,8 @@ pub proof fn installs_fit(stop: Stop, leg: Leg, space: Space, load: Load) {
   }
 
   require every need in leg.needs {
-    (if need.status is :in_transit | :probably_delivered {
-      space.promised.has((need.id, need.title.edition))
-    }) and if load.contents.get(need.id) is some(packed) { packed.title == need.title }
+    (if need.status is :in_transit | :probably_delivered { space.is_promised_or_in_place(need) })
+      and if load.contents.get(need.id) is some(packed) { packed.title == need.title }
   }
 
   claim fits_on_disk(stop, leg, space)

@@ -9,9 +9,9 @@ pub type Group = urgent | new_edition | other
 // A title that needs room.
 pub data Bid { id: Text, group: Group, bytes: ByteCount }
 
-// A promised edition has its room already, and one that's larger than the drive won't arrive.
+// An edition that's larger than the drive won't arrive.
 pub fn needs_room(need: Need, space: Space, capacity: ByteCount) -> Bool {
-  not space.has_promised(need) and need.title.bytes <= capacity
+  not space.has_place_for(need) and need.title.bytes <= capacity
 }
 
 pub fn group_of(need: Need, space: Space) -> Group {

@@ -11,20 +11,22 @@ import ./state { School, State }
 pub type Promises = Map<(Text, Int), ByteCount>
 
 // `installed` is the latest edition of each title that the school has a working copy of.
+// `in_place` has the damaged copies that are whole, and so have the room for their replacements.
 pub data Space {
   free_bytes: DiskBytes,
   reserve_bytes: DiskBytes,
   promised: Promises,
+  in_place: Set<(Text, Int)>,
   installed: Map<Text, Int>,
 }
 
-// Whether this trip's stop installs the edition, which the school has no working copy of, and
-// wasn't reported skipped, or made by the time of the school's inventory.
+// Whether this trip's stop installs the edition, which the school's inventory doesn't have
+// complete, and wasn't reported skipped, or made by the time of that inventory.
 spec fn promises(state: State, school: Str, trip: Text, key: (Text, Int)) -> Bool {
   state.stops.row((school, trip)) is some(stop)
     and stop.install.get(key.0) == key.1
     and state.inventories.row(school) is some(seen)
-    and not state.has_working(school, key)
+    and seen.editions.get(key) != true
     and match state.visits.row((school, trip)) {
       some(:skipped) => false
       some(:made(visited)) => seen.taken_at < visited
@@ -65,6 +67,9 @@ pub spec fn is_space_of(found: Space?, state: State, id: Str, school: School) ->
       and space.reserve_bytes == school.reserve_bytes
       and are_promises_to(space.promised, state, id)
       and are_latest_in(space.installed, state, id)
+      and every key: (Text, Int) {
+        space.in_place.has(key) == (state.is_damaged(id, key) and seen.editions.get(key) == true)
+      }
   } else {
     not (state.inventories.row(id) is some(seen) and seen.free_bytes is not none)
   }
@@ -76,17 +81,23 @@ pub fn of_school(state: State, id: Str, school: School) -> Space? {
 
   // Getting the inventory copies it, which a school with no limit can do without.
   free_bytes = try try state.inventories.read(id, it => it.free_bytes)
-  seen = try state.working_inventory(id)
+  var seen = try state.inventories.get(id)
+  promised = promises_to(state, id, seen)
+  in_place = state.standing_reports(id)
+    .keys()
+    .filter(((title, edition)) => seen.has_complete(title, edition))
+  seen.mark_incomplete(in_place)
   Space {
     free_bytes,
     reserve_bytes: school.reserve_bytes,
-    promised: promises_to(state, id, seen),
+    promised,
+    in_place: Set.of(in_place),
     installed: seen.latest_complete(),
   }
 }
 
 fn promises_to(state: State, school: Str, seen: Inventory) -> Promises {
-  proved require state.is_working_inventory(school, seen)
+  proved require identical(state.inventories.row(school), some(seen))
   claim are_promises_to(result, state, school)
 
   var promised = Promises()
@@ -139,7 +150,16 @@ fn add_promises(edit promised: Promises, stop: Stop, load: Load, seen: Inventory
   }
 }
 
-pub fn Space.has_promised(self, need: Need) -> Bool { @promised.has((need.id, need.title.edition)) }
+// Whether this edition already has its room, and so takes no more.
+pub fn Space.has_place_for(self, need: Need) -> Bool {
+  key = (need.id, need.title.edition)
+  @promised.has(key) or @in_place.has(key)
+}
+
+// The claims say that apart from the code, so that they'd notice a mistake in it.
+pub spec fn Space.is_promised_or_in_place(self, need: Need) -> Bool {
+  @promised.has((need.id, need.title.edition)) or @in_place.has((need.id, need.title.edition))
+}
 
 fn Space.promised_bytes(self) -> i128 { @promised.values().sum(bytes => i128(bytes)) }
 
@@ -154,7 +174,7 @@ pub fn Space.room_bytes(self) -> DiskBytes {
 // How much more disk the school would need for all that it wants, and its reserve.
 pub fn Space.short_bytes(self, all: [Need]) -> i128 {
   unpromised = all.sum(need => {
-    if need.status is :confirmed or @has_promised(need) { i128(0) } else { i128(need.title.bytes) }
+    if need.status is :confirmed or @has_place_for(need) { i128(0) } else { i128(need.title.bytes) }
   })
 
   max(@promised_bytes() + unpromised + @reserve_bytes - @free_bytes, 0)

@@ -327,6 +327,17 @@ pub State is saved_state.Stored {
       tx.keeps_rule("an edition is removed only once a later one is complete", removals_are_safe)
     proved require kept_removals
 
+    discards_are_partial = stops.all_changes(before.stops, ((school, _), earlier, later) => {
+      stop = later else return true
+      if earlier is some(was) { return stop.discard == was.discard }
+      stop.discard.all(file => {
+        inventories.read(school, it => it.editions.get((file.title, file.edition)) == false) == true
+      })
+    })
+
+    kept_discards = tx.keeps_rule("only an incomplete file is discarded", discards_are_partial)
+    proved require kept_discards
+
     // Other rows refer to these by id, and planning panics if one is missing. The rules above
     // already keep titles and trips.
     nothing_is_deleted = collections.all_changes(

@@ -1,6 +1,7 @@
 // These tests break each rule in `State.rules` on purpose. The routes never do, so nothing else
 // would notice if a rule were weakened or removed.
 
+import ./delivery { Discard }
 import ./inventory { Removal }
 
 fn title(edition: Int, bytes: Int) -> Title {
@@ -141,6 +142,17 @@ test "an edition is removed only once a later one is complete" {
     report_damage(edit state, 2, 10h)
     state.stops.put(("tsengel", "t2"), stop([(1, 2)]))
   })
+}
+
+fn discarding(edition: Int) -> Stop {
+  Stop { ..stop([]), discard: [Discard { title: "math", edition }] }
+}
+
+test "only an incomplete file is discarded" {
+  expect is_allowed(state => state.stops.put(("tsengel", "t2"), discarding(3)))
+  expect not is_allowed(state => state.stops.put(("tsengel", "t2"), discarding(each(1, 2))))
+  expect not is_allowed(state => state.stops.put(("ulaanhus", "t2"), discarding(3)))
+  expect not is_allowed(state => state.stops.put(("tsengel", "t1"), discarding(2)))
 }
 
 test "no collection, school, drive or trip is deleted" {

@@ -35,7 +35,14 @@ test "a shortage that's too large for 64 bits is still sent as an exact number" 
   petabyte = 1_000_000_000_000_000
   var promised = space.Promises()
   for edition in 1..=20_000 { promised[("math", edition)] = petabyte }
-  disk = space.Space { free_bytes: 1, reserve_bytes: 0, promised, installed: Map() }
+  disk = space.Space {
+    free_bytes: 1,
+    reserve_bytes: 0,
+    promised,
+    in_place: Set(),
+    installed: Map(),
+  }
+
   expect disk.room_bytes() == 0
   expect json.encode(json_number(disk.short_bytes([]))) == "19999999999999999999"
 }

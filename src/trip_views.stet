@@ -1,6 +1,6 @@
 // What clients are shown of a trip.
 import json { Json }
-import ./delivery { NoSpace, Stop, Visit }
+import ./delivery { Discard, NoSpace, Stop, Visit }
 import ./inventory { Removal }
 import ./packing { Candidate }
 import ./state { State, Trip }
@@ -124,6 +124,8 @@ spec fn RemovalView.is_of(self, stored: Removal) -> Bool {
   @title == stored.title and @edition == stored.edition and @replaced_by == stored.replaced_by
 }
 
+pub data DiscardView is Json { title: Text, edition: Int }
+
 pub data NoSpaceView is Json { title: Text, edition: Int, bytes: Int, urgent: Bool }
 
 fn no_space_view(stored: NoSpace) -> NoSpaceView {
@@ -137,14 +139,16 @@ pub data Instructions is Json {
   steps: List<Text>,
   install: List<FileView>,
   remove: List<RemovalView>,
+  discard: List<DiscardView>,
   no_space: List<NoSpaceView>,
 }
 
-// The inventory behind a removal is weeks old by the time it's carried out, so the stop checks the
-// replacement again.
+// The inventory behind a deletion is weeks old by the time it's carried out, so the stop checks its
+// files again.
 const steps: List<Text> = [
-  "Install each file in `install` unless the copy here matches its sha256, and check it afterwards.",
+  "Install each file in `install` unless the copy here matches its sha256, first deleting a bad copy of that same edition, and check it afterwards.",
   "Delete each edition in `remove`, but only if its `replaced_by` edition is still complete here.",
+  "Delete each file in `discard`, but only if it's still incomplete here.",
   "Check this server's date and time, and correct them if they're wrong.",
   "Take an inventory last, with the disk's free space, and save it on the drive.",
 ]
@@ -171,6 +175,18 @@ pub fn instructions(state: State, id: Str, trip: Trip, school: Str, stop: Stop) 
     }
   }
 
+  // It's told to discard just those stored files that its newest inventory doesn't have complete.
+  claim every file: Discard {
+    (any told in result.discard { told.title == file.title and told.edition == file.edition })
+      == (stop.discard.has(file)
+        and not (state.inventories.row(school) is some(seen)
+          and seen.editions.get((file.title, file.edition)) == true))
+  }
+
+  partial = stop.discard.filter(file => {
+    state.inventories.read(school, it => it.has_complete(file.title, file.edition)) != true
+  })
+
   inventory = state.working_inventory(school)
   safe = stop.remove.filter(it => inventory?.has_complete(it.title, it.replaced_by) == true)
   Instructions {
@@ -183,6 +199,7 @@ pub fn instructions(state: State, id: Str, trip: Trip, school: Str, stop: Stop) 
       edition: it.edition,
       replaced_by: it.replaced_by,
     }),
+    discard: partial.map(it => DiscardView { title: it.title, edition: it.edition }),
     no_space: stop.no_space.map(no_space_view),
   }
 }

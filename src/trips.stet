@@ -151,7 +151,9 @@ fn save(
     invariant every done in route[..at] { has_stop(state, id, done, load, last_stop_at) }
     invariant has_safe_removals(state, old state)
 
-    stop = planning.stop_for(leg, load, state.working_inventory(leg.school), last_stop_at)
+    var stop = planning.stop_for(leg, load, state.working_inventory(leg.school), last_stop_at)
+    stop.discard =
+      state.inventories.read(leg.school, it => planning.discards(stop.no_space, it)) else []
     state.stops.insert((leg.school, id), stop)
   }
 

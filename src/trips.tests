@@ -51,13 +51,15 @@ test "a stop installs, deletes, checks its clock and then takes an inventory" {
     want("tsengel", [])
     add_drive("red", 100)
     told = librarian().get("/trips/{send("red", [("tsengel", 2)]).text_at("id")}/stops/tsengel")
-    expect told.int_at("steps.size") == 4
+    expect told.int_at("steps.size") == 5
     expect told.text_at("steps.0")
-      == "Install each file in `install` unless the copy here matches its sha256, and check it afterwards."
-    expect told.text_at("steps.1").starts_with("Delete ")
+      == "Install each file in `install` unless the copy here matches its sha256, first deleting a bad copy of that same edition, and check it afterwards."
+    expect told.text_at("steps.1").starts_with("Delete each edition in `remove`")
     expect told.text_at("steps.2")
-      == "Check this server's date and time, and correct them if they're wrong."
+      == "Delete each file in `discard`, but only if it's still incomplete here."
     expect told.text_at("steps.3")
+      == "Check this server's date and time, and correct them if they're wrong."
+    expect told.text_at("steps.4")
       == "Take an inventory last, with the disk's free space, and save it on the drive."
   })
 }
