@@ -456,3 +456,33 @@ test "only partial files without space are discarded, and none while it's listed
     expect titles_in(told(red), "discard") == ["bio", "zoo"]
   })
 }
+
+const no_inventory = `{"school":"a"}`
+
+test "a stop that was expected before a report doesn't hold back its repair" {
+  with_copies(scene: oyuna => {
+    scenes.report("a", none)
+    red = send("red", [("a", 0), ("b", 180)])
+    scenes.report("a", none, just_bio)
+    _ = report_bio(oyuna)
+    _ = check_in(red, [no_inventory])
+    expect status_of("a", "bio") == "overdue" and is_shown_damaged()
+    scenes.report("a", none, just_bio)
+    expect status_of("a", "bio") == "overdue" and is_shown_damaged()
+    expect titles_in(pack("blue"), "contents") == ["bio"]
+  })
+}
+
+test "reporting again gives up on a drive that has been, and not on one that's on its way" {
+  with_copies(scene: oyuna => {
+    _ = report_bio(oyuna)
+    _ = check_in(pack("red"), [no_inventory])
+    expect status_of("a", "bio") == "probably_delivered"
+    expect_report_of(1, oyuna)
+    expect status_of("a", "bio") == "overdue"
+
+    expect titles_in(send("blue", [("a", 5)]), "contents") == ["bio"]
+    expect_report_of(1, oyuna)
+    expect status_of("a", "bio") == "in_transit" and pack("green").json_at("contents") == "[]"
+  })
+}
