@@ -124,6 +124,9 @@ fn Model.sent(self, place: Place, book: Book, edition: Int) -> List<Parcel> {
 }
 
 fn Model.parcel_status(self, parcel: Parcel) -> Text {
+  reported_at = @damage.get((parcel.place, parcel.book, parcel.edition))
+  if reported_at is some(at) and not parcel.repairs(at) { return "overdue" }
+
   arrival = parcel.visited_at else parcel.expected_at
   was_skipped = parcel.is_reported and parcel.visited_at is none
   is_missing = @listings.get(parcel.place) is some(listing) and listing.taken_at >= arrival
@@ -567,6 +570,35 @@ test "a run of damage reports and trips agrees with the model" (
     for mishap in mishaps {
       model.take_step(:damage(mishap.place, mishap.book))
       model.go_on(mishap.then)
+    }
+  })
+}
+
+data Episode { van: Van, days: Days, report: Report?, is_revised: Bool, then: Step }
+type Episodes = List<Episode> where it.size <= 5
+
+// The runs above seldom report the very copy that a drive is bringing, or has just brought.
+test "a run of deliveries and reports of one book agrees with the model" (episodes: Episodes) {
+  set_time_limit(120s)
+  with_server(() => {
+    var model = new_model()
+    model.take_step(:request(:tsengel, :math, :ordinary))
+    model.take_step(:report(:tsengel, Survey {
+      dating: :ago(:nine),
+      holdings: [:both; 3],
+      free: 4,
+    }))
+
+    model.take_step(:damage(:tsengel, :math))
+    for episode in episodes {
+      model.take_step(:send(episode.van, :tsengel, episode.days, true))
+      if episode.report is some(report) {
+        model.take_step(:check_in(episode.van, [report, :skipped]))
+      }
+
+      if episode.is_revised { model.take_step(:revise(:math)) }
+      model.take_step(:damage(:tsengel, :math))
+      model.take_step(episode.then)
     }
   })
 }
