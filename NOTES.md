@@ -1,10 +1,7 @@
 # Notes
 
 ## Open questions
-- **Should a damage report count against a drive that had already been?** It doesn't, since a
-  damaged edition follows the usual rules, and those go by inventories. If a drive brought the
-  edition after the stored inventory was taken, the title is probably delivered, even though the
-  report came later. It's sent again once that delivery is overdue, and not on the next drive.
+None.
 
 ## Rules that must always hold
 1. A drive is never given more than it can hold.

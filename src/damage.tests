@@ -195,7 +195,7 @@ test "a damaged title is sent again if its drive is called off" {
   })
 }
 
-test "a copy that a drive brought is overdue once it's reported, or else at that trip's deadline" {
+test "a copy that a drive brought is overdue once it's reported" {
   has_inventory = each(true, false)
   with_copies(scene: oyuna => {
     _ = report_bio(oyuna)
@@ -205,11 +205,6 @@ test "a copy that a drive brought is overdue once it's reported, or else at that
       if has_inventory { visit("a", Clock.now(), just_bio) } else { `{"school":"a"}` },
     ])
     _ = report_bio(oyuna)
-    if not has_inventory {
-      expect status_of("a", "bio") == "probably_delivered"
-      wait(day * 30)
-    }
-
     expect status_of("a", "bio") == "overdue" and titles_in(pack("blue"), "contents") == ["bio"]
   })
 }

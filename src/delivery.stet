@@ -61,23 +61,44 @@ pub type Progress = overdue | in_transit | probably_delivered
 
 // `seen_at` is when the school's newest inventory was taken. The answer is for a title that it
 // lacks, which only counts against the delivery if the drive had been there by then.
-pub fn Stop.progress(self, visit: Visit, seen_at: Moment?, now: Moment) -> Progress {
+// `reported_at` is the time of any damage report that stands on it.
+pub fn Stop.progress(
+  self,
+  visit: Visit,
+  seen_at: Moment?,
+  reported_at: Moment?,
+  now: Moment,
+) -> Progress {
+  // Only a repair keeps a school waiting for a copy that it has reported.
+  spec is_no_repair = reported_at is some(reported)
+    and (@expected_at.ms() <= reported.ms()
+      or (visit is :made(visited) and visited.ms() <= reported.ms()))
+  claim if is_no_repair { result is :overdue }
+
   // No school waits forever for a drive that's lost, passed it by or failed to install.
   claim if now >= @overdue_at or visit is :skipped { result is :overdue }
   claim if visit is :made(visited) and seen_at is some(seen) and seen >= visited {
     result is :overdue
   }
 
-  // Nothing is given up on while its drive is still on the way.
-  claim if visit is :awaited and now < @expected_at < @overdue_at and (seen_at else now) <= now {
+  // Nothing else is given up on while its drive is still on the way.
+  claim if not is_no_repair
+      and visit is :awaited
+      and now < @expected_at < @overdue_at
+      and (seen_at else now) <= now {
     result is :in_transit
   }
 
   // Nor is it given up on for any other reason, or called delivered before the drive is due.
   spec due_at = if visit is :made(visited) { visited } else { @expected_at }
   claim (result is :overdue)
-    == (now >= @overdue_at or visit is :skipped or (seen_at is some(seen) and seen >= due_at))
+    == (is_no_repair
+      or now >= @overdue_at
+      or visit is :skipped
+      or (seen_at is some(seen) and seen >= due_at))
   claim if result is not :overdue { (result is :probably_delivered) == (now >= due_at) }
+
+  if reported_at is some(reported) and not @is_after(visit, reported) { return :overdue }
 
   arrived_at = match visit {
     :awaited => @expected_at
@@ -92,8 +113,15 @@ pub fn Stop.progress(self, visit: Visit, seen_at: Moment?, now: Moment) -> Progr
 pub data Delivery { trip: Text, progress: Progress, expected_at: Moment, overdue_at: Moment }
 
 // Whether this is where that stop's delivery stands.
-pub spec fn Delivery.is_of(self, stop: Stop, visit: Visit, seen_at: Moment?, now: Moment) -> Bool {
-  @progress == stop.progress(visit, seen_at, now)
+pub spec fn Delivery.is_of(
+  self,
+  stop: Stop,
+  visit: Visit,
+  seen_at: Moment?,
+  reported_at: Moment?,
+  now: Moment,
+) -> Bool {
+  @progress == stop.progress(visit, seen_at, reported_at, now)
     and @expected_at == stop.expected_at
     and @overdue_at == stop.overdue_at
 }
@@ -125,6 +153,7 @@ pub fn Deliveries.add(
   stop: Stop,
   visit: Visit,
   seen_at: Moment?,
+  reports: Reports,
   now: Moment,
 ) {
   // Each edition that the stop installs ends up with this delivery or the one that it had,
@@ -133,8 +162,11 @@ pub fn Deliveries.add(
     if stop.install.get(key.0) == key.1 {
       @best.get(key) is some(chosen)
         and ((old @best).get(key) == chosen
-          or (chosen.trip == trip and chosen.is_of(stop, visit, seen_at, now)))
-        and chosen.is_as_hopeful_as(stop.progress(visit, seen_at, now), stop.expected_at)
+          or (chosen.trip == trip and chosen.is_of(stop, visit, seen_at, reports.get(key), now)))
+        and chosen.is_as_hopeful_as(
+          stop.progress(visit, seen_at, reports.get(key), now),
+          stop.expected_at,
+        )
         and if (old @best).get(key) is some(was) {
           chosen.is_as_hopeful_as(was.progress, was.expected_at)
         }
@@ -143,24 +175,31 @@ pub fn Deliveries.add(
     }
   }
 
-  progress = stop.progress(visit, seen_at, now)
-  delivery = Delivery { trip, progress, expected_at: stop.expected_at, overdue_at: stop.overdue_at }
+  Stop { expected_at, overdue_at, .. } = stop
+  var delivery = Delivery { trip, progress: :overdue, expected_at, overdue_at }
   for title, edition in stop.install {
     invariant every key: (Text, Int) {
       if stop.install.get(key.0) == key.1 and not _rest.has(key.0) {
+        offered = Delivery {
+          ..delivery,
+          progress: stop.progress(visit, seen_at, reports.get(key), now),
+        }
+
         @best.get(key)
-          == if (old @best).get(key) is some(was) and not delivery.is_better_than(was) {
+          == if (old @best).get(key) is some(was) and not offered.is_better_than(was) {
             was
           } else {
-            delivery
+            offered
           }
       } else {
         @best.get(key) == (old @best).get(key)
       }
     }
 
-    edit best = @best.get_or_insert_by((title, edition), () => delivery)
-    if delivery.is_better_than(best) { best = delivery }
+    file = (title, edition)
+    delivery.progress = stop.progress(visit, seen_at, reports.get(file), now)
+    edit best = @best.get_or_insert_by(file, () => delivery)
+    if delivery.is_better_than(best) { best = copy delivery }
   }
 }
 

@@ -6,24 +6,24 @@ fn stop_on(expected: Int) -> Stop {
 }
 
 test "with no news, a title is in transit, then probably delivered, then overdue" {
-  expect stop_on(10).progress(:awaited, none, day(10) - 1ms) == :in_transit
-  expect stop_on(10).progress(:awaited, none, day(10)) == :probably_delivered
-  expect stop_on(10).progress(:awaited, none, day(50) - 1ms) == :probably_delivered
-  expect stop_on(10).progress(:awaited, none, day(50)) == :overdue
+  expect stop_on(10).progress(:awaited, none, none, day(10) - 1ms) == :in_transit
+  expect stop_on(10).progress(:awaited, none, none, day(10)) == :probably_delivered
+  expect stop_on(10).progress(:awaited, none, none, day(50) - 1ms) == :probably_delivered
+  expect stop_on(10).progress(:awaited, none, none, day(50)) == :overdue
 }
 
 test "an inventory counts against a delivery only if it was taken after the drive came" {
-  expect stop_on(10).progress(:awaited, day(9), day(30)) == :probably_delivered
-  expect stop_on(10).progress(:awaited, day(11), day(30)) == :overdue
+  expect stop_on(10).progress(:awaited, day(9), none, day(30)) == :probably_delivered
+  expect stop_on(10).progress(:awaited, day(11), none, day(30)) == :overdue
 
   // The courier was late, or early.
-  expect stop_on(10).progress(:made(day(20)), day(11), day(30)) == :probably_delivered
-  expect stop_on(10).progress(:made(day(3)), day(3), day(5)) == :overdue
-  expect stop_on(10).progress(:made(day(3)), none, day(5)) == :probably_delivered
+  expect stop_on(10).progress(:made(day(20)), day(11), none, day(30)) == :probably_delivered
+  expect stop_on(10).progress(:made(day(3)), day(3), none, day(5)) == :overdue
+  expect stop_on(10).progress(:made(day(3)), none, none, day(5)) == :probably_delivered
 }
 
 test "a stop that was skipped is overdue at once" {
-  expect stop_on(10).progress(:skipped, none, day(1)) == :overdue
+  expect stop_on(10).progress(:skipped, none, none, day(1)) == :overdue
 }
 
 test "of several drives with one title, the most hopeful counts" {
@@ -38,7 +38,7 @@ test "of several drives with one title, the most hopeful counts" {
     ("g", stop_on(4), Visit.awaited, "g"),
   ]
   for (trip, stop, visit, best) in steps {
-    deliveries.add(trip, stop, visit, none, day(5))
+    deliveries.add(trip, stop, visit, none, Reports(), day(5))
     expect deliveries.find("math", 2)?.trip == best
   }
 

@@ -78,12 +78,19 @@ pub spec fn are_needs_of(all: [Need], state: State, id: Str, school: School, now
 }
 
 // Whether a drive may yet turn out to have delivered this edition: its deadline hasn't passed, it
-// didn't skip the school, and no inventory has been taken since its visit.
+// didn't skip the school, and no inventory has been taken since its visit. If the copy is reported
+// damaged, the stop also has to be a repair.
 pub spec fn is_awaited(state: State, school: Str, title: Text, edition: Int, now: Moment) -> Bool {
   any trip: Text {
     state.stops.row((school, trip)) is some(stop)
       and stop.install.get(title) == edition
       and now < stop.overdue_at
+      and (if state.damaged_at(school, (title, edition)) is some(reported_at) {
+        stop.expected_at.ms() > reported_at.ms()
+          and if state.visits.row((school, trip)) is some(:made(visited)) {
+            visited.ms() > reported_at.ms()
+          }
+      })
       and match state.visits.row((school, trip)) {
         some(:skipped) => false
         some(:made(visited)) =>
@@ -126,13 +133,19 @@ spec fn is_best_delivery(
   (if chosen is some(best) {
     state.stops.row((school, best.trip)) is some(stop)
       and stop.install.get(key.0) == key.1
-      and best.is_of(stop, state.visit(school, best.trip), seen_at, now)
+      and best.is_of(
+        stop,
+        state.visit(school, best.trip),
+        seen_at,
+        state.damaged_at(school, key),
+        now,
+      )
   })
     and every trip: Text {
       if state.stops.row((school, trip)) is some(stop) and stop.install.get(key.0) == key.1 {
         chosen is some(best)
           and best.is_as_hopeful_as(
-            stop.progress(state.visit(school, trip), seen_at, now),
+            stop.progress(state.visit(school, trip), seen_at, state.damaged_at(school, key), now),
             stop.expected_at,
           )
       }
@@ -144,12 +157,19 @@ fn deliveries_to(state: State, school: Str, seen_at: Moment?, now: Moment) -> De
     is_best_delivery(result.best.get(key), state, school, key, seen_at, now)
   }
 
+  reports = state.standing_reports(school)
   var deliveries = Deliveries()
   for row in state.stops.all().under(school) {
     invariant every key, best in deliveries.best {
       state.stops.row((school, best.trip)) is some(stop)
         and stop.install.get(key.0) == key.1
-        and best.is_of(stop, state.visit(school, best.trip), seen_at, now)
+        and best.is_of(
+          stop,
+          state.visit(school, best.trip),
+          seen_at,
+          state.damaged_at(school, key),
+          now,
+        )
     }
 
     invariant every trip: Text, key: (Text, Int) {
@@ -158,14 +178,14 @@ fn deliveries_to(state: State, school: Str, seen_at: Moment?, now: Moment) -> De
           and not _rest.rows_left().has((school, trip)) {
         deliveries.best.get(key) is some(best)
           and best.is_as_hopeful_as(
-            stop.progress(state.visit(school, trip), seen_at, now),
+            stop.progress(state.visit(school, trip), seen_at, state.damaged_at(school, key), now),
             stop.expected_at,
           )
       }
     }
 
     trip = row.key().1
-    deliveries.add(trip, row.value(), state.visit(school, trip), seen_at, now)
+    deliveries.add(trip, row.value(), state.visit(school, trip), seen_at, reports, now)
   }
 
   deliveries
