@@ -481,3 +481,22 @@ test "reporting again gives up on a drive that has been, and not on one that's o
     expect status_of("a", "bio") == "in_transit" and pack("green").json_at("contents") == "[]"
   })
 }
+
+test "a copy that arrives broken can be reported, and keeps the room that it was promised" {
+  has_inventory = each(true, false)
+  scenes.with_catalog(() => {
+    oyuna = teacher("oyuna", "a")
+    request("a", "bio", is_urgent: false)
+    if has_inventory { scenes.report("a", 40) }
+    expect_refusal(try_to_report(oyuna), 409, "not_installed")
+
+    _ = pack("red")
+    for _ in 0..2 { expect_report_of(1, oyuna) }
+    disk = if has_inventory { some((40, 10, 0)) } else { none }
+    expect status_of("a", "bio") == "overdue" and is_shown_damaged() and disk_of("a") == disk
+    blue = pack("blue")
+    expect titles_in(told(blue), "install") == ["bio"] and disk_of("a") == disk
+    come_back(blue, just_bio)
+    expect status_of("a", "bio") == "confirmed"
+  })
+}
