@@ -338,7 +338,9 @@ fn Model.end_reports(edit self) {
 }
 
 fn Model.can_report(self, place: Place, book: Book, edition: Int) -> Bool {
-  @lists(place, book, edition, true) or @damage.has((place, book, edition))
+  @lists(place, book, edition, true)
+    or @damage.has((place, book, edition))
+    or @sent(place, book, edition).any(parcel => @parcel_status(parcel) == "probably_delivered")
 }
 
 fn Model.report_damage(edit self, place: Place, book: Book) {
