@@ -29,19 +29,56 @@ fn report(
   })
 }
 
-// Whether the school is known to have this edition, working or not.
-spec fn can_report(state: State, school: Str, key: (Text, Int)) -> Bool {
-  (state.inventories.row(school) is some(seen) and seen.editions.get(key) == true)
-    or state.is_damaged(school, key)
+spec fn has_probably_brought(
+  state: State,
+  school: Str,
+  trip: Text,
+  key: (Text, Int),
+  now: Moment,
+) -> Bool {
+  seen_at = state.inventories.row(school)?.taken_at
+  state.stops.row((school, trip)) is some(stop)
+    and stop.install.get(key.0) == key.1
+    and stop.progress(state.visit(school, trip), seen_at, none, now) is :probably_delivered
 }
 
-fn edition_to_report(state: State, school: Str, title: Text) -> Int? {
-  claim if result is some(latest) { can_report(state, school, (title, latest)) }
+// Whether the school is thought to have this edition, working or not.
+spec fn can_report(state: State, school: Str, key: (Text, Int), now: Moment) -> Bool {
+  (state.inventories.row(school) is some(seen) and seen.editions.get(key) == true)
+    or state.is_damaged(school, key)
+    or any trip: Text { has_probably_brought(state, school, trip, key, now) }
+}
+
+// Returns the title's editions that are probably delivered, or would be but for a report.
+fn delivered_editions(state: State, school: Str, title: Text, now: Moment) -> List<Int> {
   claim every edition: Int {
-    if can_report(state, school, (title, edition)) { result is some(latest) and latest >= edition }
+    result.has(edition) == any trip: Text {
+      has_probably_brought(state, school, trip, (title, edition), now)
+    }
   }
 
-  var editions = state.inventories.read(school, it => it.complete_editions(title)) else []
+  var editions = List<Int>()
+  seen_at = state.inventories.read(school, it => it.taken_at)
+  for row in state.stops.all().under(school) {
+    stop = row.value()
+    edition = stop.install.get(title) else continue
+    visit = state.visit(school, row.key().1)
+    if stop.progress(visit, seen_at, none, now) is :probably_delivered { editions.push(edition) }
+  }
+
+  editions
+}
+
+fn edition_to_report(state: State, school: Str, title: Text, now: Moment) -> Int? {
+  claim if result is some(latest) { can_report(state, school, (title, latest), now) }
+  claim every edition: Int {
+    if can_report(state, school, (title, edition), now) {
+      result is some(latest) and latest >= edition
+    }
+  }
+
+  var editions = delivered_editions(state, school, title, now)
+  editions += state.inventories.read(school, it => it.complete_editions(title)) else []
   for (other, edition), _ in state.standing_reports(school) {
     if other == title { editions.push(edition) }
   }
@@ -53,10 +90,10 @@ fn edition_to_report(state: State, school: Str, title: Text) -> Int? {
 fn record(edit state: State, school: Text, title: Text, now: Moment) -> ReportView {
   claim succeeds
     == (old state.titles.has(title)
-      and any edition: Int { can_report(old state, school, (title, edition)) })
+      and any edition: Int { can_report(old state, school, (title, edition), now) })
   claim if succeeds {
-    can_report(old state, school, (title, result.edition)) and every edition: Int {
-      if can_report(old state, school, (title, edition)) { edition <= result.edition }
+    can_report(old state, school, (title, result.edition), now) and every edition: Int {
+      if can_report(old state, school, (title, edition), now) { edition <= result.edition }
     }
   }
 
@@ -74,8 +111,8 @@ fn record(edit state: State, school: Text, title: Text, now: Moment) -> ReportVi
   }
 
   if not state.titles.has(title) { fail error.not_found() }
-  edition = edition_to_report(state, school, title) else fail error.conflict(
-    "the school isn't known to have a complete copy",
+  edition = edition_to_report(state, school, title, now) else fail error.conflict(
+    "no edition is complete in the school's inventory, or probably delivered",
     code: "not_installed",
   )
 

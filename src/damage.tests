@@ -249,8 +249,13 @@ test "a new edition isn't damaged, and is sent in place of the one that is" {
     _ = report_bio(oyuna)
     publish("bio", 2, 30)
     expect status_of("a", "bio") == "waiting" and not is_shown_damaged()
-    expect pack("red").int_at("contents.0.edition") == 2
     expect_report_of(1, oyuna)
+    expect pack("red").int_at("contents.0.edition") == 2
+
+    // NOTES.md has an open question about this report.
+    expect status_of("a", "bio") == "probably_delivered"
+    expect_report_of(2, oyuna)
+    expect pack("blue").int_at("contents.0.edition") == 2
   })
 }
 
@@ -498,5 +503,16 @@ test "a copy that arrives broken can be reported, and keeps the room that it was
     expect titles_in(told(blue), "install") == ["bio"] and disk_of("a") == disk
     come_back(blue, just_bio)
     expect status_of("a", "bio") == "confirmed"
+  })
+}
+
+test "a report is about a delivery's edition only while that's probably delivered" {
+  (days, edition) = each((4, 1), (5, 2), (34, 2), (35, 1))
+  with_copies(scene: oyuna => {
+    publish("bio", 2, 30)
+    _ = send("red", [("a", 5)])
+    publish("bio", 3, 30)
+    wait(day * days)
+    expect_report_of(edition, oyuna)
   })
 }
