@@ -7,6 +7,7 @@ import server/verbs { Verbs }
 import ./access { CourierOrLibrarian }
 import ./catalog { DiskBytes }
 import ./damage
+import ./delivery { Visit }
 import ./inventory { Inventory, Verdict }
 import ./names { Id }
 import ./state { database, State, Trip }
@@ -182,14 +183,24 @@ fn record(edit state: State, id: Str, visits: [VisitInput], now: Moment) -> Chec
     if trip.schools.has(visit.school) {
       known = state.visit(visit.school, id)
       made = known.reported(taken_at, trip.packed_at, now)
-      stood = state.standing_reports(visit.school)
-      state.visits.put((visit.school, id), made)
-      damage.review(edit state, visit.school, stood)
+      save_visit(edit state, visit.school, id, made)
     }
   }
 
   skipped = close(edit state, id, trip, now)
   CheckInView { inventories, skipped }
+}
+
+// The school's inventory may have come first, and then it's the visit that ends a damage report.
+fn save_visit(edit state: State, school: Str, trip: Str, made: Visit) {
+  claim every key: (Text, Int) {
+    state.is_damaged(school, key)
+      == ((old state).is_damaged(school, key) and not damage.is_answered(state, school, key))
+  }
+
+  stood = state.standing_reports(school)
+  state.visits.put((school, trip), made)
+  damage.review(edit state, school, stood)
 }
 
 // Stores the inventory if it's the school's newest, or remembers its time if that's in the future.
@@ -216,7 +227,9 @@ fn receive(edit state: State, school: Str, sent: InventoryInput, now: Moment) ->
   })
 
   claim every other: Text {
-    other == school or identical(state.inventories.row(other), (old state).inventories.row(other))
+    other == school
+      or (identical(state.inventories.row(other), (old state).inventories.row(other))
+        and identical(state.unrepaired.row(other), (old state).unrepaired.row(other)))
   }
 
   claim if result.result is :accepted {

@@ -60,6 +60,19 @@ fn delivered_editions(state: State, school: Str, title: Text, now: Moment) -> Li
   var editions = List<Int>()
   seen_at = state.inventories.read(school, it => it.taken_at)
   for row in state.stops.all().under(school) {
+    invariant every found in editions {
+      any trip: Text {
+        has_probably_brought(state, school, trip, (title, found), now)
+      }
+    }
+
+    invariant every trip: Text, found: Int {
+      if has_probably_brought(state, school, trip, (title, found), now)
+          and not _rest.rows_left().has((school, trip)) {
+        editions.has(found)
+      }
+    }
+
     stop = row.value()
     edition = stop.install.get(title) else continue
     visit = state.visit(school, row.key().1)
@@ -67,6 +80,12 @@ fn delivered_editions(state: State, school: Str, title: Text, now: Moment) -> Li
   }
 
   editions
+}
+
+fn reported_editions(reports: Reports, title: Text) -> List<Int> {
+  claim every edition: Int { result.has(edition) == reports.has((title, edition)) }
+
+  reports.keys().filter(key => key.0 == title).map(key => key.1)
 }
 
 fn edition_to_report(state: State, school: Str, title: Text, now: Moment) -> Int? {
@@ -79,10 +98,7 @@ fn edition_to_report(state: State, school: Str, title: Text, now: Moment) -> Int
 
   var editions = delivered_editions(state, school, title, now)
   editions += state.inventories.read(school, it => it.complete_editions(title)) else []
-  for (other, edition), _ in state.standing_reports(school) {
-    if other == title { editions.push(edition) }
-  }
-
+  editions += reported_editions(state.standing_reports(school), title)
   editions.max()
 }
 
@@ -156,6 +172,23 @@ spec fn shows_repair(
 // change to either, with the reports that stood before that, so that none that had ended comes
 // back.
 pub fn review(edit state: State, school: Str, stood: Reports) {
+  proved require every key: (Text, Int) {
+    if stood.get(key) is some(reported_at) {
+      state.damage_reports.row((school, key.0, key.1)) == reported_at
+    } else {
+      not state.is_damaged(school, key)
+    }
+  }
+
+  claim every key: (Text, Int) {
+    state.is_damaged(school, key) == (stood.has(key) and not is_answered(state, school, key))
+  }
+
+  claim identical(state, State { ..old state, unrepaired: state.unrepaired })
+  claim every other: Text {
+    other == school or identical(state.unrepaired.row(other), (old state).unrepaired.row(other))
+  }
+
   if stood.is_empty() { return }
   state.unrepaired.put(school, Set.of(unrepaired(state, school, stood).keys()))
 }
@@ -163,9 +196,32 @@ pub fn review(edit state: State, school: Str, stood: Reports) {
 // Returns the reports on copies that the stored inventory lists as complete, but follows no repair
 // of.
 fn unrepaired(state: State, school: Str, reports: Reports) -> Reports {
+  claim every key: (Text, Int) {
+    result.has(key)
+      == (reports.get(key) is some(reported_at)
+        and state.inventories.row(school) is some(stored)
+        and stored.editions.get(key) == true
+        and not any trip: Text { shows_repair(state, school, trip, key, reported_at) })
+  }
+
   seen = state.inventories.get(school) else return Reports()
   var left = reports.filter(((title, edition), _) => seen.has_complete(title, edition))
   for row in state.stops.all().under(school) {
+    invariant every key: (Text, Int) {
+      if left.get(key) is some(reported_at) {
+        reports.get(key) == reported_at and seen.editions.get(key) == true
+      } else if reports.get(key) is some(reported_at) and seen.editions.get(key) == true {
+        any trip: Text { shows_repair(state, school, trip, key, reported_at) }
+      }
+    }
+
+    invariant every trip: Text, key: (Text, Int) {
+      if left.get(key) is some(reported_at)
+          and shows_repair(state, school, trip, key, reported_at) {
+        _rest.rows_left().has((school, trip))
+      }
+    }
+
     visit = state.visit(school, row.key().1)
     if visit is :made(visited) and visited <= seen.taken_at {
       stop = row.value()

@@ -52,6 +52,11 @@ pub fn Inventory.complete_editions(self, title: Text) -> List<Int> {
 
   var complete = List<Int>()
   for (other, edition), is_complete in @editions {
+    invariant every found: Int {
+      complete.has(found)
+        == (@editions.get((title, found)) == true and not _rest.has((title, found)))
+    }
+
     if is_complete and other == title { complete.push(edition) }
   }
 
