@@ -198,6 +198,8 @@ fn save_visit(edit state: State, school: Str, trip: Str, made: Visit) {
       == ((old state).is_damaged(school, key) and not damage.is_answered(state, school, key))
   }
 
+  claim identical(state, State { ..old state, visits: state.visits, unrepaired: state.unrepaired })
+
   stood = state.standing_reports(school)
   state.visits.put((school, trip), made)
   damage.review(edit state, school, stood)

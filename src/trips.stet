@@ -5,7 +5,7 @@ import server/http { Request, Response }
 import server/verbs { Verbs }
 import ./access { CourierOrLibrarian, Librarian }
 import ./catalog { ByteCount }
-import ./delivery { Stop }
+import ./delivery { Discard, Stop }
 import ./names { Id }
 import ./needs
 import ./packing { Load }
@@ -85,6 +85,21 @@ spec fn has_stop(state: State, id: Str, leg: Leg, load: Load, last_stop_at: Mome
     and stop.overdue_at == last_stop_at + 24h * 30
 }
 
+// Whether each new stop discards just the editions that have no space there, and that the school's
+// inventory lists as incomplete.
+spec fn has_right_discards(state: State, before: State) -> Bool {
+  every key: (Text, Text), file: Discard {
+    if before.stops.row(key) is none and state.stops.row(key) is some(stop) {
+      stop.discard.has(file)
+        == (before.inventories.row(key.0) is some(seen)
+          and seen.editions.get((file.title, file.edition)) == false
+          and any listed in stop.no_space {
+            listed.title == file.title and listed.edition == file.edition
+          })
+    }
+  }
+}
+
 spec fn has_safe_removals(state: State, before: State) -> Bool {
   every key: (Text, Text) {
     identical(state.stops.row(key), before.stops.row(key))
@@ -143,6 +158,9 @@ fn save(
   // No edition is to be removed unless the school has a working copy of a later one.
   claim has_safe_removals(state, old state)
 
+  // No partial file is left to keep its own retry out.
+  claim has_right_discards(state, old state)
+
   candidates = planning.candidates(route)
   load = packing.pack(capacity, candidates)
 
@@ -150,6 +168,7 @@ fn save(
   for at, leg in route {
     invariant every done in route[..at] { has_stop(state, id, done, load, last_stop_at) }
     invariant has_safe_removals(state, old state)
+    invariant has_right_discards(state, old state)
 
     var stop = planning.stop_for(leg, load, state.working_inventory(leg.school), last_stop_at)
     stop.discard =
@@ -272,8 +291,9 @@ pub proof fn stops_fit_their_disks(
   }
 }
 
-// A school that wants a damaged title chooses it unless it has no space, or a drive may yet turn
-// out to have brought it. `save` claims that what's chosen is installed, or is listed as left out.
+// A school that wants a damaged title chooses it, unless a repair may yet turn out to have brought
+// it, or it has no space and no whole copy to replace. `save` claims that what's chosen is
+// installed, or is listed as left out.
 pub proof fn damaged_copies_are_chosen(
   state: State,
   stop: StopInput,
@@ -289,6 +309,8 @@ pub proof fn damaged_copies_are_chosen(
   require state.titles.row(title)?.edition == edition
     and state.is_damaged(leg.school, (title, edition))
   claim (any need in leg.needs { need.id == title and leg.chooses(need) })
-    or leg.no_space.has(title)
+    or (leg.no_space.has(title)
+      and state.inventories.row(leg.school) is some(seen)
+      and seen.editions.get((title, edition)) != true)
     or needs.is_awaited(state, leg.school, title, edition, now)
 }
