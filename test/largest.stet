@@ -1,7 +1,7 @@
 // Runs the built server at its limits: a full catalog with the longest ids, and the longest route,
 // whose schools each have every collection and the largest inventory. Then it kills the server, and
 // checks that the trip is really on the disk. Last, it packs for schools whose disks are full,
-// and for one that has reported every title damaged.
+// for one that has reported every title damaged, and for one that has only partial files.
 import error
 import exec
 import json { Json }
@@ -20,7 +20,7 @@ const catalog_bytes = 1_000_000_000_000_000
 data StopJson is Json { school: Text, in_days: Int }
 data ItemJson is Json { title: Text, edition: Int, complete: Bool }
 data InventoryJson is Json { taken_at: Moment, items: List<ItemJson>, free_bytes: Int }
-data VisitJson is Json { school: Text, inventory: InventoryJson }
+data VisitJson is Json { school: Text, inventory: InventoryJson? }
 
 // Starts the server, and waits until it says that it's ready.
 fn start() -> exec.Child {
@@ -160,6 +160,35 @@ fn pack_for_damaged_copies(api: web.Client) {
   told = timed("instructions", () => api.get_json<json.Tree>("/trips/{id}/stops/{long_id(0)}"))
   check("installs", told.at("install").items().count(), title_count)
   check("removals", told.at("remove").items().count(), 2 * title_count)
+
+  repaired = InventoryJson { ..inventory, taken_at: Clock.now() }
+  _ = timed("inventory with reports", () => report(api, 0, repaired))
+  check("confirmed with no visit", count_confirmed(api), 0)
+  visits = List.filled(100, VisitJson { school: long_id(0), inventory: none })
+  path: Url = "/trips/{id}/check-in"
+  _ = timed(
+    "100 visits with reports",
+    () => api.post_json<json.Tree>(path, json.object().put("visits", visits).finish()),
+  )
+  _ = report(api, 0, InventoryJson { ..inventory, taken_at: Clock.now() })
+  check("confirmed after the repair", count_confirmed(api), title_count)
+}
+
+fn count_confirmed(api: web.Client) -> Int {
+  api.get_json<json.Tree>("/schools/{long_id(0)}/status").at("counts").at("confirmed").int()
+}
+
+// One school will do, since each discard takes the place of a removal, which is larger.
+fn pack_for_partial_files(api: web.Client) {
+  var inventory = largest_inventory(0)
+  for i in 0..title_count {
+    inventory.items[i] = ItemJson { title: long_id(i), edition: last_edition, complete: false }
+  }
+
+  _ = report(api, 1, inventory)
+  id = pack(api).at("id").text()
+  told = timed("instructions", () => api.get_json<json.Tree>("/trips/{id}/stops/{long_id(1)}"))
+  check("discards", told.at("discard").items().count(), title_count)
 }
 
 fn main() {
@@ -187,6 +216,7 @@ fn main() {
   check_in(api, id)
   pack_for_full_disks(api)
   pack_for_damaged_copies(api)
+  pack_for_partial_files(api)
 
   if exec.stop(server, :term, 20s) is not :exited(0) { panic("the server didn't stop cleanly") }
 }
