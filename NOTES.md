@@ -84,7 +84,7 @@
   `free_bytes` or `reserve_bytes` of null is the same as one that's omitted.
 - If a stop was reported skipped and a later check-in says that it was made, its promises count
   again, until the school has an inventory from that visit or later.
-- A promised edition takes its full size even if part of it is installed. An old edition isn't
+- A promised edition takes its full size even if a bad copy is installed. An old edition isn't
   removed to make room for its replacement, so a disk has to hold both for a while.
 - Room that's taken by a title that's then left off the drive isn't given to another on that trip.
 - No room is saved for an urgent title that can't go yet, so rule 11 holds within one packing and

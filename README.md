@@ -98,7 +98,7 @@ ask for the clock to be checked, just before the inventory is taken.
 | `waiting` | No drive has taken this edition to the school | yes |
 | `in_transit` | A drive is on its way | if it's urgent, and this drive gets there sooner |
 | `probably_delivered` | The drive has been, or should have, and no inventory says either way | no |
-| `overdue` | The stop was skipped, an inventory since lacks it, or there's no word 30 days after the route's last stop | yes |
+| `overdue` | The stop was skipped, an inventory since lacks it, there's no word 30 days after the route's last stop, or it's reported damaged and that stop isn't a repair | yes |
 | `confirmed` | The newest inventory has the current edition complete, and it isn't reported damaged | no |
 
 A title that the table says to pack is *due*. Each stop first chooses the due titles that its disk
@@ -109,7 +109,7 @@ them at all, and then smallest first. One that doesn't fit is passed over for th
 The limits are 5,000 each of titles, schools and drives, 1,000 collections and 100,000 keys. A
 school has up to 100 collections and 10,000 requests, and a route 30 stops within 180 days. A
 check-in has up to 16 MiB and 100 visits, with 20,000 items in each inventory. An inventory without
-a trip may be as large. Packing the largest route takes under two seconds, or about three if the
+a trip may be as large. Packing the largest route takes about two seconds, or up to four if the
 needs change meanwhile and it's planned again. Other writes then wait for over a second. All data is
 held in memory, including past trips, and the last damage report on each copy.
 
@@ -133,30 +133,44 @@ it.
 
 A stop chooses its urgent titles, then those of which it has an earlier edition complete, and then
 the rest, which have to leave the reserve. Each group goes smallest first, and then by id. An
-edition that's promised, or larger than the drive, is chosen and takes no room. A title that doesn't
-fit is in that stop's `no_space`, as `{title, edition, bytes, urgent}`, and isn't installed there
-even if it's on the drive. It keeps its status, and is sent when there's room. If no stop chose it,
-it's in neither `contents` nor `left_out`, so look at the `no_space` count in each of a trip's
-`stops`.
+edition that's promised, replaced in place (see below) or larger than the drive is chosen, and takes
+no room. A title that doesn't fit is in that stop's `no_space`, as `{title, edition, bytes,
+urgent}`, and isn't installed there even if it's on the drive. It keeps its status, and is sent when
+there's room. If no stop chose it, it's in neither `contents` nor `left_out`, so look at the
+`no_space` count in each of a trip's `stops`.
+
+A partial file's size isn't known, so its retry needs full room. A stop's `discard` has each edition
+in its `no_space` that the stored inventory listed as incomplete at packing, as `{title, edition}`
+in order of id. One is left out while the stored inventory has it complete, and the school deletes
+it only if it's still incomplete. That gives no room until an inventory shows it, so the retry takes
+another trip. **A partial file of an older edition isn't discarded.** Like a damaged one, it waits
+until its replacement is complete, and on a full disk it can keep that replacement out.
 
 Both status routes give `free_bytes`, `room_bytes` and `short_bytes` for a school that has a limit.
 `short_bytes` is how much more disk it needs for its promised editions, the other titles that it
-wants and hasn't confirmed, and its reserve.
+wants and hasn't confirmed, and its reserve. A copy that's replaced in place adds nothing.
 
 ## Reporting a damaged copy
 
-A report is about the school's copy of the title's current edition, and is answered with `{school,
-title, edition, reported_at}`. If the stored inventory doesn't list that edition as complete, the
-answer is 409, `not_installed`. A report doesn't request the title.
+A report is about the title's latest edition that the stored inventory has complete, that's probably
+delivered there, or on which a report stands. It's answered with `{school, title, edition,
+reported_at}`, or if there's no such edition with 409, `not_installed`. Reporting again renews its
+time. A report doesn't request the title.
 
-It stands until the school's stored inventory is one taken after it, to the millisecond, and
-reporting again renews its time. Meanwhile that edition counts as incomplete there, for its status,
-its urgency and its room, and no older edition is removed for it. The school's status shows
-`damaged: true` for a title while a report on its current edition stands.
+A stop is a *repair* if it installs the reported edition there, and its `expected_at` and any
+reported visit are both later than the report, to the millisecond. A report ends, for good, once the
+stored inventory was taken after it, and either doesn't list that edition as complete, or is from a
+repair's reported visit or later. While it stands:
+- That edition counts as incomplete there, for its status and its urgency, and no older edition is
+  removed for it. If it's the current one, the school's status shows `damaged: true`.
+- Every delivery of it that isn't a repair is `overdue`, though that ends no promise of room. **A
+  late drive may thus cause one needless resend,** if it was expected before the report and came
+  after it.
+- If the stored inventory lists the copy as complete, it's *replaced in place*, and takes no room.
 
-Each stop's `steps` say to install a file unless the copy there matches its sha256, so the next
-drive repairs it. If a later inventory lists the copy as complete while it's still damaged, it's
-`confirmed` again, and has to be reported again.
+Each stop's `steps` say to install a file unless the copy there matches its sha256, first deleting a
+bad copy of that same edition. If the inventory after a repair lists the copy as complete while it's
+still damaged, it's `confirmed` again, and has to be reported again.
 
 ## What's proved, and what's tested
 
@@ -173,7 +187,8 @@ These hold for any change to the stored data, including one by a route that's ad
 - A time that has been refused for a school stays refused, and no inventory with that time ever
   becomes the school's (8).
 - A stop is stored with a removal only if, when the drive is packed, that school has a later edition
-  of the title working (4).
+  of the title working (4). It's stored with a discard only if the school's inventory then lists
+  that edition as incomplete (17).
 - A damage report is never dropped, and its time never goes back. So only an inventory with a later
   time can end it (14).
 - A title's edition never goes back, and never comes to mean another file.
@@ -196,17 +211,24 @@ an inventory.
   refused, and then it isn't stored. Any other leaves the stored one at least as new.
 - The trip ends, and each stop is made if a check-in has listed it, or else skipped.
 
-**An inventory by either route** (`check_in.receive`, rules 3, 8, 9 and 14). It's accepted and
-stored exactly when it isn't from the future, its time was never refused and it's newer than the
-stored one. It ends a damage report exactly when it's accepted and was taken after that. It changes
-no visit, and nothing of another school's.
+**An inventory by either route** (`check_in.receive`, rules 3, 8 and 9). It's accepted and stored
+exactly when it isn't from the future, its time was never refused and it's newer than the stored
+one. It changes no visit, and nothing of another school's.
+
+**The end of a report** (`check_in.receive` and `check_in.save_visit`, rules 14 and 15). Storing an
+inventory or a visit ends a report exactly when the stored inventory is then from after it, and
+either doesn't have that edition complete, or is from a repair's reported visit or later. Neither
+brings back a report that had ended. That a check-in saves each visit that way is only tested.
 
 **A damage report** (`damage.record` and `trips.damaged_copies_are_chosen`, rules 13 and 14).
-- It's accepted exactly when the stored inventory has the title's current edition complete. It then
-  stands, is dated no earlier than the service's clock, and reports no other copy.
+- For a known title, it's accepted exactly when some edition is complete in the stored inventory, is
+  probably delivered or has a report standing, and it's about the latest of those. It then stands,
+  is dated no earlier than the service's clock, and reports no other copy.
 - While it stands on the current edition, and the school wants the title, a new stop there chooses
-  it, unless it has no space or an earlier delivery is still open. A delivery is *open* until its
-  deadline passes, its stop is skipped, or the stored inventory is from its reported visit or later.
+  it, unless it has no space or an earlier delivery is still open. It always has space if the stored
+  inventory lists it as complete (16). A delivery is *open* until its deadline passes, its stop is
+  skipped, or the stored inventory is from its reported visit or later. While a report stands, only
+  a repair is open.
 
 **A school's needs** (`needs.of_school`, rules 5 to 7).
 - Each assigned or requested title is there once, in its current edition. It's urgent exactly when
@@ -220,11 +242,11 @@ no visit, and nothing of another school's.
 12). These are about one packing, and go by the stored inventory and the damage reports.
 - A school has a limit exactly when that has `free_bytes`. Its promised editions are just those
   described above, each once and at the size that a trip packed it with.
-- What a stop installs, beyond what was promised, fits in its school's room. If any of that is
-  neither urgent nor a new edition, it also leaves the reserve.
-- A title has no space only if it's due, isn't promised, isn't larger than the drive, and wouldn't
-  fit even without the later groups. So an urgent title only loses room to other urgent ones, and to
-  promised editions. At a school with no limit, every title has space.
+- What a stop installs, beyond what was promised or is replaced in place, fits in its school's room.
+  If any of that is neither urgent nor a new edition, it also leaves the reserve.
+- A title has no space only if it's due, isn't promised, replaced in place or larger than the drive,
+  and wouldn't fit even without the later groups. So an urgent title only loses room to other urgent
+  ones, and to promised editions. At a school with no limit, every title has space.
 
 **A trip** (`trips.plan` and `trips.save`, rules 2, 6 and 7).
 - A route can be planned exactly when its drive and its schools are known, each school is there once
@@ -242,6 +264,11 @@ no visit, and nothing of another school's.
 school has a later one working, and never removes the replacement for another. That it removes every
 such edition is proved of the function that lists them. Giving that function the school's inventory
 is only tested.
+
+**Discards** (`trips.save` and `trip_views.instructions`, rules 16 and 17). A stop discards just the
+editions in its `no_space` that the stored inventory lists as incomplete, and is shown just those of
+them that the newest one doesn't have complete. If a file has been completed since, only the stop's
+own check protects it, as it does a good copy that's in `install`.
 
 **Replies** (`trip_views`, `tracking.need_view`). A trip's `contents` are its stored load, and a
 stop's `install` is its stored one. Its `remove` has just those stored removals whose replacement is
@@ -269,8 +296,10 @@ may be are checked at every change. So is the rule that a drive is out on one tr
 - That a report is dated no later than it should be, and that a status shows that school's reports
   as `damaged`.
 - That the smaller of two equally needed titles goes first, on a drive and within a stop's groups.
-- `short_bytes`, the order of `install`, showing `left_out`, and saving and showing `no_space`.
-- That data from before disks were planned for, and damage was reported, still opens.
+- `short_bytes`, the order of `install` and `discard`, showing `left_out`, and saving and showing
+  `no_space`.
+- That data from before disks were planned for, or reports waited for a repair, still opens, and
+  that its ended reports stay ended.
 - Signing in, which roles may use each route, and who may withdraw a request. A test in two worlds
   checks that no reply tells a teacher whether another school exists, or what it has requested,
   holds or has reported. That's with no trip packed in between, since what other schools need does
@@ -278,3 +307,5 @@ may be are checked at every change. So is the rule that a drive is out on one tr
 - Crashes, races and the largest inputs.
 - That every school ends up with the latest editions and never loses its working copy, in generated
   journeys with failed installs, damaged copies, lost drives and drafts that are never published.
+  Their damaged copies look complete in inventories, and some have disks that only just hold the
+  titles (15, 16).
