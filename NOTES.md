@@ -4,9 +4,9 @@
 - **Which edition is a second report about, once a newer one is probably delivered?** The ticket
   says both. Edition 1 is reported, 2 is published, red is packed with it for day 0, and the teacher
   reports again. The ticket's last line, on the earlier case 7, answers `edition` 1. Its rule, the
-  latest edition that's complete, probably delivered or reported, gives 2. **The service answers 2,**
-  since otherwise a replacement that arrived broken couldn't be reported, and would be confirmed by
-  red's inventory. Until red is expected there, it answers 1.
+  latest edition that's complete, probably delivered or reported, gives 2. **The service answers
+  2,** since otherwise a replacement that arrived broken couldn't be reported, and would be
+  confirmed by red's inventory. Until red is expected there, it answers 1.
 - **Should a teacher be able to name the edition?** They can't. If a school has 1 and 2, and a late
   drive has made 3 probably delivered, a report that's meant for 2 is about 3. Edition 2 then still
   counts as working, and a stop is told to remove 1.

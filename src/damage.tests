@@ -234,7 +234,7 @@ test "a damaged title takes no room" {
   })
 }
 
-test "a damaged title needn't leave the reserve, unless the stored inventory doesn't have it whole" {
+test "a damaged title needn't leave the reserve, if the stored inventory has it complete" {
   is_complete = each(true, false)
   with_copies(scene: oyuna => {
     scenes.set_reserve("a", 5)

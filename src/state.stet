@@ -78,6 +78,7 @@ pub type State {
   pub damage_reports: store.Table<(Text, Text, Int), Moment> = store.Table(),
 
   // By school, the titles and editions whose reports stand even if its inventory is a later one.
+  // `damage.review` keeps it. Older builds saved none, so the reports that they ended stay ended.
   pub unrepaired: store.Table<Text, Set<(Text, Int)>> = store.Table(),
 
   // Both by school and trip. They're apart so that a check-in doesn't rewrite the instructions.
