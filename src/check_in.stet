@@ -243,6 +243,18 @@ fn receive(edit state: State, school: Str, sent: InventoryInput, now: Moment) ->
     identical(state, State { ..old state, refused_times: state.refused_times })
   }
 
+  // No school's inventory goes back, and only a refused time leaves this one older than what was
+  // sent.
+  claim every other: Text {
+    if (old state).inventories.row(other) is some(was) {
+      state.inventories.row(other) is some(kept) and kept.taken_at >= was.taken_at
+    }
+  }
+
+  claim if sent.time() <= now and not is_refused(old state, school, sent.time()) {
+    state.inventories.row(school) is some(kept) and sent.taken_at - kept.taken_at < 1ms
+  }
+
   // A damage report is ended by an inventory that's accepted and answers it, and no other. One that
   // has ended stays so.
   claim every key: (Text, Int) {
