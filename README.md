@@ -14,9 +14,6 @@ come back, however late. It keeps the plans, and not the files themselves.
 `PORT` (127.0.0.1:8080), and keeps its data in `DATA` (data/). When you deploy it, set `HOSTS` to
 the names that it answers to.
 
-Keep the service's clock right. While it's behind, a true inventory can seem to be from the future,
-and its time is then refused for good.
-
 ## A first trip
 
 In another shell, with curl and Python:
@@ -87,11 +84,7 @@ inventories don't fit in one request. Each inventory's `result` is `accepted`, `
 `dated_in_future`.
 
 Once an inventory has been answered `dated_in_future`, so is every inventory for that school with
-the same time, to the millisecond. That's for good, on any trip and whatever its items. The service
-can't tell a wrong clock otherwise. An inventory that's dated ahead, but first arrives after its
-date, is believed, and one from a clock that has fallen back may be answered `not_newer`. The remedy
-is to set the school's clock, and to send the items again with the true time. Every stop's `steps`
-ask for the clock to be checked, just before the inventory is taken.
+the same time, to the millisecond. That's for good, on any trip and whatever its items.
 
 | Status | Meaning | Packed? |
 |-|-|-|
@@ -105,13 +98,6 @@ A title that the table says to pack is *due*. Each stop first chooses the due ti
 can hold. They're then packed in order of how many stops chose them as urgent, then how many chose
 them at all, and then smallest first. One that doesn't fit is passed over for the next. A stop's
 `install` lists its urgent titles first, and each part by id.
-
-The limits are 5,000 each of titles, schools and drives, 1,000 collections and 100,000 keys. A
-school has up to 100 collections and 10,000 requests, and a route 30 stops within 180 days. A
-check-in has up to 16 MiB and 100 visits, with 20,000 items in each inventory. An inventory without
-a trip may be as large. Packing the largest route takes about two seconds, or up to four if the
-needs change meanwhile and it's planned again. Other writes then wait for over a second. All data is
-held in memory, including past trips, and the last damage report on each copy.
 
 ## Planning for a school's disk
 
@@ -172,6 +158,40 @@ Each stop's `steps` say to install a file unless the copy there matches its sha2
 bad copy of that same edition. If the inventory after a repair lists the copy as complete while it's
 still damaged, it's `confirmed` again, and has to be reported again.
 
+## Limits
+
+- **A teacher can't name the edition.** A report that's meant for one can land on a later one that's
+  probably delivered. The broken one then still counts as working, so a stop may be told to remove
+  the one before it. The answer's `edition` says which one was reported.
+- **A school's fast clock is believed.** An inventory that's dated ahead is refused only if it first
+  arrives before its date. Otherwise it can replace a truly newer one, or end a damage report. One
+  from a clock that has fallen back may be answered `not_newer`. Set the school's clock, and send
+  the items again with the true time. Every stop's `steps` ask for the clock to be checked.
+- **An edition's number is enough,** even in an inventory from before that edition was published. By
+  `complete`, a school vouches that its file is the one that was published, so a draft with the same
+  number is confirmed. Give an edition a number that no draft has had.
+- **A report or a trip that's saved while the service's clock is ahead keeps its false date.** No
+  inventory can end that report before then, and that trip's deliveries become overdue late. While
+  the clock is behind, a true inventory's time can be refused for good. Keep the clock right.
+- **An inventory that's sent for the wrong school stays until a later one comes.** Send the right
+  one with a later time.
+- **A lost drive holds room at its schools until it's checked in.** `GET /drives` names its trip, so
+  check that in with no visits. A drive that's written off and then turns up can overfill a disk,
+  since its room may have gone to other titles. The school's `short_bytes` shows that.
+- **A title that always fails to install is sent every time,** and can keep others off the drive.
+  Publish a corrected edition, or take back its assignments and requests.
+- **One malformed item rejects a whole check-in.** The error's `field` names it. Correct it or leave
+  that inventory out, and send the check-in again.
+- **Past trips stay in memory, and once that's full a large route can't be packed.** One with 5,000
+  titles for each of 30 stops takes about 17 MB. They can't be deleted, so give the service more
+  memory, and raise `STET_MEMORY` if it's set.
+
+There can be 5,000 each of titles, schools and drives, 1,000 collections and 100,000 keys. A school
+has up to 100 collections and 10,000 requests, and a route 30 stops within 180 days. A check-in has
+up to 16 MiB and 100 visits, with 20,000 items in each inventory. An inventory without a trip may be
+as large. Packing the largest route takes about two seconds, or up to four if the needs change
+meanwhile and it's planned again. Other writes then wait for over a second.
+
 ## What's proved, and what's tested
 
 The rules are numbered as in NOTES.md. The proofs assume that the store's own code works, and cover
@@ -185,12 +205,12 @@ These hold for any change to the stored data, including one by a route that's ad
   and its capacity don't change until it has checked in, and that trip never goes out again.
 - A school's stored inventory is only ever replaced by one with a later time (3).
 - A time that has been refused for a school stays refused, and no inventory with that time ever
-  becomes the school's (8).
+  becomes the school's (3).
 - A stop is stored with a removal only if, when the drive is packed, that school has a later edition
   of the title working (4). It's stored with a discard only if the school's inventory then lists
-  that edition as incomplete (17).
+  that edition as incomplete (4).
 - A damage report is never dropped, and its time never goes back. So only an inventory with a later
-  time can end it (14).
+  time can end it (9).
 - A title's edition never goes back, and never comes to mean another file.
 - No title, collection, school, drive or trip is deleted.
 
@@ -198,7 +218,7 @@ These hold for any change to the stored data, including one by a route that's ad
 **Publishing** (`titles.save`, rule 4). A later edition makes its own number count as published, and
 none that it skips. This assumes that nothing else changes a title's edition or its history.
 
-**A check-in** (`check_in.record`, rules 3 to 6, 8 and 9). package.stet lets no other module make
+**A check-in** (`check_in.record`, rules 3 to 6). package.stet lets no other module make
 an inventory.
 - It's accepted exactly when its trip and its schools are known.
 - A school's inventory stays as it was, or becomes one that was sent for that school, under that
@@ -211,22 +231,22 @@ an inventory.
   refused, and then it isn't stored. Any other leaves the stored one at least as new.
 - The trip ends, and each stop is made if a check-in has listed it, or else skipped.
 
-**An inventory by either route** (`check_in.receive`, rules 3, 8 and 9). It's accepted and stored
+**An inventory by either route** (`check_in.receive`, rule 3). It's accepted and stored
 exactly when it isn't from the future, its time was never refused and it's newer than the stored
 one. It changes no visit, and nothing of another school's.
 
-**The end of a report** (`check_in.receive` and `check_in.save_visit`, rules 14 and 15). Storing an
+**The end of a report** (`check_in.receive` and `check_in.save_visit`, rule 9). Storing an
 inventory or a visit ends a report exactly when the stored inventory is then from after it, and
 either doesn't have that edition complete, or is from a repair's reported visit or later. Neither
 brings back a report that had ended. That a check-in saves each visit that way is only tested.
 
-**A damage report** (`damage.record` and `trips.damaged_copies_are_chosen`, rules 13 and 14).
+**A damage report** (`damage.record` and `trips.damaged_copies_are_chosen`, rules 6 and 9).
 - For a known title, it's accepted exactly when some edition is complete in the stored inventory, is
   probably delivered or has a report standing, and it's about the latest of those. It then stands,
   is dated no earlier than the service's clock, and reports no other copy.
 - While it stands on the current edition, and the school wants the title, a new stop there chooses
   it, unless it has no space or an earlier delivery is still open. It always has space if the stored
-  inventory lists it as complete (16). A delivery is *open* until its deadline passes, its stop is
+  inventory lists it as complete (6). A delivery is *open* until its deadline passes, its stop is
   skipped, or the stored inventory is from its reported visit or later. While a report stands, only
   a repair is open.
 
@@ -238,8 +258,8 @@ brings back a report that had ended. That a check-in saves each visit that way i
   is waiting if there's none. It's in transit or probably delivered only while such a delivery is
   open.
 
-**A school's disk** (`space.of_school`, `trips.plan` and `trips.stops_fit_their_disks`, rules 10 to
-12). These are about one packing, and go by the stored inventory and the damage reports.
+**A school's disk** (`space.of_school`, `trips.plan` and `trips.stops_fit_their_disks`, rules 7 and
+8). These are about one packing, and go by the stored inventory and the damage reports.
 - A school has a limit exactly when that has `free_bytes`. Its promised editions are just those
   described above, each once and at the size that a trip packed it with.
 - What a stop installs, beyond what was promised or is replaced in place, fits in its school's room.
@@ -265,7 +285,7 @@ school has a later one working, and never removes the replacement for another. T
 such edition is proved of the function that lists them. Giving that function the school's inventory
 is only tested.
 
-**Discards** (`trips.save` and `trip_views.instructions`, rules 16 and 17). A stop discards just the
+**Discards** (`trips.save` and `trip_views.instructions`, rules 4 and 6). A stop discards just the
 editions in its `no_space` that the stored inventory lists as incomplete, and is shown just those of
 them that the newest one doesn't have complete. If a file has been completed since, only the stop's
 own check protects it, as it does a good copy that's in `install`.
@@ -308,4 +328,4 @@ may be are checked at every change. So is the rule that a drive is out on one tr
 - That every school ends up with the latest editions and never loses its working copy, in generated
   journeys with failed installs, damaged copies, lost drives and drafts that are never published.
   Their damaged copies look complete in inventories, and some have disks that only just hold the
-  titles (15, 16).
+  titles (6, 9).

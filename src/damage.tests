@@ -252,7 +252,6 @@ test "a new edition isn't damaged, and is sent in place of the one that is" {
     expect_report_of(1, oyuna)
     expect pack("red").int_at("contents.0.edition") == 2
 
-    // NOTES.md has an open question about this report.
     expect status_of("a", "bio") == "probably_delivered"
     expect_report_of(2, oyuna)
     expect pack("blue").int_at("contents.0.edition") == 2
