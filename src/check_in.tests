@@ -310,3 +310,61 @@ test "a time that's refused by either route is refused by both" {
     expect send_inventory("a", ahead + 2ms, both_editions) == "accepted"
   })
 }
+
+// The school "a" has requested bio, which is at edition 1.
+fn with_request(scene: fn()) {
+  scenes.with_catalog(() => {
+    scenes.request("a", "bio", is_urgent: false)
+    scene()
+  })
+}
+
+test "an inventory that was sent by mistake stays until one with a later time comes" {
+  with_request(() => {
+    publish("bio", 2, 30)
+    taken_at = Clock.now()
+    wait(1s)
+    expect send_inventory("a", taken_at, [("bio", 1, true), ("bio", 2, true)]) == "accepted"
+    expect send_inventory("a", taken_at, [("bio", 1, true)]) == "not_newer"
+    expect status_of("a", "bio") == "confirmed"
+
+    expect send_inventory("a", taken_at + 1ms, [("bio", 1, true)]) == "accepted"
+    expect status_of("a", "bio") == "waiting"
+    red = instructions(send("red", [("a", 0)]), "a")
+    expect titles_in(red, "install") == ["bio"] and red.int_at("install.0.edition") == 2
+    expect red.json_at("remove") == "[]"
+  })
+}
+
+test "an edition's number is enough, even in an inventory from before it was published" {
+  with_request(() => {
+    taken_at = Clock.now()
+    wait(1s)
+    publish("bio", 2, 30)
+    reply = scenes.try_to_send_inventory("a", taken_at, [("bio", 1, true), ("bio", 2, true)])
+    expect reply.text_at("result") == "accepted" and reply.int_at("unknown_items") == 0
+    expect status_of("a", "bio") == "confirmed"
+
+    red = instructions(send("red", [("a", 0)]), "a")
+    expect red.json_at("install") == "[]"
+    expect red.json_at("remove") == `[{"title":"bio","edition":1,"replaced_by":2}]`
+  })
+}
+
+test "one malformed item rejects a whole check-in" {
+  with_request(() => {
+    red = send("red", [("a", 0), ("b", 0)])
+    wait(1s)
+    malformed = `{"school":"b","inventory":{"taken_at":"`
+      + "{Clock.now()}"
+      + `","items":[`
+      + `{"title":"bio","edition":1,"complete":true},{"title":"notes","complete":true}]}}`
+    reply = try_to_check_in(red, [visit("a", Clock.now(), [("bio", 1, true)]), malformed])
+    expect reply.status() == 400
+    expect reply.text_at("field") == "visits[1].inventory.items[1].edition"
+
+    expect not librarian().get("/schools/a/status").contains("inventory_taken_at")
+    expect status_of("a", "bio") == "probably_delivered"
+    expect librarian().get("/drives/red").text_at("trip") == red.text_at("id")
+  })
+}

@@ -515,3 +515,29 @@ test "a report is about a delivery's edition only while that's probably delivere
     expect_report_of(edition, oyuna)
   })
 }
+
+test "a report lands on a later edition that's probably delivered, and the one before still works" {
+  with_copies(scene: oyuna => {
+    publish("bio", 2, 30)
+    scenes.report("a", none, both)
+    publish("bio", 3, 30)
+    _ = pack("red")
+    expect_report_of(3, oyuna)
+    expect status_of("a", "bio") == "overdue" and is_shown_damaged()
+
+    blue = told(pack("blue"))
+    expect titles_in(blue, "install") == ["bio"] and blue.int_at("install.0.edition") == 3
+    expect blue.json_at("remove") == `[{"title":"bio","edition":1,"replaced_by":2}]`
+  })
+}
+
+test "a trip still counts a removal that a report holds back" {
+  with_copies(scene: oyuna => {
+    publish("bio", 2, 30)
+    scenes.report("a", none, both)
+    red = pack("red")
+    expect_report_of(2, oyuna)
+    expect told(red).json_at("remove") == "[]"
+    expect librarian().get("/trips/{red.text_at("id")}").int_at("stops.0.removals") == 1
+  })
+}

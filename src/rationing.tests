@@ -185,3 +185,20 @@ test "room that's taken by a title that's left out isn't given to another" with 
     expect disk_of("a") == (55, 55, 5)
   })
 }
+
+test "a drive that's written off and then turns up can overfill a disk" with scenarios {
+  with_catalog(() => {
+    request("a", "bio", is_urgent: false)
+    report("a", 30)
+    red = pack("red")
+    _ = check_in(red, [])
+    request("a", "chem", is_urgent: true)
+    blue = told(pack("blue"))
+    expect titles_in(blue, "install") == ["chem"] and titles_in(blue, "no_space") == ["bio"]
+
+    wait(1s)
+    _ = check_in(red, [`{"school":"a"}`])
+    for title in ["bio", "chem"] { expect status_of("a", title) == "probably_delivered" }
+    expect disk_of("a") == (30, 0, 20)
+  })
+}

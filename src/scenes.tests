@@ -156,6 +156,16 @@ pub fn visit(
   json.object().put("school", school).put("inventory", inventory).finish()
 }
 
+pub fn try_to_send_inventory(
+  school: Str,
+  taken_at: Moment,
+  items: [(Str, Int, Bool)],
+  free_bytes: Int? = none,
+) -> Reply {
+  body = json.encode(inventory_of(taken_at, items, free_bytes))
+  librarian().post("/schools/{school}/inventory", body)
+}
+
 // Sends an inventory without a trip, and returns its result.
 pub fn send_inventory(
   school: Str,
@@ -163,8 +173,7 @@ pub fn send_inventory(
   items: [(Str, Int, Bool)],
   free_bytes: Int? = none,
 ) -> Text {
-  body = json.encode(inventory_of(taken_at, items, free_bytes))
-  librarian().post("/schools/{school}/inventory", body).text_at("result")
+  try_to_send_inventory(school, taken_at, items, free_bytes).text_at("result")
 }
 
 // Has a new inventory accepted, at a time that's apart from the steps before and after it.

@@ -83,6 +83,21 @@ test "if a drive is never heard of again, its title is sent again when it's over
   })
 }
 
+test "a title that always fails to install is sent every time, and keeps another off the drive" {
+  scenes.with_catalog(() => {
+    request("a", "bio", is_urgent: true)
+    request("a", "chem", is_urgent: false)
+    for _ in 0..3 {
+      small = send("small", [("a", 0)])
+      expect titles_in(small, "contents") == ["bio"] and titles_in(small, "left_out") == ["chem"]
+      expect small.text_at("left_out.0.reason") == "no_room"
+      wait(1s)
+      _ = scenes.check_in(small, [scenes.visit("a", Clock.now(), [("bio", 1, false)])])
+      wait(1s)
+    }
+  })
+}
+
 test "a drive that's out can't be packed again or made smaller" {
   with_server(() => {
     want("tsengel", [])
