@@ -44,7 +44,7 @@ spec fn has_probably_brought(
 
 // Whether the school is thought to have this edition, working or not.
 spec fn can_report(state: State, school: Str, key: (Text, Int), now: Moment) -> Bool {
-  (state.inventories.row(school) is some(seen) and seen.editions.get(key) == true)
+  (state.inventories.row(school) is some(stored) and stored.editions.get(key) == true)
     or state.is_damaged(school, key)
     or any trip: Text { has_probably_brought(state, school, trip, key, now) }
 }
@@ -144,9 +144,9 @@ fn record(edit state: State, school: Text, title: Text, now: Moment) -> ReportVi
 // as complete or follows a repair.
 pub spec fn is_answered(state: State, school: Str, key: (Text, Int)) -> Bool {
   state.damage_reports.row((school, key.0, key.1)) is some(reported_at)
-    and state.inventories.row(school) is some(seen)
-    and seen.taken_at > reported_at
-    and (seen.editions.get(key) != true
+    and state.inventories.row(school) is some(stored)
+    and stored.taken_at > reported_at
+    and (stored.editions.get(key) != true
       or any trip: Text { shows_repair(state, school, trip, key, reported_at) })
 }
 
@@ -164,8 +164,8 @@ spec fn shows_repair(
     and stop.expected_at.ms() > reported_at.ms()
     and state.visits.row((school, trip)) is some(:made(visited))
     and visited.ms() > reported_at.ms()
-    and state.inventories.row(school) is some(seen)
-    and seen.taken_at >= visited
+    and state.inventories.row(school) is some(stored)
+    and stored.taken_at >= visited
 }
 
 // Ends those of the school's reports that its inventory and visits now answer. Call it after each
@@ -204,13 +204,13 @@ fn unrepaired(state: State, school: Str, reports: Reports) -> Reports {
         and not any trip: Text { shows_repair(state, school, trip, key, reported_at) })
   }
 
-  seen = state.inventories.get(school) else return Reports()
-  var left = reports.filter(((title, edition), _) => seen.has_complete(title, edition))
+  stored = state.inventories.get(school) else return Reports()
+  var left = reports.filter(((title, edition), _) => stored.has_complete(title, edition))
   for row in state.stops.all().under(school) {
     invariant every key: (Text, Int) {
       if left.get(key) is some(reported_at) {
-        reports.get(key) == reported_at and seen.editions.get(key) == true
-      } else if reports.get(key) is some(reported_at) and seen.editions.get(key) == true {
+        reports.get(key) == reported_at and stored.editions.get(key) == true
+      } else if reports.get(key) is some(reported_at) and stored.editions.get(key) == true {
         any trip: Text { shows_repair(state, school, trip, key, reported_at) }
       }
     }
@@ -223,7 +223,7 @@ fn unrepaired(state: State, school: Str, reports: Reports) -> Reports {
     }
 
     visit = state.visit(school, row.key().1)
-    if visit is :made(visited) and visited <= seen.taken_at {
+    if visit is :made(visited) and visited <= stored.taken_at {
       stop = row.value()
       left.retain(((title, edition), reported_at) => {
         not (stop.is_after(visit, reported_at) and stop.install.get(title) == edition)

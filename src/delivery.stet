@@ -1,5 +1,4 @@
 // A drive's stop at a school, and how far its deliveries have got.
-import ./inventory { Removal }
 
 // `made` has the time by which the drive is known to have been there.
 pub type Visit = awaited | skipped | made(Moment)
@@ -29,6 +28,9 @@ pub fn Visit.is_accounted_for(self, seen_at: Moment) -> Bool {
     :made(visited) => seen_at >= visited
   }
 }
+
+// An edition that's to be deleted, since the school has a later one that works.
+pub data Removal { title: Text, edition: Int, replaced_by: Int }
 
 // A title that was due at a stop, but that the school's disk had no room for.
 pub data NoSpace { title: Text, edition: Int, bytes: Int, is_urgent: Bool }

@@ -1,7 +1,7 @@
 // What each school should have, and where each of those titles stands.
 import ./catalog { Title }
 import ./delivery { Deliveries, Delivery }
-import ./inventory { Inventory }
+import ./holdings { Holdings }
 import ./state { School, State }
 
 // `waiting` means that no drive has been packed with it for this school.
@@ -26,7 +26,7 @@ spec fn is_urgently_assigned(state: State, school: School, title: Text) -> Bool 
 
 // Whether the school has a working copy of the title, in this edition or a later one.
 spec fn has_reached(state: State, id: Str, title: Text, edition: Int) -> Bool {
-  any held: Int { held >= edition and state.has_working(id, (title, held)) }
+  any later: Int { later >= edition and state.has_working(id, (title, later)) }
 }
 
 spec fn has_urgent_request(state: State, id: Str, title: Text, requester: Text) -> Bool {
@@ -56,14 +56,13 @@ spec fn follows_delivery(need: Need) -> Bool {
 
 // Whether all that a need says follows from the stored data.
 spec fn is_accurate(need: Need, state: State, id: Str, school: School, now: Moment) -> Bool {
-  inventory = state.inventories.row(id)
+  seen_at = state.inventories.row(id)?.taken_at
   key = (need.id, need.title.edition)
   state.titles.row(need.id) == need.title
     and need.is_urgent == is_urgently_wanted(state, id, school, need.id)
     and (need.status is :confirmed) == state.has_working(id, key)
     and follows_delivery(need)
-    and (need.status is :confirmed
-      or is_best_delivery(need.delivery, state, id, key, inventory?.taken_at, now))
+    and (need.status is :confirmed or is_best_delivery(need.delivery, state, id, key, seen_at, now))
 }
 
 // Whether there's one accurate need for each title that the school should have, and no other.
@@ -94,7 +93,7 @@ pub spec fn is_awaited(state: State, school: Str, title: Text, edition: Int, now
       and match state.visits.row((school, trip)) {
         some(:skipped) => false
         some(:made(visited)) =>
-          not (state.inventories.row(school) is some(seen) and seen.taken_at >= visited)
+          not (state.inventories.row(school) is some(stored) and stored.taken_at >= visited)
         some(:awaited) | none => true
       }
   }
@@ -111,12 +110,12 @@ pub fn of_school(state: State, id: Str, school: School, now: Moment) -> List<Nee
     }
   }
 
-  inventory = state.working_inventory(id)
-  deliveries = deliveries_to(state, id, inventory?.taken_at, now)
-  wanted = wanted_titles(state, id, school, inventory)
+  held = state.holdings(id)
+  deliveries = deliveries_to(state, id, held?.stored.taken_at, now)
+  wanted = wanted_titles(state, id, school, held)
   wanted.keys().sorted().map(title_id => {
     title = state.titles.get(title_id) else panic("titles are never removed")
-    need(title_id, title, wanted[title_id], inventory, deliveries.find(title_id, title.edition))
+    need(title_id, title, wanted[title_id], held, deliveries.find(title_id, title.edition))
   })
 }
 
@@ -192,8 +191,8 @@ fn deliveries_to(state: State, school: Str, seen_at: Moment?, now: Moment) -> De
 }
 
 // Returns whether each title that the school should have is urgent.
-fn wanted_titles(state: State, id: Str, school: School, inventory: Inventory?) -> Map<Text, Bool> {
-  proved require state.is_working_inventory(id, inventory)
+fn wanted_titles(state: State, id: Str, school: School, held: Holdings?) -> Map<Text, Bool> {
+  proved require state.are_holdings_of(id, held)
   claim every title: Text { result.has(title) == is_wanted(state, id, school, title) }
   claim every title: Text {
     (result.get(title) == true) == is_urgently_wanted(state, id, school, title)
@@ -203,7 +202,7 @@ fn wanted_titles(state: State, id: Str, school: School, inventory: Inventory?) -
   spec assigned = wanted
 
   // A request stops being urgent once it's been met, or every later edition would jump the queue.
-  installed = inventory?.latest_complete() else Map()
+  installed = held?.latest_working() else Map()
   for row in state.requests.all().under(id) {
     invariant every title: Text {
       wanted.has(title)
@@ -263,17 +262,11 @@ fn want(edit wanted: Map<Text, Bool>, title: Str, is_urgent: Bool) {
   was_urgent = was_urgent or is_urgent
 }
 
-fn need(
-  id: Text,
-  title: Title,
-  is_urgent: Bool,
-  inventory: Inventory?,
-  delivery: Delivery?,
-) -> Need {
+fn need(id: Text, title: Title, is_urgent: Bool, held: Holdings?, delivery: Delivery?) -> Need {
   claim (result.status is :confirmed)
-    == (inventory is some(seen) and seen.editions.get((id, title.edition)) == true)
+    == (held is some(found) and found.is_working((id, title.edition)))
 
-  if inventory is some(seen) and seen.has_complete(id, title.edition) {
+  if held is some(found) and found.has_working(id, title.edition) {
     return Need { id, title, is_urgent, status: :confirmed, delivery: none }
   }
 

@@ -1,6 +1,7 @@
 // Turns the needs of the schools on a route into titles to pack and instructions for each stop.
 import ./catalog { ByteCount, Title }
 import ./delivery { Discard, NoSpace, Stop }
+import ./holdings { Holdings }
 import ./inventory { Inventory }
 import ./needs { Need }
 import ./packing { Candidate, Load }
@@ -295,10 +296,16 @@ spec fn is_listing_of(listed: NoSpace, need: Need) -> Bool {
     and listed.is_urgent == need.is_urgent
 }
 
+spec fn is_to_discard(file: Discard, no_space: [NoSpace], stored: Inventory) -> Bool {
+  stored.editions.get((file.title, file.edition)) == false and any listed in no_space {
+    listed.title == file.title and listed.edition == file.edition
+  }
+}
+
 // Writes a stop's instructions. If a title is on the drive anyway, a school that hasn't confirmed
 // it installs it too, in case its own delivery fails. That takes no more room, on the drive or on
 // the disk, where it's already promised or is replaced in place.
-pub fn stop_for(leg: Leg, load: Load, inventory: Inventory?, last_stop_at: Moment) -> Stop {
+pub fn stop_for(leg: Leg, load: Load, held: Holdings?, last_stop_at: Moment) -> Stop {
   claim installs_needs(result, leg, load)
   claim result.expected_at == leg.expected_at and result.overdue_at == last_stop_at + 24h * 30
 
@@ -315,23 +322,31 @@ pub fn stop_for(leg: Leg, load: Load, inventory: Inventory?, last_stop_at: Momen
 
   claim every removal in result.remove {
     removal.edition < removal.replaced_by
-      and inventory is some(seen)
-      and seen.editions.get((removal.title, removal.replaced_by)) == true
+      and held is some(found)
+      and found.is_working((removal.title, removal.replaced_by))
   }
 
   // Every edition that has been replaced is removed.
-  claim if inventory is some(seen) { result.remove == seen.removals() }
+  claim if held is some(found) { result.remove == found.removals() }
+
+  // It discards just the editions without space that the stored inventory lists as incomplete.
+  claim every file: Discard {
+    result.discard.has(file)
+      == (held is some(found) and is_to_discard(file, result.no_space, found.stored))
+  }
 
   var install = Map<Text, Int>()
   add_installs(edit install, leg, load, is_urgent: true)
   add_installs(edit install, leg, load, is_urgent: false)
+  no_space = leg.needs.filter(need => leg.no_space.has(need.id)).map(no_space_for)
 
   Stop {
     expected_at: leg.expected_at,
     overdue_at: last_stop_at + time_to_return,
     install,
-    remove: if inventory is some(seen) { seen.removals() } else { [] },
-    no_space: leg.needs.filter(need => leg.no_space.has(need.id)).map(no_space_for),
+    remove: if held is some(found) { found.removals() } else { [] },
+    discard: if held is some(found) { discards(no_space, found.stored) } else { [] },
+    no_space,
   }
 }
 
@@ -357,14 +372,8 @@ fn no_space_for(need: Need) -> NoSpace {
   NoSpace { title: need.id, edition, bytes, is_urgent: need.is_urgent }
 }
 
-// Returns the editions without space that the school's stored inventory lists as incomplete.
-pub fn discards(no_space: [NoSpace], stored: Inventory) -> List<Discard> {
-  claim every file: Discard {
-    result.has(file)
-      == (stored.editions.get((file.title, file.edition)) == false and any listed in no_space {
-        listed.title == file.title and listed.edition == file.edition
-      })
-  }
+fn discards(no_space: [NoSpace], stored: Inventory) -> List<Discard> {
+  claim every file: Discard { result.has(file) == is_to_discard(file, no_space, stored) }
 
   no_space
     .filter(it => stored.has_incomplete(it.title, it.edition))

@@ -40,8 +40,9 @@ test "a stop installs what's on the drive, unless it's confirmed there" {
 
 test "the drive that brings a new edition doesn't have the old one removed" {
   here = leg(1, [need("math", :waiting)])
-  var inventory = Inventory(day(0))
-  inventory.add("math", 1, true)
-  stop = stop_for(here, packing.pack(10, candidates([here])), inventory, day(1))
+  var stored = Inventory(day(0))
+  stored.add("math", 1, true)
+  held = Holdings { stored, reports: Map() }
+  stop = stop_for(here, packing.pack(10, candidates([here])), held, day(1))
   expect stop.install.get("math") == 2 and stop.remove.is_empty()
 }

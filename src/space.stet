@@ -25,11 +25,11 @@ pub data Space {
 spec fn promises(state: State, school: Str, trip: Text, key: (Text, Int)) -> Bool {
   state.stops.row((school, trip)) is some(stop)
     and stop.install.get(key.0) == key.1
-    and state.inventories.row(school) is some(seen)
-    and seen.editions.get(key) != true
+    and state.inventories.row(school) is some(stored)
+    and stored.editions.get(key) != true
     and match state.visits.row((school, trip)) {
       some(:skipped) => false
-      some(:made(visited)) => seen.taken_at < visited
+      some(:made(visited)) => stored.taken_at < visited
       some(:awaited) | none => true
     }
 }
@@ -62,16 +62,16 @@ spec fn are_latest_in(installed: Map<Text, Int>, state: State, school: Str) -> B
 // Whether this is the school's space, or is none because the school has no limit.
 pub spec fn is_space_of(found: Space?, state: State, id: Str, school: School) -> Bool {
   if found is some(space) {
-    state.inventories.row(id) is some(seen)
-      and seen.free_bytes == space.free_bytes
+    state.inventories.row(id) is some(stored)
+      and stored.free_bytes == space.free_bytes
       and space.reserve_bytes == school.reserve_bytes
       and are_promises_to(space.promised, state, id)
       and are_latest_in(space.installed, state, id)
       and every key: (Text, Int) {
-        space.in_place.has(key) == (state.is_damaged(id, key) and seen.editions.get(key) == true)
+        space.in_place.has(key) == (state.is_damaged(id, key) and stored.editions.get(key) == true)
       }
   } else {
-    not (state.inventories.row(id) is some(seen) and seen.free_bytes is not none)
+    not (state.inventories.row(id) is some(stored) and stored.free_bytes is not none)
   }
 }
 
@@ -79,25 +79,22 @@ pub spec fn is_space_of(found: Space?, state: State, id: Str, school: School) ->
 pub fn of_school(state: State, id: Str, school: School) -> Space? {
   claim is_space_of(result, state, id, school)
 
-  // Getting the inventory copies it, which a school with no limit can do without.
+  // Getting the holdings copies the inventory, which a school with no limit can do without.
   free_bytes = try try state.inventories.read(id, it => it.free_bytes)
-  var seen = try state.inventories.get(id)
-  promised = promises_to(state, id, seen)
-  in_place = state.standing_reports(id)
-    .keys()
-    .filter(((title, edition)) => seen.has_complete(title, edition))
-  seen.mark_incomplete(in_place)
+  held = try state.holdings(id)
+  in_place =
+    held.reports.keys().filter(((title, edition)) => held.stored.has_complete(title, edition))
   Space {
     free_bytes,
     reserve_bytes: school.reserve_bytes,
-    promised,
+    promised: promises_to(state, id, held.stored),
     in_place: Set.of(in_place),
-    installed: seen.latest_complete(),
+    installed: held.latest_working(),
   }
 }
 
-fn promises_to(state: State, school: Str, seen: Inventory) -> Promises {
-  proved require identical(state.inventories.row(school), some(seen))
+fn promises_to(state: State, school: Str, stored: Inventory) -> Promises {
+  proved require identical(state.inventories.row(school), some(stored))
   claim are_promises_to(result, state, school)
 
   var promised = Promises()
@@ -115,8 +112,8 @@ fn promises_to(state: State, school: Str, seen: Inventory) -> Promises {
     }
 
     trip = row.key().1
-    if state.visit(school, trip).is_accounted_for(seen.taken_at) { continue }
-    state.trips.read(trip, sent => add_promises(edit promised, row.value(), sent.load, seen))
+    if state.visit(school, trip).is_accounted_for(stored.taken_at) { continue }
+    state.trips.read(trip, sent => add_promises(edit promised, row.value(), sent.load, stored))
       else panic("trips are never removed")
   }
 
@@ -124,9 +121,9 @@ fn promises_to(state: State, school: Str, seen: Inventory) -> Promises {
 }
 
 // The catalog only has the current edition's size, so each is taken from the load that carried it.
-fn add_promises(edit promised: Promises, stop: Stop, load: Load, seen: Inventory) {
+fn add_promises(edit promised: Promises, stop: Stop, load: Load, stored: Inventory) {
   claim every key: (Text, Int) {
-    if stop.install.get(key.0) == key.1 and seen.editions.get(key) != true {
+    if stop.install.get(key.0) == key.1 and stored.editions.get(key) != true {
       load.contents.get(key.0) is some(packed) and promised.get(key) == packed.title.bytes
     } else {
       promised.get(key) == (old promised).get(key)
@@ -136,7 +133,7 @@ fn add_promises(edit promised: Promises, stop: Stop, load: Load, seen: Inventory
   for title, edition in stop.install {
     invariant every key: (Text, Int) {
       if stop.install.get(key.0) == key.1
-          and seen.editions.get(key) != true
+          and stored.editions.get(key) != true
           and not _rest.has(key.0) {
         load.contents.get(key.0) is some(packed) and promised.get(key) == packed.title.bytes
       } else {
@@ -144,7 +141,7 @@ fn add_promises(edit promised: Promises, stop: Stop, load: Load, seen: Inventory
       }
     }
 
-    if not seen.has_complete(title, edition) {
+    if not stored.has_complete(title, edition) {
       promised[(title, edition)] = load.contents[title].title.bytes
     }
   }

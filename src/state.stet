@@ -4,6 +4,7 @@ import server/saved_state { Tx }
 import server/store
 import ./catalog { ByteCount, Collection, DiskBytes, Edition, History, Title }
 import ./delivery { Reports, Stop, Visit }
+import ./holdings { Holdings }
 import ./inventory { Inventory }
 import ./names { Name }
 import ./packing { Candidate, Load }
@@ -121,7 +122,7 @@ pub fn State.visit(self, school: Str, trip: Str) -> Visit {
 // Whether a damage report stands on the school's copy of this title and edition.
 pub spec fn State.is_damaged(self, school: Str, key: (Text, Int)) -> Bool {
   @damage_reports.row((school, key.0, key.1)) is some(reported_at)
-    and (not (@inventories.row(school) is some(seen) and seen.taken_at > reported_at)
+    and (not (@inventories.row(school) is some(stored) and stored.taken_at > reported_at)
       or (@unrepaired.row(school) is some(copies) and copies.has(key)))
 }
 
@@ -132,21 +133,9 @@ pub spec fn State.damaged_at(self, school: Str, key: (Text, Int)) -> Moment? {
 
 // Whether the school's stored inventory has this edition complete, and no report on it stands.
 pub spec fn State.has_working(self, school: Str, key: (Text, Int)) -> Bool {
-  @inventories.row(school) is some(seen)
-    and seen.editions.get(key) == true
+  @inventories.row(school) is some(stored)
+    and stored.editions.get(key) == true
     and not @is_damaged(school, key)
-}
-
-// Whether `found` is the school's stored inventory, with just its working editions complete.
-pub spec fn State.is_working_inventory(self, school: Str, found: Inventory?) -> Bool {
-  stored = @inventories.row(school) else return found is none
-  found is some(working)
-    and working.taken_at == stored.taken_at
-    and working.free_bytes == stored.free_bytes
-    and every key: (Text, Int) {
-      working.editions.has(key) == stored.editions.has(key)
-        and (working.editions.get(key) == true) == @has_working(school, key)
-    }
 }
 
 pub fn State.standing_reports(self, school: Str) -> Reports {
@@ -174,14 +163,20 @@ pub fn State.standing_reports(self, school: Str) -> Reports {
   standing
 }
 
-// Returns the school's stored inventory, but with each edition that's reported damaged as
-// incomplete. This is the one to plan by.
-pub fn State.working_inventory(self, school: Str) -> Inventory? {
-  claim @is_working_inventory(school, result)
+// Whether `found` has the school's stored inventory and its standing reports, or is none because it
+// has no inventory.
+pub spec fn State.are_holdings_of(self, school: Str, found: Holdings?) -> Bool {
+  stored = @inventories.row(school) else return found is none
+  found is some(held)
+    and identical(held.stored, stored)
+    and every key: (Text, Int) { held.reports.get(key) == @damaged_at(school, key) }
+}
 
-  var inventory = try @inventories.get(school)
-  inventory.mark_incomplete(@standing_reports(school).keys())
-  inventory
+// Returns none if the school has no inventory.
+pub fn State.holdings(self, school: Str) -> Holdings? {
+  claim @are_holdings_of(school, result)
+
+  Holdings { stored: try @inventories.get(school), reports: @standing_reports(school) }
 }
 
 pub fn State.open_trip(self, drive: Str) -> Text? {
@@ -316,11 +311,10 @@ pub State is saved_state.Stored {
     removals_are_safe = stops.all_changes(before.stops, ((school, _), earlier, later) => {
       stop = later else return true
       if earlier is some(was) { return stop.remove == was.remove }
-      inventory = after.working_inventory(school)
+      held = after.holdings(school)
       stop.remove.all(removal => {
         removal.edition < removal.replaced_by
-          and inventory is some(seen)
-          and seen.editions.get((removal.title, removal.replaced_by)) == true
+          and held?.has_working(removal.title, removal.replaced_by) == true
       })
     })
 

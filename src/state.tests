@@ -1,8 +1,7 @@
 // These tests break each rule in `State.rules` on purpose. The routes never do, so nothing else
 // would notice if a rule were weakened or removed.
 
-import ./delivery { Discard }
-import ./inventory { Removal }
+import ./delivery { Discard, Removal }
 
 fn title(edition: Int, bytes: Int) -> Title {
   Title { name: "Math", edition, bytes, sha256: "0".repeat(64) }

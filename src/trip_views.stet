@@ -1,7 +1,6 @@
 // What clients are shown of a trip.
 import json { Json }
-import ./delivery { Discard, NoSpace, Stop, Visit }
-import ./inventory { Removal }
+import ./delivery { Discard, NoSpace, Removal, Stop, Visit }
 import ./packing { Candidate }
 import ./state { State, Trip }
 
@@ -120,16 +119,16 @@ pub fn whole(state: State, id: Str, trip: Trip) -> TripView {
 
 pub data RemovalView is Json { title: Text, edition: Int, replaced_by: Int }
 
-spec fn RemovalView.is_of(self, stored: Removal) -> Bool {
-  @title == stored.title and @edition == stored.edition and @replaced_by == stored.replaced_by
+spec fn RemovalView.is_of(self, removal: Removal) -> Bool {
+  @title == removal.title and @edition == removal.edition and @replaced_by == removal.replaced_by
 }
 
 pub data DiscardView is Json { title: Text, edition: Int }
 
 pub data NoSpaceView is Json { title: Text, edition: Int, bytes: Int, urgent: Bool }
 
-fn no_space_view(stored: NoSpace) -> NoSpaceView {
-  NoSpace { title, edition, bytes, is_urgent } = stored
+fn no_space_view(listed: NoSpace) -> NoSpaceView {
+  NoSpace { title, edition, bytes, is_urgent } = listed
   NoSpaceView { title, edition, bytes, urgent: is_urgent }
 }
 
@@ -166,12 +165,12 @@ pub fn instructions(state: State, id: Str, trip: Trip, school: Str, stop: Stop) 
   }
 
   claim every told in result.remove {
-    any stored in stop.remove { told.is_of(stored) }
+    any removal in stop.remove { told.is_of(removal) }
   }
 
-  claim every stored in stop.remove {
-    if state.has_working(school, (stored.title, stored.replaced_by)) {
-      any told in result.remove { told.is_of(stored) }
+  claim every removal in stop.remove {
+    if state.has_working(school, (removal.title, removal.replaced_by)) {
+      any told in result.remove { told.is_of(removal) }
     }
   }
 
@@ -179,16 +178,13 @@ pub fn instructions(state: State, id: Str, trip: Trip, school: Str, stop: Stop) 
   claim every file: Discard {
     (any told in result.discard { told.title == file.title and told.edition == file.edition })
       == (stop.discard.has(file)
-        and not (state.inventories.row(school) is some(seen)
-          and seen.editions.get((file.title, file.edition)) == true))
+        and not (state.inventories.row(school) is some(stored)
+          and stored.editions.get((file.title, file.edition)) == true))
   }
 
-  partial = stop.discard.filter(file => {
-    state.inventories.read(school, it => it.has_complete(file.title, file.edition)) != true
-  })
-
-  inventory = state.working_inventory(school)
-  safe = stop.remove.filter(it => inventory?.has_complete(it.title, it.replaced_by) == true)
+  held = state.holdings(school)
+  partial = stop.discard.filter(it => held?.stored.has_complete(it.title, it.edition) != true)
+  safe = stop.remove.filter(it => held?.has_working(it.title, it.replaced_by) == true)
   Instructions {
     trip: id,
     school,

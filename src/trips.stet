@@ -91,8 +91,8 @@ spec fn has_right_discards(state: State, before: State) -> Bool {
   every key: (Text, Text), file: Discard {
     if before.stops.row(key) is none and state.stops.row(key) is some(stop) {
       stop.discard.has(file)
-        == (before.inventories.row(key.0) is some(seen)
-          and seen.editions.get((file.title, file.edition)) == false
+        == (before.inventories.row(key.0) is some(stored)
+          and stored.editions.get((file.title, file.edition)) == false
           and any listed in stop.no_space {
             listed.title == file.title and listed.edition == file.edition
           })
@@ -170,9 +170,7 @@ fn save(
     invariant has_safe_removals(state, old state)
     invariant has_right_discards(state, old state)
 
-    var stop = planning.stop_for(leg, load, state.working_inventory(leg.school), last_stop_at)
-    stop.discard =
-      state.inventories.read(leg.school, it => planning.discards(stop.no_space, it)) else []
+    stop = planning.stop_for(leg, load, state.holdings(leg.school), last_stop_at)
     state.stops.insert((leg.school, id), stop)
   }
 
@@ -310,7 +308,7 @@ pub proof fn damaged_copies_are_chosen(
     and state.is_damaged(leg.school, (title, edition))
   claim (any need in leg.needs { need.id == title and leg.chooses(need) })
     or (leg.no_space.has(title)
-      and state.inventories.row(leg.school) is some(seen)
-      and seen.editions.get((title, edition)) != true)
+      and state.inventories.row(leg.school) is some(stored)
+      and stored.editions.get((title, edition)) != true)
     or needs.is_awaited(state, leg.school, title, edition, now)
 }
