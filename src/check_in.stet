@@ -6,8 +6,6 @@ import server/http { Request, Response }
 import server/verbs { Verbs }
 import ./access { CourierOrLibrarian }
 import ./catalog { DiskBytes }
-import ./damage
-import ./delivery { Visit }
 import ./inventory { Inventory, Verdict }
 import ./names { Id }
 import ./state { database, State, Trip }
@@ -183,26 +181,12 @@ fn record(edit state: State, id: Str, visits: [VisitInput], now: Moment) -> Chec
     if trip.schools.has(visit.school) {
       known = state.visit(visit.school, id)
       made = known.reported(taken_at, trip.packed_at, now)
-      save_visit(edit state, visit.school, id, made)
+      state.store_visit(visit.school, id, made)
     }
   }
 
   skipped = close(edit state, id, trip, now)
   CheckInView { inventories, skipped }
-}
-
-// The school's inventory may have come first, and then it's the visit that ends a damage report.
-fn save_visit(edit state: State, school: Str, trip: Str, made: Visit) {
-  claim every key: (Text, Int) {
-    state.is_damaged(school, key)
-      == ((old state).is_damaged(school, key) and not damage.is_answered(state, school, key))
-  }
-
-  claim identical(state, State { ..old state, visits: state.visits, unrepaired: state.unrepaired })
-
-  stood = state.standing_reports(school)
-  state.visits.put((school, trip), made)
-  damage.review(edit state, school, stood)
 }
 
 // Stores the inventory if it's the school's newest, or remembers its time if that's in the future.
@@ -221,12 +205,7 @@ fn receive(edit state: State, school: Str, sent: InventoryInput, now: Moment) ->
     == (result.result is not :dated_in_future
       and (old state).inventories.row(school) is some(was)
       and was.taken_at >= sent.time())
-  claim identical(state, State {
-    ..old state,
-    inventories: state.inventories,
-    refused_times: state.refused_times,
-    unrepaired: state.unrepaired,
-  })
+  claim state.differs_only_by_inventories(old state)
 
   claim every other: Text {
     other == school
@@ -240,7 +219,7 @@ fn receive(edit state: State, school: Str, sent: InventoryInput, now: Moment) ->
       and kept.taken_at <= now
       and not is_refused(state, school, kept.taken_at)
   } else {
-    identical(state, State { ..old state, refused_times: state.refused_times })
+    state.differs_only_by_refusals(old state)
   }
 
   // No school's inventory goes back, and only a refused time leaves this one older than what was
@@ -260,7 +239,7 @@ fn receive(edit state: State, school: Str, sent: InventoryInput, now: Moment) ->
   claim every key: (Text, Int) {
     state.is_damaged(school, key)
       == ((old state).is_damaged(school, key)
-        and not (result.result is :accepted and damage.is_answered(state, school, key)))
+        and not (result.result is :accepted and state.is_report_answered(school, key)))
   }
 
   (taken, unknown_items) = read_inventory(sent, state)
@@ -268,11 +247,7 @@ fn receive(edit state: State, school: Str, sent: InventoryInput, now: Moment) ->
   was_refused = state.refused_times.has((school, taken.taken_at))
   verdict = inventory.judge(taken.taken_at, stored_at, was_refused, now)
   match verdict {
-    :accepted => {
-      stood = state.standing_reports(school)
-      state.inventories.put(school, taken)
-      damage.review(edit state, school, stood)
-    }
+    :accepted => state.store_inventory(school, taken)
     :not_newer => {}
     :dated_in_future => state.refused_times.put((school, taken.taken_at), ())
   }
@@ -321,6 +296,6 @@ fn close(edit state: State, id: Str, trip: Trip, now: Moment) -> List<Text> {
   if trip.checked_in_at is none { state.trips.put(id, Trip { ..trip, checked_in_at: now }) }
 
   skipped = trip.schools.filter(school => state.visit(school, id) is not :made(_))
-  for school in skipped { state.visits.put((school, id), :skipped) }
+  for school in skipped { state.skip_visit(school, id) }
   skipped
 }

@@ -1,5 +1,5 @@
 // The route by which a teacher reports that their school's copy of a title has stopped working,
-// and what ends such a report.
+// and which edition that's about. damage_reports.stet has the life of a report from there on.
 import error
 import json { Json }
 import server/http { Request, Response, SignedIn }
@@ -120,7 +120,7 @@ fn record(edit state: State, school: Text, title: Text, now: Moment) -> ReportVi
   }
 
   // It requests nothing, and reports no other copy.
-  claim identical(state, State { ..old state, damage_reports: state.damage_reports })
+  claim state.differs_only_by_reports(old state)
   claim every key: (Text, Text, Int) {
     state.damage_reports.row(key) == (old state).damage_reports.row(key)
       or (succeeds and key.0 == school and key.1 == title and key.2 == result.edition)
@@ -132,104 +132,6 @@ fn record(edit state: State, school: Text, title: Text, now: Moment) -> ReportVi
     code: "not_installed",
   )
 
-  // If the server's clock has been set back, `now` alone would let an older inventory end it.
-  key = (school, title, edition)
-  seen_at = state.inventories.read(school, it => it.taken_at)
-  reported_at = max(max(now, seen_at else now), state.damage_reports.get(key) else now)
-  state.damage_reports.put(key, reported_at)
+  reported_at = state.open_report(school, title, edition, now)
   ReportView { school, title, edition, reported_at }
-}
-
-// Whether the stored inventory was taken after this copy's last report, and either doesn't list it
-// as complete or follows a repair.
-pub spec fn is_answered(state: State, school: Str, key: (Text, Int)) -> Bool {
-  state.damage_reports.row((school, key.0, key.1)) is some(reported_at)
-    and state.inventories.row(school) is some(stored)
-    and stored.taken_at > reported_at
-    and (stored.editions.get(key) != true
-      or any trip: Text { shows_repair(state, school, trip, key, reported_at) })
-}
-
-// Whether this trip's stop installs the edition, was both expected and made after the report, and
-// was made by the time of the stored inventory.
-spec fn shows_repair(
-  state: State,
-  school: Str,
-  trip: Text,
-  key: (Text, Int),
-  reported_at: Moment,
-) -> Bool {
-  state.stops.row((school, trip)) is some(stop)
-    and stop.install.get(key.0) == key.1
-    and stop.expected_at.ms() > reported_at.ms()
-    and state.visits.row((school, trip)) is some(:made(visited))
-    and visited.ms() > reported_at.ms()
-    and state.inventories.row(school) is some(stored)
-    and stored.taken_at >= visited
-}
-
-// Ends those of the school's reports that its inventory and visits now answer. Call it after each
-// change to either, with the reports that stood before that, so that none that had ended comes
-// back.
-pub fn review(edit state: State, school: Str, stood: Reports) {
-  proved require every key: (Text, Int) {
-    if stood.get(key) is some(reported_at) {
-      state.damage_reports.row((school, key.0, key.1)) == reported_at
-    } else {
-      not state.is_damaged(school, key)
-    }
-  }
-
-  claim every key: (Text, Int) {
-    state.is_damaged(school, key) == (stood.has(key) and not is_answered(state, school, key))
-  }
-
-  claim identical(state, State { ..old state, unrepaired: state.unrepaired })
-  claim every other: Text {
-    other == school or identical(state.unrepaired.row(other), (old state).unrepaired.row(other))
-  }
-
-  if stood.is_empty() { return }
-  state.unrepaired.put(school, Set.of(unrepaired(state, school, stood).keys()))
-}
-
-// Returns the reports on copies that the stored inventory lists as complete, but follows no repair
-// of.
-fn unrepaired(state: State, school: Str, reports: Reports) -> Reports {
-  claim every key: (Text, Int) {
-    result.has(key)
-      == (reports.get(key) is some(reported_at)
-        and state.inventories.row(school) is some(stored)
-        and stored.editions.get(key) == true
-        and not any trip: Text { shows_repair(state, school, trip, key, reported_at) })
-  }
-
-  stored = state.inventories.get(school) else return Reports()
-  var left = reports.filter(((title, edition), _) => stored.has_complete(title, edition))
-  for row in state.stops.all().under(school) {
-    invariant every key: (Text, Int) {
-      if left.get(key) is some(reported_at) {
-        reports.get(key) == reported_at and stored.editions.get(key) == true
-      } else if reports.get(key) is some(reported_at) and stored.editions.get(key) == true {
-        any trip: Text { shows_repair(state, school, trip, key, reported_at) }
-      }
-    }
-
-    invariant every trip: Text, key: (Text, Int) {
-      if left.get(key) is some(reported_at)
-          and shows_repair(state, school, trip, key, reported_at) {
-        _rest.rows_left().has((school, trip))
-      }
-    }
-
-    visit = state.visit(school, row.key().1)
-    if visit is :made(visited) and visited <= stored.taken_at {
-      stop = row.value()
-      left.retain(((title, edition), reported_at) => {
-        not (stop.is_after(visit, reported_at) and stop.install.get(title) == edition)
-      })
-    }
-  }
-
-  left
 }

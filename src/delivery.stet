@@ -51,9 +51,10 @@ pub data Stop {
 // When each copy at one school was reported damaged, by title and edition.
 pub type Reports = Map<(Text, Int), Moment>
 
-// Whether the stop comes after a damage report, to the millisecond, and so repairs that copy if it
-// installs it. A visit may be dated by a late check-in, so the stop has to be expected later too.
-pub fn Stop.is_after(self, visit: Visit, reported_at: Moment) -> Bool {
+// Whether the stop is a repair of a reported copy, if it installs it. It has to come after the
+// report, to the millisecond. A visit may be dated by a late check-in, so it has to be expected
+// later too.
+pub fn Stop.can_repair(self, visit: Visit, reported_at: Moment) -> Bool {
   earliest = if visit is :made(visited) { min(visited, @expected_at) } else { @expected_at }
   earliest.ms() > reported_at.ms()
 }
@@ -100,7 +101,7 @@ pub fn Stop.progress(
       or (seen_at is some(seen) and seen >= due_at))
   claim if result is not :overdue { (result is :probably_delivered) == (now >= due_at) }
 
-  if reported_at is some(reported) and not @is_after(visit, reported) { return :overdue }
+  if reported_at is some(reported) and not @can_repair(visit, reported) { return :overdue }
 
   arrived_at = match visit {
     :awaited => @expected_at

@@ -52,8 +52,8 @@ test "a visit is dated by its inventory if that's from the trip, or else by the 
   expect Visit.made(day(9)).reported(none, packed_at, now) == :made(day(9))
 }
 
-test "a stop that's expected in a report's own millisecond isn't after it" {
+test "a stop that's expected in a report's own millisecond repairs nothing" {
   (offset, visit) = (each(0ms, 999us, 1ms), each(Visit.awaited, Visit.made(day(20))))
   stop = Stop { ..stop_on(10), expected_at: day(10) + offset }
-  expect stop.is_after(visit, day(10)) == (offset == 1ms)
+  expect stop.can_repair(visit, day(10)) == (offset == 1ms)
 }

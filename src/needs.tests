@@ -1,14 +1,14 @@
-import ./state { TitleRequest }
 import ./inventory { Inventory }
+import ./state { TitleRequest }
 
 // The school asked urgently for edition 2, and edition 3 has since been published.
 fn need_with(installed: Int, is_complete: Bool) -> Need {
-  var state = State {}, stored = Inventory(Moment.epoch())
+  var state = State(), stored = Inventory(Moment.epoch())
   state.titles.put("math", Title { name: "Math", edition: 3, bytes: 1, sha256: "0".repeat(64) })
   asked = TitleRequest { edition: 2, is_urgent: true, by_name: "Oyuna", at: Moment.epoch() }
   state.requests.put(("tsengel", "math", "oyuna"), asked)
   stored.add("math", installed, is_complete)
-  state.inventories.put("tsengel", stored)
+  state.store_inventory("tsengel", stored)
   of_school(state, "tsengel", School { name: "Tsengel" }, Moment.epoch())[0]
 }
 

@@ -1,4 +1,6 @@
 // The stored data, and the rules that every change has to follow.
+part damage_reports
+
 import error
 import server/saved_state { Tx }
 import server/store
@@ -68,29 +70,32 @@ pub type State {
   // By school, title and requester.
   pub requests: store.Table<(Text, Text, Text), TitleRequest> = store.Table(),
 
-  // The newest of each school.
-  pub inventories: store.Table<Text, Inventory> = store.Table(),
+  // The newest of each school. An inventory or a visit can end a damage report, so other modules
+  // store them through damage_reports.stet.
+  pub readonly inventories: store.Table<Text, Inventory> = store.Table(),
 
   // By school and time, each that an inventory was refused for because it was in the future.
   pub refused_times: store.Table<(Text, Moment), ()> = store.Table(),
 
   // By school, title and edition, when that copy was last reported damaged. A report that has ended
   // is kept, so use `standing_reports` for those that stand.
-  pub damage_reports: store.Table<(Text, Text, Int), Moment> = store.Table(),
+  pub readonly damage_reports: store.Table<(Text, Text, Int), Moment> = store.Table(),
 
   // By school, the titles and editions whose reports stand even if its inventory is a later one.
-  // `damage.review` keeps it. Older builds saved none, so the reports that they ended stay ended.
-  pub unrepaired: store.Table<Text, Set<(Text, Int)>> = store.Table(),
+  // Older builds saved none, so the reports that they ended stay ended.
+  pub readonly unrepaired: store.Table<Text, Set<(Text, Int)>> = store.Table(),
 
   // Both by school and trip. They're apart so that a check-in doesn't rewrite the instructions.
   pub stops: store.Table<(Text, Text), Stop> = store.Table(),
-  pub visits: store.Table<(Text, Text), Visit> = store.Table(),
+  pub readonly visits: store.Table<(Text, Text), Visit> = store.Table(),
 
   // Goes up with any change to what a school needs or has been sent, which puts a plan out of date.
   pub needs_revision: Int = 0,
 }
 
 pub State is store.Tables { needs_revision as "delivery_revision" }
+
+pub fn State.new() -> State { State {} }
 
 // Every drive that's out can hold what its trip carries. The rules prove that each change keeps
 // this true.
@@ -119,48 +124,11 @@ pub fn State.visit(self, school: Str, trip: Str) -> Visit {
   @visits.get((school, trip)) else :awaited
 }
 
-// Whether a damage report stands on the school's copy of this title and edition.
-pub spec fn State.is_damaged(self, school: Str, key: (Text, Int)) -> Bool {
-  @damage_reports.row((school, key.0, key.1)) is some(reported_at)
-    and (not (@inventories.row(school) is some(stored) and stored.taken_at > reported_at)
-      or (@unrepaired.row(school) is some(copies) and copies.has(key)))
-}
-
-// The time of the report that stands on that copy.
-pub spec fn State.damaged_at(self, school: Str, key: (Text, Int)) -> Moment? {
-  if @is_damaged(school, key) { @damage_reports.row((school, key.0, key.1)) } else { none }
-}
-
 // Whether the school's stored inventory has this edition complete, and no report on it stands.
 pub spec fn State.has_working(self, school: Str, key: (Text, Int)) -> Bool {
   @inventories.row(school) is some(stored)
     and stored.editions.get(key) == true
     and not @is_damaged(school, key)
-}
-
-pub fn State.standing_reports(self, school: Str) -> Reports {
-  claim every key: (Text, Int) { result.get(key) == @damaged_at(school, key) }
-
-  var standing = Reports()
-  seen_at = @inventories.read(school, it => it.taken_at)
-  unrepaired = @unrepaired.get(school) else Set()
-  for row in @damage_reports.all().under(school) {
-    invariant every key: (Text, Int) {
-      standing.get(key)
-        == if _rest.rows_left().has((school, key.0, key.1)) {
-          none
-        } else {
-          @damaged_at(school, key)
-        }
-    }
-
-    (_, title, edition) = row.key()
-    if not (seen_at is some(seen) and seen > row.value()) or unrepaired.has((title, edition)) {
-      standing[(title, edition)] = row.value()
-    }
-  }
-
-  standing
 }
 
 // Whether `found` has the school's stored inventory and its standing reports, or is none because it
@@ -187,6 +155,24 @@ pub fn State.check_drive_is_home(self, drive: Str) {
   if @trips.count_by(it => it.drive_out, drive) > 0 {
     fail error.conflict("the drive is out on a trip, so check it in first", code: "drive_is_out")
   }
+}
+
+// Other modules can't build a State, so their claims use these three to say what's left alone.
+pub spec fn State.differs_only_by_refusals(self, before: State) -> Bool {
+  identical(self, State { ..before, refused_times: @refused_times })
+}
+
+pub spec fn State.differs_only_by_inventories(self, before: State) -> Bool {
+  identical(self, State {
+    ..before,
+    inventories: @inventories,
+    refused_times: @refused_times,
+    unrepaired: @unrepaired,
+  })
+}
+
+pub spec fn State.differs_only_by_reports(self, before: State) -> Bool {
+  identical(self, State { ..before, damage_reports: @damage_reports })
 }
 
 // Whether nothing has changed in the tables that a school's needs are worked out from.
