@@ -86,6 +86,8 @@ spec fn State.shows_repair(
 
 // Stores a school's inventory, and ends the reports that it answers.
 pub fn State.store_inventory(edit self, school: Str, take inventory: Inventory) {
+  // An older one would bring back the reports that the stored one has ended.
+  proved require if @inventories.row(school) is some(was) { inventory.taken_at > was.taken_at }
   claim identical(@inventories.row(school), some(old inventory))
   claim every key: (Text, Int) {
     @is_damaged(school, key)
