@@ -1,161 +1,16 @@
 // Turns the needs of the schools on a route into titles to pack and instructions for each stop.
-import ./catalog { ByteCount, Title }
+import ./catalog { Title }
 import ./delivery { Discard, NoSpace, Stop }
 import ./holdings { Holdings }
 import ./inventory { Inventory }
+import ./legs { Leg }
 import ./needs { Need }
 import ./packing { Candidate, Load }
-import ./rationing { Bid, Group, group_of }
+import ./rationing { group_of, keeps_to_disk, must_find_room }
 import ./space { Space }
 
 // How long after a route's last stop its drive has to come back with the inventories.
 const time_to_return = 24h * 30
-
-// A school on the route. `no_space` has the ids of the titles that are due there but don't fit.
-pub data Leg { school: Text, expected_at: Moment, needs: List<Need>, no_space: Set<Text> }
-
-// Whether a need earns a title room on a drive that would get there at `expected_at`.
-pub fn is_due(need: Need, expected_at: Moment) -> Bool {
-  claim if need.status is :waiting | :overdue { result }
-  claim if need.status is :confirmed | :probably_delivered { not result }
-  claim if need.status is :in_transit {
-    result == (need.is_urgent and need.delivery is some(other) and expected_at < other.expected_at)
-  }
-
-  match need.status {
-    :waiting | :overdue => true
-    :in_transit =>
-      need.is_urgent and need.delivery is some(other) and expected_at < other.expected_at
-    :probably_delivered | :confirmed => false
-  }
-}
-
-// Whether a title is due at the stop, has no room there yet and could go on the drive.
-spec fn must_find_room(need: Need, expected_at: Moment, space: Space, capacity: Int) -> Bool {
-  is_due(need, expected_at)
-    and not space.is_promised_or_in_place(need)
-    and need.title.bytes <= capacity
-}
-
-spec fn bytes_taken(
-  needs: [Need],
-  expected_at: Moment,
-  no_space: Set<Text>,
-  space: Space,
-  capacity: Int,
-  last: Group,
-) -> Int {
-  needs.sum(need => {
-    is_given_room = must_find_room(need, expected_at, space, capacity) and not no_space.has(need.id)
-    if is_given_room and Int(group_of(need, space)) <= Int(last) { need.title.bytes } else { 0 }
-  })
-}
-
-// The room that the stop gives to the titles in this group and those before it.
-pub spec fn Leg.room_taken(self, space: Space, capacity: Int, last: Group) -> Int {
-  bytes_taken(@needs, @expected_at, @no_space, space, capacity, last)
-}
-
-// Whether the stop's choices fit in the school's room, only the first two groups spend its reserve,
-// and a title has no space only if it wouldn't fit even without the later groups.
-pub spec fn Leg.keeps_to(self, disk: Space?, capacity: Int) -> Bool {
-  space = disk else return @no_space.is_empty()
-  room = space.room()
-  @room_taken(space, capacity, :other) <= room
-    and (every id in @no_space {
-      any need in @needs {
-        need.id == id and must_find_room(need, @expected_at, space, capacity)
-      }
-    })
-    and every need in @needs {
-      if must_find_room(need, @expected_at, space, capacity) {
-        group = group_of(need, space)
-        kept = if group is :other { space.reserve_bytes } else { 0 }
-        if @no_space.has(need.id) {
-          @room_taken(space, capacity, group) + need.title.bytes + kept > room
-        } else {
-          @room_taken(space, capacity, :other) + kept <= room
-        }
-      }
-    }
-}
-
-// Has a stop choose among the titles that are due there.
-pub fn Leg.new(
-  school: Str,
-  expected_at: Moment,
-  take needs: List<Need>,
-  disk: Space?,
-  capacity: ByteCount,
-) -> Leg {
-  proved require every j in 0..needs.size {
-    every i in 0..j { needs[i].id != needs[j].id }
-  }
-
-  claim result.school == school and result.expected_at == expected_at
-  claim identical(result.needs, old needs)
-  claim result.keeps_to(disk, capacity)
-
-  space = disk else return Leg { school, expected_at, needs, no_space: Set() }
-  bids = bids_of(needs, expected_at, space, capacity)
-  no_space = rationing.refuse(bids, space.room_bytes(), space.reserve_bytes)
-  Leg { school, expected_at, needs, no_space }
-}
-
-fn bids_of(needs: [Need], expected_at: Moment, space: Space, capacity: ByteCount) -> List<Bid> {
-  proved require every j in 0..needs.size {
-    every i in 0..j { needs[i].id != needs[j].id }
-  }
-
-  claim every j in 0..result.size {
-    every i in 0..j { result[i].id != result[j].id }
-  }
-
-  claim every bid in result {
-    any need in needs {
-      need.id == bid.id and must_find_room(need, expected_at, space, capacity)
-    }
-  }
-
-  claim every need in needs {
-    if must_find_room(need, expected_at, space, capacity) {
-      result.has(rationing.bid_for(need, space))
-    }
-  }
-
-  claim every refused: Set<Text>, last: Group {
-    rationing.bytes_given(result, refused, last)
-      == bytes_taken(needs, expected_at, refused, space, capacity, last)
-  }
-
-  var bids = List<Bid>()
-  for at, need in needs {
-    invariant every j in 0..bids.size {
-      every i in 0..j { bids[i].id != bids[j].id }
-    }
-
-    invariant every bid in bids {
-      any i in 0..at {
-        needs[i].id == bid.id and must_find_room(needs[i], expected_at, space, capacity)
-      }
-    }
-
-    invariant every refused: Set<Text>, last: Group {
-      rationing.bytes_given(bids, refused, last)
-        == bytes_taken(needs[..at], expected_at, refused, space, capacity, last)
-    }
-
-    if is_due(need, expected_at) and rationing.needs_room(need, space, capacity) {
-      bids.push(rationing.bid_for(need, space))
-    }
-  }
-
-  bids
-}
-
-pub fn Leg.chooses(self, need: Need) -> Bool {
-  is_due(need, @expected_at) and not @no_space.has(need.id)
-}
 
 // How many of these needs the stop chooses for the title. A school has at most one for each.
 spec fn count_chosen(needs: [Need], leg: Leg, id: Text, only_urgent: Bool) -> Int {
@@ -398,7 +253,7 @@ pub spec fn fits_on_disk(stop: Stop, leg: Leg, space: Space) -> Bool {
 
 // A stop also installs titles that aren't due there, so its choices alone don't show that it fits.
 pub proof fn installs_fit(stop: Stop, leg: Leg, space: Space, load: Load) {
-  require leg.keeps_to(space, load.capacity) and installs_needs(stop, leg, load)
+  require keeps_to_disk(leg, space, load.capacity) and installs_needs(stop, leg, load)
   require every j in 0..leg.needs.size {
     every i in 0..j { leg.needs[i].id != leg.needs[j].id }
   }

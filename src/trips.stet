@@ -6,11 +6,13 @@ import server/verbs { Verbs }
 import ./access { CourierOrLibrarian, Librarian }
 import ./catalog { ByteCount }
 import ./delivery { Discard, Stop }
+import ./legs { Leg }
 import ./names { Id }
 import ./needs
 import ./packing { Load }
 import ./paging { Page, Wanted }
-import ./planning { Leg }
+import ./planning
+import ./rationing { keeps_to_disk }
 import ./space { Space }
 import ./state { database, State, Trip }
 import ./trip_views { Instructions, TripSummary, TripView }
@@ -192,7 +194,7 @@ spec fn is_leg_for(leg: Leg, stop: StopInput, state: State, capacity: Int, now: 
     and state.schools.row(stop.school) is some(school)
     and needs.are_needs_of(leg.needs, state, stop.school, school, now)
     and any disk: Space? {
-      space.is_space_of(disk, state, stop.school, school) and leg.keeps_to(disk, capacity)
+      space.is_space_of(disk, state, stop.school, school) and keeps_to_disk(leg, disk, capacity)
     }
 }
 
@@ -229,7 +231,7 @@ fn leg_for(state: State, stop: StopInput, capacity: ByteCount, now: Moment) -> L
   school = state.schools.get(stop.school) else panic("the route has been checked")
   all = needs.of_school(state, stop.school, school, now)
   disk = space.of_school(state, stop.school, school)
-  Leg(stop.school, now + 24h * stop.in_days, all, disk, capacity)
+  rationing.choose(stop.school, now + 24h * stop.in_days, all, disk, capacity)
 }
 
 // A route's legs, with the revision of the needs and the size of the drive that they're for.
@@ -281,7 +283,7 @@ pub proof fn stops_fit_their_disks(
 
   prove every limited: Space {
     if space.is_space_of(limited, state, leg.school, school)
-        and leg.keeps_to(limited, load.capacity) {
+        and keeps_to_disk(leg, limited, load.capacity) {
       planning.fits_on_disk(saved, leg, limited)
     }
   } by {
