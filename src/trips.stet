@@ -6,12 +6,13 @@ import server/verbs { Verbs }
 import ./access { CourierOrLibrarian, Librarian }
 import ./catalog { ByteCount }
 import ./delivery { Discard, Stop }
+import ./demand
+import ./instructions
 import ./legs { Leg }
 import ./names { Id }
 import ./needs
 import ./packing { Load }
 import ./paging { Page, Wanted }
-import ./planning
 import ./rationing { keeps_to_disk }
 import ./space { Space }
 import ./state { database, State, Trip }
@@ -20,7 +21,7 @@ import ./trip_views { Instructions, TripSummary, TripView }
 pub fn add_routes(edit router: http.Router<Text>) {
   router.read("GET /trips", list)
   router.read("GET /trips/:id", show)
-  router.read("GET /trips/:id/stops/:school", instructions)
+  router.read("GET /trips/:id/stops/:school", show_stop)
 
   // If the largest route has to be planned again, the request holds both plans.
   router.with(
@@ -41,7 +42,7 @@ fn show(_: CourierOrLibrarian, request: Request, id: Str) -> TripView {
   database.read(request, state => trip_views.whole(state, id, error.found(state.trips.get(id))))
 }
 
-fn instructions(_: CourierOrLibrarian, request: Request, id: Str, school: Id) -> Instructions {
+fn show_stop(_: CourierOrLibrarian, request: Request, id: Str, school: Id) -> Instructions {
   database.read(request, state => {
     trip = error.found(state.trips.get(id))
     stop = error.found(state.stops.get((school, id)))
@@ -82,7 +83,7 @@ fn pack(caller: Librarian, request: Request, input: TripInput) -> Response {
 // after the route's last stop.
 spec fn has_stop(state: State, id: Str, leg: Leg, load: Load, last_stop_at: Moment) -> Bool {
   state.stops.row((leg.school, id)) is some(stop)
-    and planning.installs_needs(stop, leg, load)
+    and instructions.installs_needs(stop, leg, load)
     and stop.expected_at == leg.expected_at
     and stop.overdue_at == last_stop_at + 24h * 30
 }
@@ -134,9 +135,9 @@ fn save(
 
   // Only what a stop chose is packed. What's left out wouldn't fit even without the less pressing
   // titles.
-  claim every _, packed in result.load.contents { planning.is_demanded(packed, route) }
+  claim every _, packed in result.load.contents { demand.is_demanded(packed, route) }
   claim every left in result.left_out {
-    planning.is_demanded(left, route)
+    demand.is_demanded(left, route)
       and not result.load.contents.has(left.id)
       and packing.bytes_ahead(result.load.contents, left) + left.title.bytes > capacity
   }
@@ -163,7 +164,7 @@ fn save(
   // No partial file is left to keep its own retry out.
   claim has_right_discards(state, old state)
 
-  candidates = planning.candidates(route)
+  candidates = demand.candidates(route)
   load = packing.pack(capacity, candidates)
 
   last_stop_at = route[route.size - 1].expected_at
@@ -172,7 +173,7 @@ fn save(
     invariant has_safe_removals(state, old state)
     invariant has_right_discards(state, old state)
 
-    stop = planning.stop_for(leg, load, state.holdings(leg.school), last_stop_at)
+    stop = instructions.stop_for(leg, load, state.holdings(leg.school), last_stop_at)
     state.stops.insert((leg.school, id), stop)
   }
 
@@ -265,11 +266,11 @@ pub proof fn stops_fit_their_disks(
 ) {
   require route.size == stops.size and 0 <= at < route.size
   require every i in 0..route.size { is_leg_for(route[i], stops[i], state, load.capacity, now) }
-  require every _, packed in load.contents { planning.is_demanded(packed, route) }
-  require planning.installs_needs(saved, route[at], load)
+  require every _, packed in load.contents { demand.is_demanded(packed, route) }
+  require instructions.installs_needs(saved, route[at], load)
   claim state.schools.row(route[at].school) is some(school) and any disk: Space? {
     space.is_space_of(disk, state, route[at].school, school)
-      and if disk is some(limited) { planning.fits_on_disk(saved, route[at], limited) }
+      and if disk is some(limited) { instructions.fits_on_disk(saved, route[at], limited) }
   }
 
   leg = route[at]
@@ -284,10 +285,10 @@ pub proof fn stops_fit_their_disks(
   prove every limited: Space {
     if space.is_space_of(limited, state, leg.school, school)
         and keeps_to_disk(leg, limited, load.capacity) {
-      planning.fits_on_disk(saved, leg, limited)
+      instructions.fits_on_disk(saved, leg, limited)
     }
   } by {
-    planning.installs_fit(saved, leg, limited, load)
+    instructions.installs_fit(saved, leg, limited, load)
   }
 }
 
