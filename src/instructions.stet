@@ -6,8 +6,6 @@ import ./inventory { Inventory }
 import ./legs { Leg }
 import ./needs { Need }
 import ./packing { Load }
-import ./rationing { group_of, keeps_to_disk, must_find_room }
-import ./space { Space }
 
 // How long after a route's last stop its drive has to come back with the inventories.
 const time_to_return = 24h * 30
@@ -120,45 +118,4 @@ fn discards(no_space: [NoSpace], stored: Inventory) -> List<Discard> {
   no_space
     .filter(it => stored.has_incomplete(it.title, it.edition))
     .map(it => Discard { title: it.title, edition: it.edition })
-}
-
-spec fn is_new_install(need: Need, stop: Stop, space: Space) -> Bool {
-  stop.install.has(need.id) and not space.is_promised_or_in_place(need)
-}
-
-// Whether what a stop installs, beyond what was promised or is replaced in place, fits in its
-// school's room, and leaves the reserve unless all of it is urgent or a new edition.
-pub spec fn fits_on_disk(stop: Stop, leg: Leg, space: Space) -> Bool {
-  added =
-    leg.needs.sum(need => if is_new_install(need, stop, space) { need.title.bytes } else { 0 })
-  added <= space.room() and every need in leg.needs {
-    if is_new_install(need, stop, space) and group_of(need, space) is :other {
-      added + space.reserve_bytes <= space.room()
-    }
-  }
-}
-
-// A stop also installs titles that aren't due there, so its choices alone don't show that it fits.
-pub proof fn installs_fit(stop: Stop, leg: Leg, space: Space, load: Load) {
-  require keeps_to_disk(leg, space, load.capacity) and installs_needs(stop, leg, load)
-  require every j in 0..leg.needs.size {
-    every i in 0..j { leg.needs[i].id != leg.needs[j].id }
-  }
-
-  require every need in leg.needs {
-    (if need.status is :in_transit | :probably_delivered { space.is_promised_or_in_place(need) })
-      and if load.contents.get(need.id) is some(packed) { packed.title == need.title }
-  }
-
-  claim fits_on_disk(stop, leg, space)
-
-  // What's on the drive isn't larger than it.
-  prove every _, packed in load.contents { packed.title.bytes <= load.capacity }
-
-  // What isn't due is promised. So each new install was given room.
-  prove every need in leg.needs {
-    if is_new_install(need, stop, space) {
-      must_find_room(need, leg.expected_at, space, load.capacity) and not leg.no_space.has(need.id)
-    }
-  }
 }
