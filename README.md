@@ -71,7 +71,7 @@ reaches only their own school.
 | `POST /trips` | | Packs a drive: `{drive, route: [{school, in_days}]}` |
 | `GET /trips`, `/trips/:id` | courier | Shows trips. One trip has its `contents`, and what's `left_out` |
 | `GET /trips/:id/stops/:school` | courier | Gives a stop's instructions, to save on the drive |
-| `POST /trips/:id/check-in` | courier | Reports `{visits: [{school, inventory?}]}`, and frees the drive |
+| `POST /trips/:id/check-in` | courier | Takes `{visits: [{school, inventory?}]}`, and frees the drive |
 | `POST /keys` | | Issues a token, shown once: `{name, role, school?}`, for a `courier` or a `teacher` |
 | `GET /keys`, `DELETE /keys/:id` | | Lists and revokes keys |
 
@@ -103,7 +103,7 @@ them at all, and then smallest first. One that doesn't fit is passed over for th
 
 An inventory may have `free_bytes`, from 0 to 10^15. A school whose stored inventory has none has no
 limit. To avoid packing a first drive blind, send an inventory without a trip. It's judged as in a
-check-in, reports no visit, and is answered with `{school, result, unknown_items}`.
+check-in, records no visit, and is answered with `{school, result, unknown_items}`.
 
 **Free space can be weeks old.** The service allows for what it has sent since, but not for anything
 else that has been put on the disk, so an install can still fail. A school's `reserve_bytes`, which
@@ -112,10 +112,9 @@ saved for an urgent title that can't go yet, as when it's larger than the drive.
 raise the reserve to keep room for it.
 
 An edition is *promised* while a stop installs it and the stored inventory doesn't have it complete.
-That stop's promise ends when it's reported skipped, or the stored inventory is from its reported
-visit or later. Time alone ends none, so check in a lost drive to get its room back. A school's
-*room* is its free space less its promised editions. A removal gives none until an inventory shows
-it.
+That stop's promise ends when it's checked in as skipped, or the stored inventory is from its
+checked-in visit or later. Time alone ends none. A school's *room* is its free space less its
+promised editions. A removal gives none until an inventory shows it.
 
 A stop chooses its urgent titles, then those of which it has an earlier edition complete, and then
 the rest, which have to leave the reserve. Each group goes smallest first, and then by id. An
@@ -144,9 +143,9 @@ reported_at}`, or if there's no such edition with 409, `not_installed`. Reportin
 time. A report doesn't request the title.
 
 A stop is a *repair* if it installs the reported edition there, and its `expected_at` and any
-reported visit are both later than the report, to the millisecond. A report ends, for good, once the
-stored inventory was taken after it, and either doesn't list that edition as complete, or is from a
-repair's reported visit or later. While it stands:
+checked-in visit are both later than the report, to the millisecond. A report ends, for good, once
+the stored inventory was taken after it, and either doesn't list that edition as complete, or is
+from a repair's checked-in visit or later. While it stands:
 - That edition counts as incomplete there, for its status and its urgency, and no older edition is
   removed for it. If it's the current one, the school's status shows `damaged: true`.
 - Every delivery of it that isn't a repair is `overdue`, though that ends no promise of room. **A
@@ -237,7 +236,7 @@ one. It changes no visit, and nothing of another school's.
 
 **The end of a report** (`check_in.receive` and `check_in.save_visit`, rule 9). Storing an
 inventory or a visit ends a report exactly when the stored inventory is then from after it, and
-either doesn't have that edition complete, or is from a repair's reported visit or later. Neither
+either doesn't have that edition complete, or is from a repair's checked-in visit or later. Neither
 brings back a report that had ended. That a check-in saves each visit that way is only tested.
 
 **A damage report** (`damage.record` and `trips.damaged_copies_are_chosen`, rules 6 and 9).
@@ -247,7 +246,7 @@ brings back a report that had ended. That a check-in saves each visit that way i
 - While it stands on the current edition, and the school wants the title, a new stop there chooses
   it, unless it has no space or an earlier delivery is still open. It always has space if the stored
   inventory lists it as complete (6). A delivery is *open* until its deadline passes, its stop is
-  skipped, or the stored inventory is from its reported visit or later. While a report stands, only
+  skipped, or the stored inventory is from its checked-in visit or later. While a report stands, only
   a repair is open.
 
 **A school's needs** (`needs.of_school`, rules 5 to 7).

@@ -1,4 +1,4 @@
-// The routes by which a returning drive reports its visits and hands over their inventories, and by
+// The routes by which a returning drive checks in, with its visits and their inventories, and by
 // which an inventory is sent without a trip.
 import error
 import json { Json }
@@ -13,8 +13,8 @@ import ./titles { is_published }
 
 pub fn add_routes(edit router: http.Router<Text>) {
   router.with(http.Options { max_body: 16 << 20, cpu: 10s }, group => {
-    group.write("POST /trips/:id/check-in", report)
-    group.write("POST /schools/:school/inventory", report_inventory)
+    group.write("POST /trips/:id/check-in", check_in_drive)
+    group.write("POST /schools/:school/inventory", hand_in_inventory)
   })
 }
 
@@ -43,14 +43,19 @@ data CheckInInput is Json { visits: Visits }
 data InventoryResult is Json { school: Text, result: Verdict, unknown_items: Int }
 data CheckInView is Json { inventories: List<InventoryResult>, skipped: List<Text> }
 
-fn report(caller: CourierOrLibrarian, request: Request, id: Str, input: CheckInInput) -> Response {
+fn check_in_drive(
+  caller: CourierOrLibrarian,
+  request: Request,
+  id: Str,
+  input: CheckInInput,
+) -> Response {
   database.write(request, caller.caller, (state, tx) => {
     http.json_of(200, record(edit state, id, input.visits, tx.now))
   })
 }
 
-// This reports no visit, since nothing says that a drive was there.
-fn report_inventory(
+// This records no visit, since nothing says that a drive was there.
+fn hand_in_inventory(
   caller: CourierOrLibrarian,
   request: Request,
   school: Id,
@@ -180,7 +185,7 @@ fn record(edit state: State, id: Str, visits: [VisitInput], now: Moment) -> Chec
     // A school that's off the route has no stop, and only its inventory matters.
     if trip.schools.has(visit.school) {
       known = state.visit(visit.school, id)
-      made = known.reported(taken_at, trip.packed_at, now)
+      made = known.checked_in(taken_at, trip.packed_at, now)
       state.store_visit(visit.school, id, made)
     }
   }

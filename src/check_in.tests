@@ -286,7 +286,7 @@ test "a courier or a librarian sends a known school's inventory without a trip" 
   })
 }
 
-test "an inventory without a trip reports no visit" {
+test "an inventory without a trip records no visit" {
   with_schools(() => {
     path = "/trips/{send("red", [("tsengel", 5)]).text_at("id")}"
     before = librarian().get(path)

@@ -83,7 +83,7 @@ test "a report that's refused changes no status" {
 test "a copy that's incomplete, or that no inventory has shown, can't be reported" {
   scenes.with_catalog(() => {
     expect_refusal(try_to_report(librarian()), 409, "not_installed")
-    scenes.report("a", none, [("bio", 1, false)])
+    scenes.take_inventory("a", none, [("bio", 1, false)])
     expect_refusal(try_to_report(librarian()), 409, "not_installed")
   })
 }
@@ -284,7 +284,7 @@ test "no edition is removed for one that's reported damaged, even by a drive tha
   with_copies(scene: oyuna => {
     removal = `[{"title":"bio","edition":1,"replaced_by":2}]`
     publish("bio", 2, 30)
-    scenes.report("a", none, both)
+    scenes.take_inventory("a", none, both)
     red = pack("red")
     expect told(red).json_at("remove") == removal
 
@@ -301,7 +301,7 @@ test "no edition is removed for one that's reported damaged, even by a drive tha
 test "an edition that works still replaces those before it, if a later one is damaged" {
   with_copies(scene: oyuna => {
     for edition in 2..=3 { publish("bio", edition, 30) }
-    scenes.report("a", none, [("bio", 1, true), ("bio", 2, true), ("bio", 3, true)])
+    scenes.take_inventory("a", none, [("bio", 1, true), ("bio", 2, true), ("bio", 3, true)])
     _ = report_bio(oyuna)
     expect told(pack("red")).json_at("remove") == `[{"title":"bio","edition":1,"replaced_by":2}]`
   })
@@ -317,7 +317,7 @@ fn come_back(trip: Reply, items: [(Str, Int, Bool)], free_bytes: Int? = none) {
 test "a drive that repairs nothing doesn't end a report" {
   with_copies(scene: oyuna => {
     publish("bio", 2, 30)
-    scenes.report("a", none, both)
+    scenes.take_inventory("a", none, both)
     red = pack("red")
     _ = report_bio(oyuna)
     come_back(red, both)
@@ -347,9 +347,9 @@ test "a repair's visit ends a report if its inventory came first, and an ended r
     expect status_of("a", "bio") == "confirmed"
 
     _ = report_bio(oyuna)
-    scenes.report("a", none)
+    scenes.take_inventory("a", none)
     expect status_of("a", "bio") == "overdue" and not is_shown_damaged()
-    scenes.report("a", none, just_bio)
+    scenes.take_inventory("a", none, just_bio)
     expect status_of("a", "bio") == "confirmed"
   })
 }
@@ -361,7 +361,7 @@ test "a stop is a repair only if it's made a millisecond or more after the repor
     red = send("red", [("a", 5)])
     wait(day)
     _ = check_in(red, [visit("a", report_bio(oyuna) + offset, just_bio)])
-    scenes.report("a", none, just_bio)
+    scenes.take_inventory("a", none, just_bio)
     expect is_shown_damaged() == (offset < 1ms)
   })
 }
@@ -389,7 +389,7 @@ test "a report stands in whatever order it's saved with the check-in of an earli
       ),
     )
 
-    scenes.report("a", none, just_bio)
+    scenes.take_inventory("a", none, just_bio)
     expect reply.status() == 200 and is_shown_damaged() and status_of("a", "bio") == "overdue"
   })
 }
@@ -397,7 +397,7 @@ test "a report stands in whatever order it's saved with the check-in of an earli
 test "a copy can be reported after a new edition is published, and then replaces no older one" {
   with_copies(scene: oyuna => {
     publish("bio", 2, 30)
-    scenes.report("a", none, both)
+    scenes.take_inventory("a", none, both)
     publish("bio", 3, 30)
     expect_report_of(2, oyuna)
     expect status_of("a", "bio") == "waiting" and not is_shown_damaged()
@@ -422,7 +422,7 @@ test "a reported copy is replaced in place, on a disk with no room for a second"
 
 test "a partial file that leaves no room for its retry is discarded" {
   with_copies(scene: _ => {
-    scenes.report("a", 40)
+    scenes.take_inventory("a", 40)
     come_back(pack("red"), [("bio", 1, false)], 15)
     blue = pack("blue")
     expect told(blue).json_at("install") == "[]" and told(blue).json_at("remove") == "[]"
@@ -442,16 +442,16 @@ test "only partial files without space are discarded, and none while it's listed
     scenes.want("a", ["zoo", "huge", "dict", "chem"])
     publish("chem", 2, 20)
     partial = ["zoo", "huge", "dict", "chem", "bio"].map(title => (title, 1, false))
-    scenes.report("a", 10, partial)
+    scenes.take_inventory("a", 10, partial)
     red = pack("red")
     expect titles_in(told(red), "no_space") == ["bio", "chem", "zoo"]
     expect titles_in(told(red), "discard") == ["bio", "zoo"]
 
-    scenes.report("a", 10, [("bio", 1, true), ("chem", 2, false)])
+    scenes.take_inventory("a", 10, [("bio", 1, true), ("chem", 2, false)])
     expect titles_in(told(red), "discard") == ["zoo"]
     _ = report_bio(oyuna)
     expect titles_in(told(red), "discard") == ["zoo"]
-    scenes.report("a", 10, partial)
+    scenes.take_inventory("a", 10, partial)
     expect titles_in(told(red), "discard") == ["bio", "zoo"]
   })
 }
@@ -460,13 +460,13 @@ const no_inventory = `{"school":"a"}`
 
 test "a stop that was expected before a report doesn't hold back its repair" {
   with_copies(scene: oyuna => {
-    scenes.report("a", none)
+    scenes.take_inventory("a", none)
     red = send("red", [("a", 0), ("b", 180)])
-    scenes.report("a", none, just_bio)
+    scenes.take_inventory("a", none, just_bio)
     _ = report_bio(oyuna)
     _ = check_in(red, [no_inventory])
     expect status_of("a", "bio") == "overdue" and is_shown_damaged()
-    scenes.report("a", none, just_bio)
+    scenes.take_inventory("a", none, just_bio)
     expect status_of("a", "bio") == "overdue" and is_shown_damaged()
     expect titles_in(pack("blue"), "contents") == ["bio"]
   })
@@ -491,7 +491,7 @@ test "a copy that arrives broken can be reported, and keeps the room that it was
   scenes.with_catalog(() => {
     oyuna = teacher("oyuna", "a")
     request("a", "bio", is_urgent: false)
-    if has_inventory { scenes.report("a", 40) }
+    if has_inventory { scenes.take_inventory("a", 40) }
     expect_refusal(try_to_report(oyuna), 409, "not_installed")
 
     _ = pack("red")
@@ -519,7 +519,7 @@ test "a report is about a delivery's edition only while that's probably delivere
 test "a report lands on a later edition that's probably delivered, and the one before still works" {
   with_copies(scene: oyuna => {
     publish("bio", 2, 30)
-    scenes.report("a", none, both)
+    scenes.take_inventory("a", none, both)
     publish("bio", 3, 30)
     _ = pack("red")
     expect_report_of(3, oyuna)
@@ -534,7 +534,7 @@ test "a report lands on a later edition that's probably delivered, and the one b
 test "a trip still counts a removal that a report holds back" {
   with_copies(scene: oyuna => {
     publish("bio", 2, 30)
-    scenes.report("a", none, both)
+    scenes.take_inventory("a", none, both)
     red = pack("red")
     expect_report_of(2, oyuna)
     expect told(red).json_at("remove") == "[]"

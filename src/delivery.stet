@@ -3,11 +3,11 @@
 // `made` has the time by which the drive is known to have been there.
 pub type Visit = awaited | skipped | made(Moment)
 
-// Returns the visit once a check-in has reported it. The inventory that the drive brought dates it,
+// Returns the visit once a check-in has listed it. The inventory that the drive brought dates it,
 // unless that's from outside the trip, as when an old one was left on the drive.
-pub fn Visit.reported(self, taken_at: Moment?, packed_at: Moment, now: Moment) -> Visit {
-  // A visit is never dated later than a report of it, or later than the inventory that it brought.
-  // Otherwise that inventory couldn't show that an install had failed.
+pub fn Visit.checked_in(self, taken_at: Moment?, packed_at: Moment, now: Moment) -> Visit {
+  // A visit is never dated later than a check-in that lists it, or later than the inventory that it
+  // brought. Otherwise that inventory couldn't show that an install had failed.
   claim result is :made(at)
     and at <= now
     and if taken_at is some(taken) and taken >= packed_at { at <= taken }

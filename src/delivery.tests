@@ -47,9 +47,9 @@ test "of several drives with one title, the most hopeful counts" {
 
 test "a visit is dated by its inventory if that's from the trip, or else by the first check-in" {
   (packed_at, now) = (day(5), day(20))
-  expect Visit.awaited.reported(day(7), packed_at, now) == :made(day(7))
-  expect Visit.skipped.reported(day(each(4, 21)), packed_at, now) == :made(now)
-  expect Visit.made(day(9)).reported(none, packed_at, now) == :made(day(9))
+  expect Visit.awaited.checked_in(day(7), packed_at, now) == :made(day(7))
+  expect Visit.skipped.checked_in(day(each(4, 21)), packed_at, now) == :made(now)
+  expect Visit.made(day(9)).checked_in(none, packed_at, now) == :made(day(9))
 }
 
 test "a stop that's expected in a report's own millisecond repairs nothing" {

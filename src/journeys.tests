@@ -82,7 +82,7 @@ fn World.free_bytes(self, school: Text) -> Int? {
   free
 }
 
-// Carries out one stop's instructions, and returns the visit's report.
+// Carries out one stop's instructions, and returns the visit's JSON.
 fn World.stop_at(edit self, school: Text, trip: Reply, installs_work: Bool) -> Text {
   told = librarian().get("/trips/{trip.text_at("id")}/stops/{school}")
   for i, title in titles_in(told, "install") {

@@ -119,8 +119,8 @@ test "a teacher can't tell whether another school exists, or what it has asked f
     set_up_route()
     oyuna = teacher("oyuna", "tsengel")
     trip = send("red", [("ulaanhus", 1)])
-    scenes.report("tsengel", none, [("math", 1, true)])
-    if secret is :damage { scenes.report("ulaanhus", none, [("math", 1, true)]) }
+    scenes.take_inventory("tsengel", none, [("math", 1, true)])
+    if secret is :damage { scenes.take_inventory("ulaanhus", none, [("math", 1, true)]) }
     _ = worlds.secretly(owner: librarian(), outsiders: [oyuna, anonymous()], () => match secret {
       :school => librarian().put("/schools/altai", `{"name":"Altai"}`)
       :request => librarian().put("/schools/ulaanhus/requests/math", `{"urgent":true}`)

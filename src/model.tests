@@ -41,17 +41,17 @@ type Dating = ago(Days) | tomorrow | refused_before(u8)
 type Tens = Int where 0 <= it <= 13
 
 data Survey { dating: Dating, holdings: [Holding; 3], free: Tens? }
-type Report = skipped | no_inventory | inventory(Survey)
+type Outcome = skipped | no_inventory | inventory(Survey)
 
 type Step =
   | revise(Book)
   | assign(Place, Book, Interest)
   | request(Place, Book, Interest)
   | send(Van, Place, Days, goes_on: Bool)
-  | check_in(Van, [Report; 2])
-  | report(Place, Survey)
+  | check_in(Van, [Outcome; 2])
+  | send_inventory(Place, Survey)
   | reserve(Place, Tens)
-  | damage(Place, Book)
+  | report_damage(Place, Book)
   | pass(Days)
 
 data Listing { taken_at: Moment, items: List<(Book, Int, Bool)>, free_bytes: Int? }
@@ -68,7 +68,7 @@ data Parcel {
   edition: Int,
   expected_at: Moment,
   overdue_at: Moment,
-  is_reported: Bool = false,
+  is_checked_in: Bool = false,
   visited_at: Moment? = none,
 }
 
@@ -128,7 +128,7 @@ fn Model.parcel_status(self, parcel: Parcel) -> Text {
   if reported_at is some(at) and not parcel.repairs(at) { return "overdue" }
 
   arrival = parcel.visited_at else parcel.expected_at
-  was_skipped = parcel.is_reported and parcel.visited_at is none
+  was_skipped = parcel.is_checked_in and parcel.visited_at is none
   is_missing = @listings.get(parcel.place) is some(listing) and listing.taken_at >= arrival
   if was_skipped or is_missing or Clock.now() >= parcel.overdue_at { return "overdue" }
   if Clock.now() >= arrival { "probably_delivered" } else { "in_transit" }
@@ -162,7 +162,7 @@ fn Model.promised(self, place: Place) -> List<(Book, Int)> {
   var promised = List<(Book, Int)>()
   for parcel in @parcels {
     if parcel.place != place or @lists(place, parcel.book, parcel.edition, true) { continue }
-    if parcel.is_reported {
+    if parcel.is_checked_in {
       visited_at = parcel.visited_at else continue
       if @listings.get(place) is some(listing) and listing.taken_at >= visited_at { continue }
     }
@@ -353,13 +353,13 @@ fn Model.report_damage(edit self, place: Place, book: Book) {
 }
 
 // Checks in the van's last trip, even if it has been checked in before.
-fn Model.check_in(edit self, van: Van, reports: [Report; 2]) {
+fn Model.check_in(edit self, van: Van, outcomes: [Outcome; 2]) {
   journey = @last_journeys.get(van) else return
   now = Clock.now()
   var visits = List<Text>(), results = List<Text>()
   for place in Place.all {
-    var visited_at: Moment? = if reports[Int(place)] is :skipped { none } else { now }
-    if reports[Int(place)] is :inventory(survey) {
+    var visited_at: Moment? = if outcomes[Int(place)] is :skipped { none } else { now }
+    if outcomes[Int(place)] is :inventory(survey) {
       listing = @listing(survey)
       visits.push(
         scenes.visit(place.name, listing.taken_at, listing.named_items(), listing.free_bytes)
@@ -375,7 +375,7 @@ fn Model.check_in(edit self, van: Van, reports: [Report; 2]) {
 
     for edit parcel in @parcels {
       if parcel.trip != journey.reply.text_at("id") or parcel.place != place { continue }
-      parcel.is_reported = true
+      parcel.is_checked_in = true
       if visited_at is some(at) { parcel.visited_at = min(at, parcel.visited_at else at) }
     }
   }
@@ -417,8 +417,8 @@ fn Model.take_step(edit self, step: Step) {
       if goes_on { route.push((Place.all[1 - Int(first)], days.count + 3)) }
       @send(van, route)
     }
-    :check_in(van, reports) => @check_in(van, reports)
-    :report(place, survey) => {
+    :check_in(van, outcomes) => @check_in(van, outcomes)
+    :send_inventory(place, survey) => {
       listing = @listing(survey)
       expect scenes.send_inventory(
         place.name,
@@ -431,7 +431,7 @@ fn Model.take_step(edit self, step: Step) {
       @reserves[place] = tens * 10
       scenes.set_reserve(place.name, tens * 10)
     }
-    :damage(place, book) => @report_damage(place, book)
+    :report_damage(place, book) => @report_damage(place, book)
     :pass(days) => wait(day * days.count)
   }
 
@@ -504,8 +504,8 @@ test "a run of check-ins with false and repeated dates agrees with the model" (r
 
     for round in rounds {
       [first, second] = round.inventories
-      reports: [Report; 2] = [:inventory(first), :inventory(second)]
-      model.take_step(:check_in(round.van, reports))
+      outcomes: [Outcome; 2] = [:inventory(first), :inventory(second)]
+      model.take_step(:check_in(round.van, outcomes))
       if round.restarts {
         kill()
         start([])
@@ -519,13 +519,13 @@ test "a run of check-ins with false and repeated dates agrees with the model" (r
 }
 
 data SmallSchool { interests: [Interest; 3], holdings: [Holding; 3], free: Tens, reserve: Tens? }
-data Outing { first: Step, van: Van, days: Days, reports: [Report; 2]? }
+data Outing { first: Step, van: Van, days: Days, outcomes: [Outcome; 2]? }
 type Outings = List<Outing> where it.size <= 6
 
 fn Model.go_on(edit self, outing: Outing) {
   @take_step(outing.first)
   @take_step(:send(outing.van, :tsengel, outing.days, true))
-  if outing.reports is some(reports) { @take_step(:check_in(outing.van, reports)) }
+  if outing.outcomes is some(outcomes) { @take_step(:check_in(outing.van, outcomes)) }
 }
 
 // Room only matters to a drive that's packed after an inventory, and the runs above have few.
@@ -540,7 +540,7 @@ test "a run of trips to schools with small disks agrees with the model" (
       SmallSchool { interests, holdings, free, reserve } = schools[Int(place)]
       for book in Book.all { model.take_step(:assign(place, book, interests[Int(book)])) }
       if reserve is some(tens) { model.take_step(:reserve(place, tens)) }
-      model.take_step(:report(place, Survey { dating: :ago(:zero), holdings, free }))
+      model.take_step(:send_inventory(place, Survey { dating: :ago(:zero), holdings, free }))
     }
 
     for outing in outings { model.go_on(outing) }
@@ -566,17 +566,17 @@ test "a run of damage reports and trips agrees with the model" (
     for place in Place.all {
       holdings: [Holding; 3] = [:both, :current, :both]
       survey = Survey { dating: :ago(:nine), holdings, free: free[Int(place)] }
-      model.take_step(:report(place, survey))
+      model.take_step(:send_inventory(place, survey))
     }
 
     for mishap in mishaps {
-      model.take_step(:damage(mishap.place, mishap.book))
+      model.take_step(:report_damage(mishap.place, mishap.book))
       model.go_on(mishap.then)
     }
   })
 }
 
-data Episode { van: Van, days: Days, report: Report?, is_revised: Bool, then: Step }
+data Episode { van: Van, days: Days, outcome: Outcome?, is_revised: Bool, then: Step }
 type Episodes = List<Episode> where it.size <= 5
 
 // The runs above seldom report the very copy that a drive is bringing, or has just brought.
@@ -585,21 +585,21 @@ test "a run of deliveries and reports of one book agrees with the model" (episod
   with_server(() => {
     var model = new_model()
     model.take_step(:request(:tsengel, :math, :ordinary))
-    model.take_step(:report(:tsengel, Survey {
+    model.take_step(:send_inventory(:tsengel, Survey {
       dating: :ago(:nine),
       holdings: [:both; 3],
       free: 4,
     }))
 
-    model.take_step(:damage(:tsengel, :math))
+    model.take_step(:report_damage(:tsengel, :math))
     for episode in episodes {
       model.take_step(:send(episode.van, :tsengel, episode.days, true))
-      if episode.report is some(report) {
-        model.take_step(:check_in(episode.van, [report, :skipped]))
+      if episode.outcome is some(outcome) {
+        model.take_step(:check_in(episode.van, [outcome, :skipped]))
       }
 
       if episode.is_revised { model.take_step(:revise(:math)) }
-      model.take_step(:damage(:tsengel, :math))
+      model.take_step(:report_damage(:tsengel, :math))
       model.take_step(episode.then)
     }
   })

@@ -29,7 +29,7 @@ test "an old trip keeps its order, has nothing without space, and makes promises
     told = librarian().get("{path}/stops/a")
     expect told.json_at("no_space") == "[]" and titles_in(told, "install") == ["bio", "zoo"]
 
-    scenes.report("a", 85)
+    scenes.take_inventory("a", 85)
     expect disk_of("a") == (85, 5, 15)
   })
 }
@@ -48,7 +48,7 @@ test "an old report that had ended stays so, and one that stood waits for its re
     for _ in 0..3 {
       expect scenes.status_of("a", "bio") == "confirmed"
       expect scenes.status_of("a", "chem") == "waiting"
-      scenes.report("a", none, items)
+      scenes.take_inventory("a", none, items)
     }
 
     scenes.add_drive("blue", 100)

@@ -1,7 +1,7 @@
 import server/scenarios { Reply, day, kill, start, wait }
 import ./scenes {
-  check_in, disk_of, librarian, publish, report, request, send, status_of, titles_in, visit, want,
-  with_catalog,
+  check_in, disk_of, librarian, publish, request, send, status_of, take_inventory, titles_in, visit,
+  want, with_catalog,
 }
 
 fn refused(room: Int, reserve: Int, bids: [(Str, Group, Int)]) -> List<Text> {
@@ -41,7 +41,7 @@ test "a school is sent what fits, and each promised edition keeps its room" with
   with_catalog(() => {
     want("a", ["bio", "chem", "dict"])
     request("a", "zoo", is_urgent: true)
-    report("a", 65)
+    take_inventory("a", 65)
     expect disk_of("a") == (65, 65, 45)
 
     red = send("red", [("a", 5)])
@@ -65,7 +65,7 @@ test "a school is sent what fits, and each promised edition keeps its room" with
     expect disk_of("a") == (65, 11, 39)
 
     publish("bio", 2, 1)
-    report("a", 500)
+    take_inventory("a", 500)
     expect told(red).json_at("no_space") == no_space
   })
 }
@@ -75,7 +75,7 @@ test "a title counts only at the stops that chose it, and only they install it" 
   with_catalog(() => {
     want("a", ["chem"])
     request("a", "bio", is_urgent: true)
-    report("a", 25)
+    take_inventory("a", 25)
     want("b", ["bio", "chem", "dict"])
 
     trip = send(drive, [("a", 0), ("b", 0)])
@@ -99,7 +99,7 @@ test "the reserve is kept for urgent titles and new editions" with scenarios {
     publish("bio", 2, 30)
     scenes.set_reserve("a", 40)
     want("a", ["bio", "chem", "dict"])  // This saves the school again, without a reserve.
-    report("a", 80, [("bio", 1, true)])
+    take_inventory("a", 80, [("bio", 1, true)])
     red = told(pack("red"))
     expect titles_in(red, "install") == ["bio", "dict"] and titles_in(red, "no_space") == ["chem"]
     expect disk_of("a") == (80, 40, 20)
@@ -116,7 +116,7 @@ test "an earlier edition that's incomplete gives no claim on the reserve" with s
     publish("bio", 2, 30)
     want("a", ["bio"])
     scenes.set_reserve("a", 40)
-    report("a", 30, [("bio", 1, is_complete)])
+    take_inventory("a", 30, [("bio", 1, is_complete)])
     expect carried(pack("red")).has("bio") == is_complete
   })
 }
@@ -125,7 +125,7 @@ test "a removal gives no room until an inventory shows it" with scenarios {
   with_catalog(() => {
     publish("bio", 2, 30)
     want("a", ["chem"])
-    report("a", 19, [("bio", 1, true), ("bio", 2, true)])
+    take_inventory("a", 19, [("bio", 1, true), ("bio", 2, true)])
     red = pack("red")
     expect carried(red).is_empty() and titles_in(told(red), "no_space") == ["chem"]
     expect told(red).json_at("remove") == `[{"title":"bio","edition":1,"replaced_by":2}]`
@@ -140,7 +140,7 @@ test "a removal gives no room until an inventory shows it" with scenarios {
 test "an overdue title keeps its room until an inventory shows that it's missing" with scenarios {
   with_catalog(() => {
     want("a", ["zoo"])
-    report("a", 50)
+    take_inventory("a", 50)
     red = pack("red")
     expect carried(red) == ["zoo"]
     _ = check_in(red, [`{"school":"a"}`])
@@ -163,7 +163,7 @@ test "a title that's larger than the drive takes no room, and is left out" with 
   with_catalog(() => {
     want("a", ["bio"])
     request("a", "huge", is_urgent: true)
-    report("a", 160)
+    take_inventory("a", 160)
     red = pack("red")
     expect carried(red) == ["bio"] and told(red).json_at("no_space") == "[]"
     expect red.json_at("left_out")
@@ -176,7 +176,7 @@ test "room that's taken by a title that's left out isn't given to another" with 
   with_catalog(() => {
     want("a", ["dict"])
     request("a", "zoo", is_urgent: true)
-    report("a", 55)
+    take_inventory("a", 55)
     for title in ["bio", "chem", "dict"] { request("b", title, is_urgent: true) }
 
     red = send("red", [("a", 0), ("b", 0)])
@@ -189,7 +189,7 @@ test "room that's taken by a title that's left out isn't given to another" with 
 test "a drive that's written off and then turns up can overfill a disk" with scenarios {
   with_catalog(() => {
     request("a", "bio", is_urgent: false)
-    report("a", 30)
+    take_inventory("a", 30)
     red = pack("red")
     _ = check_in(red, [])
     request("a", "chem", is_urgent: true)

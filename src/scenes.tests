@@ -177,7 +177,7 @@ pub fn send_inventory(
 }
 
 // Has a new inventory accepted, at a time that's apart from the steps before and after it.
-pub fn report(school: Str, free_bytes: Int?, items: [(Str, Int, Bool)] = []) {
+pub fn take_inventory(school: Str, free_bytes: Int?, items: [(Str, Int, Bool)] = []) {
   wait(1s)
   expect send_inventory(school, Clock.now(), items, free_bytes) == "accepted"
   wait(1s)

@@ -21,7 +21,7 @@ pub data Space {
 }
 
 // Whether this trip's stop installs the edition, which the school's inventory doesn't have
-// complete, and wasn't reported skipped, or made by the time of that inventory.
+// complete, and wasn't checked in as skipped, or as made by the time of that inventory.
 spec fn promises(state: State, school: Str, trip: Text, key: (Text, Int)) -> Bool {
   state.stops.row((school, trip)) is some(stop)
     and stop.install.get(key.0) == key.1

@@ -1,7 +1,7 @@
 import server/scenarios { day, kill, start, wait }
 import ./scenes {
-  check_in, disk_of, librarian, publish, report, send, send_inventory, status_of, visit, want,
-  with_catalog,
+  check_in, disk_of, librarian, publish, send, send_inventory, status_of, take_inventory, visit,
+  want, with_catalog,
 }
 
 with scenarios
@@ -9,7 +9,7 @@ with scenarios
 test "only the stored inventory gives a school's free space" {
   with_catalog(() => {
     expect disk_of("a") is none
-    report("a", 65)
+    take_inventory("a", 65)
     expect send_inventory("a", Clock.now() - day, [], 500) == "not_newer"
     expect send_inventory("a", Clock.now() + day, [], 500) == "dated_in_future"
     for bytes in ["-1", "1.5", "1000000000000001"] {
@@ -19,11 +19,11 @@ test "only the stored inventory gives a school's free space" {
 
     expect disk_of("a") == (65, 65, 0)
     for bytes in [0, 1_000_000_000_000_000] {
-      report("a", bytes)
+      take_inventory("a", bytes)
       expect disk_of("a") == (bytes, bytes, 0)
     }
 
-    report("a", none)
+    take_inventory("a", none)
     expect disk_of("a") is none
   })
 }
@@ -32,7 +32,7 @@ test "a school is short of all that it wants and hasn't confirmed, whatever the 
   with_catalog(() => {
     want("a", ["bio", "chem", "dict"])
     scenes.set_reserve("a", 7)
-    report("a", 25, [("dict", 1, true), ("bio", 1, false)])
+    take_inventory("a", 25, [("dict", 1, true), ("bio", 1, false)])
     expect disk_of("a") == (25, 25, 32)
     expect librarian().get("/schools/a/status?status=confirmed").int_at("short_bytes") == 32
   })
@@ -45,24 +45,24 @@ test "an edition is promised once, at its own size, even if it's no longer curre
       expect send(drive, [("a", days)]).int_at("stops.0.installs") == 1
     }
 
-    report("a", 60, [("zoo", 1, false)])
+    take_inventory("a", 60, [("zoo", 1, false)])
     expect disk_of("a") == (60, 10, 0)
     publish("zoo", 2, 15)
     expect disk_of("a") == (60, 10, 5)
     expect librarian().delete("/schools/a/requests/zoo").status() == 204
-    report("a", 40)
+    take_inventory("a", 40)
     expect disk_of("a") == (40, 0, 10)
-    report("a", 40, [("zoo", 1, true)])
+    take_inventory("a", 40, [("zoo", 1, true)])
     expect disk_of("a") == (40, 40, 0)
   })
 }
 
-test "a promise outlasts time, and any inventory that's from before its reported visit" {
+test "a promise outlasts time, and any inventory that's from before its checked-in visit" {
   with_catalog(() => {
     want("a", ["zoo"])
     red = send("red", [("a", 0)])
     wait(day * 400)
-    report("a", 60)
+    take_inventory("a", 60)
     expect status_of("a", "zoo") == "overdue" and disk_of("a") == (60, 10, 0)
 
     _ = check_in(red, [])

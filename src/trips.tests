@@ -187,7 +187,7 @@ test "an edition that's published while a drive is being packed is the one that 
 test "a copy that's reported damaged while a drive is being packed goes on that drive" {
   scenes.with_catalog(() => {
     want("tsengel", ["bio"])
-    scenes.report("tsengel", none, [("bio", 1, true)])
+    scenes.take_inventory("tsengel", none, [("bio", 1, true)])
     later = pack_during(() => _ = librarian().post("/schools/tsengel/damaged/bio", `{}`))
     if later is some(trip) { expect titles_in(trip, "contents") == ["bio"] }
   })
@@ -199,7 +199,7 @@ test "a disk that gets fuller while a drive is being packed isn't overfilled" {
   squeeze = each(Squeeze.all)
   scenes.with_catalog(() => {
     want("tsengel", ["dict", "zoo"])
-    scenes.report("tsengel", 60)
+    scenes.take_inventory("tsengel", 60)
     taken_at = Clock.now()
     later = pack_during(() => match squeeze {
       :inventory => expect scenes.send_inventory("tsengel", taken_at, [], 59) == "accepted"
@@ -213,7 +213,7 @@ test "a disk that gets fuller while a drive is being packed isn't overfilled" {
 test "a title isn't let off taking room because of a capacity that has just been raised" {
   scenes.with_catalog(() => {
     want("tsengel", ["huge"])
-    scenes.report("tsengel", 149)
+    scenes.take_inventory("tsengel", 149)
     later = pack_during(() => _ = librarian().put("/drives/red", `{"capacity":150}`))
     if later is some(trip) {
       expect trip.int_at("stops.0.installs") == 0 and trip.int_at("stops.0.no_space") == 1
@@ -226,7 +226,7 @@ test "when drives are packed at once, they don't both take a school's room" {
     // Alone, the small drive would take bio, since zoo is too large for it, and red would take zoo.
     want("a", ["bio"])
     request("a", "zoo", is_urgent: true)
-    scenes.report("a", 60)
+    scenes.take_inventory("a", 60)
     drives = ["small", "red"]
     trips = simulate(only: [], () => tasks.map_index(2, i => send(drives[i], [("a", 2)])))
     expect trips.sum(trip => trip.int_at("stops.0.installs")) == 1

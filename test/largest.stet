@@ -114,7 +114,7 @@ fn check_in(api: web.Client, trip: Str) {
   }
 }
 
-fn report(api: web.Client, school: Int, inventory: InventoryJson) -> json.Tree {
+fn send_inventory(api: web.Client, school: Int, inventory: InventoryJson) -> json.Tree {
   api.post_json<json.Tree>("/schools/{long_id(school)}/inventory", json.encode(inventory))
 }
 
@@ -128,10 +128,10 @@ fn pack_for_full_disks(api: web.Client) {
     free_bytes: 0,
   }
 
-  answer = timed("inventory of nearly 16 MiB", () => report(api, 1, strays))
+  answer = timed("inventory of nearly 16 MiB", () => send_inventory(api, 1, strays))
   check("unknown items", answer.at("unknown_items").int(), item_count)
 
-  for school in 1..stop_count { _ = report(api, school, largest_inventory(0)) }
+  for school in 1..stop_count { _ = send_inventory(api, school, largest_inventory(0)) }
   trip = pack_during_request(api)
   check("titles packed", trip.at("contents").items().count(), title_count)
   id = trip.at("id").text()
@@ -148,7 +148,7 @@ fn pack_for_damaged_copies(api: web.Client) {
   })
 
   inventory = InventoryJson { taken_at: Clock.now(), items, free_bytes: catalog_bytes }
-  _ = report(api, 0, inventory)
+  _ = send_inventory(api, 0, inventory)
   _ = tasks.map_index(title_count, i => {
     api.post_json<json.Tree>("/schools/{long_id(0)}/damaged/{long_id(i)}", `{}`)
   })
@@ -162,7 +162,7 @@ fn pack_for_damaged_copies(api: web.Client) {
   check("removals", told.at("remove").items().count(), 2 * title_count)
 
   repaired = InventoryJson { ..inventory, taken_at: Clock.now() }
-  _ = timed("inventory with reports", () => report(api, 0, repaired))
+  _ = timed("inventory with reports", () => send_inventory(api, 0, repaired))
   check("confirmed with no visit", count_confirmed(api), 0)
   visits = List.filled(100, VisitJson { school: long_id(0), inventory: none })
   path: Url = "/trips/{id}/check-in"
@@ -170,7 +170,7 @@ fn pack_for_damaged_copies(api: web.Client) {
     "100 visits with reports",
     () => api.post_json<json.Tree>(path, json.object().put("visits", visits).finish()),
   )
-  _ = report(api, 0, InventoryJson { ..inventory, taken_at: Clock.now() })
+  _ = send_inventory(api, 0, InventoryJson { ..inventory, taken_at: Clock.now() })
   check("confirmed after the repair", count_confirmed(api), title_count)
 }
 
@@ -185,7 +185,7 @@ fn pack_for_partial_files(api: web.Client) {
     inventory.items[i] = ItemJson { title: long_id(i), edition: last_edition, complete: false }
   }
 
-  _ = report(api, 1, inventory)
+  _ = send_inventory(api, 1, inventory)
   id = pack(api).at("id").text()
   told = timed("instructions", () => api.get_json<json.Tree>("/trips/{id}/stops/{long_id(1)}"))
   check("discards", told.at("discard").items().count(), title_count)
