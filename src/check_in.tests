@@ -1,7 +1,7 @@
 import server/scenarios { Reply, day, kill, start, wait }
 import ./scenes {
-  add_drive, check_in, expect_refusal, librarian, publish, send, send_inventory, status_of,
-  titles_in, try_to_check_in, visit, want, with_server,
+  add_drive, check_in, expect_refusal, instructions, librarian, pack, publish, send, send_inventory,
+  status_of, titles_in, try_to_check_in, visit, visit_without_inventory, want, with_server,
 }
 
 with scenarios
@@ -14,10 +14,6 @@ fn with_schools(scene: fn()) {
     for drive in ["red", "blue"] { add_drive(drive, 100) }
     scene()
   })
-}
-
-fn instructions(trip: Reply, school: Str) -> Reply {
-  librarian().get("/trips/{trip.text_at("id")}/stops/{school}")
 }
 
 test "an old edition is removed only on the trip after its replacement is confirmed" {
@@ -127,7 +123,7 @@ test "an inventory from this very millisecond isn't from the future" {
 test "a skipped school is overdue, and one visited without an inventory probably has the title" {
   with_schools(() => {
     trip = send("red", [("tsengel", 5), ("ulaanhus", 6)])
-    expect check_in(trip, [`{"school":"tsengel"}`]).json_at("skipped") == `["ulaanhus"]`
+    expect check_in(trip, [visit_without_inventory("tsengel")]).json_at("skipped") == `["ulaanhus"]`
     expect status_of("tsengel", "math") == "probably_delivered"
     expect status_of("ulaanhus", "math") == "overdue"
   })
@@ -182,7 +178,10 @@ test "every edition that was published still counts once it's superseded, even a
 test "a check-in that names an unknown school saves nothing" {
   with_schools(() => {
     trip = send("red", [("tsengel", 1)])
-    visits: List<Text> = [visit("tsengel", Clock.now(), [("math", 2, true)]), `{"school":"x"}`]
+    visits: List<Text> = [
+      visit("tsengel", Clock.now(), [("math", 2, true)]),
+      visit_without_inventory("x"),
+    ]
     expect_refusal(try_to_check_in(trip, visits), 400, "unknown_id")
     expect status_of("tsengel", "math") == "in_transit"
     expect librarian().post("/trips/x/check-in", `{"visits":[]}`).status() == 404
@@ -198,7 +197,7 @@ fn with_fast_clock(scene: fn(Reply, Reply, Moment)) {
     want("a", ["math"])
     scenes.add_school("b")
     for drive in ["red", "blue"] { add_drive(drive, 100) }
-    (red, blue) = (send("red", [("a", 0)]), send("blue", [("a", 0)]))
+    (red, blue) = (pack("red"), pack("blue"))
     scene(red, blue, Moment.from_ms(Clock.now().ms()) + 2s)
   })
 }
@@ -218,9 +217,9 @@ test "a time that was refused stays refused for its school, on any trip and afte
     expect result_of(red, "a", ahead, both_editions) == "dated_in_future"
     expect librarian().get("/schools/a/status").text_at("inventory_taken_at") == "{true_time}"
     expect status_of("a", "math") == "overdue"
-    third = send("red", [("a", 0)])
+    third = pack("red")
     expect titles_in(third, "contents") == ["math"]
-    expect instructions(third, "a").json_at("remove") == "[]"
+    expect instructions(third).json_at("remove") == "[]"
 
     kill()
     start([])
@@ -245,7 +244,7 @@ test "a time that was refused doesn't date a visit, even once it has passed" {
 
 test "a check-in that's rejected as a whole refuses no time" {
   with_fast_clock((red, _, ahead) => {
-    visits: List<Text> = [visit("a", ahead, both_editions), `{"school":"x"}`]
+    visits: List<Text> = [visit("a", ahead, both_editions), visit_without_inventory("x")]
     expect_refusal(try_to_check_in(red, visits), 400, "unknown_id")
     wait(3s)
     expect result_of(red, "a", ahead, both_editions) == "accepted"
@@ -330,7 +329,7 @@ test "an inventory that was sent by mistake stays until one with a later time co
 
     expect send_inventory("a", taken_at + 1ms, [("bio", 1, true)]) == "accepted"
     expect status_of("a", "bio") == "waiting"
-    red = instructions(send("red", [("a", 0)]), "a")
+    red = instructions(pack("red"))
     expect titles_in(red, "install") == ["bio"] and red.int_at("install.0.edition") == 2
     expect red.json_at("remove") == "[]"
   })
@@ -345,7 +344,7 @@ test "an edition's number is enough, even in an inventory from before it was pub
     expect reply.text_at("result") == "accepted" and reply.int_at("unknown_items") == 0
     expect status_of("a", "bio") == "confirmed"
 
-    red = instructions(send("red", [("a", 0)]), "a")
+    red = instructions(pack("red"))
     expect red.json_at("install") == "[]"
     expect red.json_at("remove") == `[{"title":"bio","edition":1,"replaced_by":2}]`
   })

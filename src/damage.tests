@@ -1,8 +1,9 @@
 import tasks
 import server/scenarios { Reply, TestClient, day, kill, move_clock, start, wait }
 import ./scenes {
-  check_in, courier, disk_of, expect_refusal, librarian, publish, request, send, send_inventory,
-  status_of, teacher, titles_in, visit,
+  check_in, courier, disk_of, expect_refusal, instructions, librarian, pack, publish, request, send,
+  send_inventory, status_of, take_inventory, teacher, titles_in, trip_of, try_to_report, visit,
+  visit_without_inventory,
 }
 
 with scenarios
@@ -23,24 +24,13 @@ fn with_copies(free_bytes: Int? = none, scene: fn(TestClient)) {
   })
 }
 
-fn try_to_report(by: TestClient, title: Str = "bio") -> Reply {
-  by.post("/schools/a/damaged/{title}", `{}`)
-}
-
-// Reports a's copy of bio, and returns the report's time, which is apart from the next step.
-fn report_bio(by: TestClient) -> Moment {
-  reply = try_to_report(by)
-  expect reply.status() == 200
-  wait(1s)
-  json.decode<ReportView>(reply.body).reported_at
-}
-
-// Reports bio, at a time that's apart from the steps around it.
-fn expect_report_of(edition: Int, by: TestClient) {
-  wait(1s)
+// Reports a's copy of bio, and expects that to be about this edition. Returns the report's time,
+// which is apart from the next step.
+fn report_bio(by: TestClient, edition: Int = 1) -> Moment {
   reply = try_to_report(by)
   expect reply.status() == 200 and reply.int_at("edition") == edition
   wait(1s)
+  json.decode<ReportView>(reply.body).reported_at
 }
 
 // Whether bio is shown as damaged. If it isn't, the field has to be omitted.
@@ -70,9 +60,9 @@ test "a teacher or a librarian reports the current edition, at that school alone
 test "a report that's refused changes no status" {
   with_copies(scene: oyuna => {
     before = librarian().get("/schools/a/status").body
-    expect_refusal(try_to_report(oyuna, "chem"), 409, "not_installed")
-    expect try_to_report(librarian(), "poems").status() == 404
-    expect librarian().post("/schools/c/damaged/bio", `{}`).status() == 404
+    expect_refusal(try_to_report(oyuna, "a", "chem"), 409, "not_installed")
+    expect try_to_report(librarian(), "a", "poems").status() == 404
+    expect try_to_report(librarian(), "c").status() == 404
     expect try_to_report(courier("bat")).status() == 403
     expect try_to_report(teacher("naran", "b")).status() == 404
     expect oyuna.post("/schools/a/damaged/bio", `{"edition":1}`).status() == 400
@@ -83,7 +73,7 @@ test "a report that's refused changes no status" {
 test "a copy that's incomplete, or that no inventory has shown, can't be reported" {
   scenes.with_catalog(() => {
     expect_refusal(try_to_report(librarian()), 409, "not_installed")
-    scenes.take_inventory("a", none, [("bio", 1, false)])
+    take_inventory("a", none, [("bio", 1, false)])
     expect_refusal(try_to_report(librarian()), 409, "not_installed")
   })
 }
@@ -117,7 +107,7 @@ test "an older inventory that lacks the title doesn't end its report" {
   with_copies(scene: oyuna => {
     expect send_inventory("a", report_bio(oyuna) - 30m, []) == "accepted"
     expect is_shown_damaged()
-    expect_report_of(1, oyuna)
+    _ = report_bio(oyuna)
   })
 }
 
@@ -154,12 +144,6 @@ test "setting the server's clock back doesn't let an older inventory end a repor
   })
 }
 
-fn pack(drive: Str) -> Reply { send(drive, [("a", 0)]) }
-
-fn told(trip: Reply, school: Str = "a") -> Reply {
-  librarian().get("/trips/{trip.text_at("id")}/stops/{school}")
-}
-
 fn is_bio_urgent() -> Bool {
   librarian().get("/schools/a/status").json_at("titles.0.urgent") == "true"
 }
@@ -170,8 +154,9 @@ test "the next drive brings a damaged title, to the school that reported it" {
     expect status_of("a", "bio") == "waiting" and status_of("b", "bio") == "confirmed"
 
     red = send("red", [("a", 0), ("b", 0)])
-    expect titles_in(red, "contents") == ["bio"] and titles_in(told(red), "install") == ["bio"]
-    expect told(red, "b").json_at("install") == "[]"
+    expect titles_in(red, "contents") == ["bio"]
+      and titles_in(instructions(red), "install") == ["bio"]
+    expect instructions(red, "b").json_at("install") == "[]"
     expect status_of("a", "bio") == "probably_delivered" and is_shown_damaged()
     kill()
     start([])
@@ -202,7 +187,7 @@ test "a copy that a drive brought is overdue once it's reported" {
     red = pack("red")
     wait(1h)
     _ = check_in(red, [
-      if has_inventory { visit("a", Clock.now(), just_bio) } else { `{"school":"a"}` },
+      if has_inventory { visit("a", Clock.now(), just_bio) } else { visit_without_inventory("a") },
     ])
     _ = report_bio(oyuna)
     expect status_of("a", "bio") == "overdue" and titles_in(pack("blue"), "contents") == ["bio"]
@@ -230,7 +215,8 @@ test "a damaged title takes no room" {
     expect disk_of("a") == (45, 45, 0)
 
     blue = pack("blue")
-    expect titles_in(blue, "contents") == ["chem"] and told(blue).json_at("no_space") == "[]"
+    expect titles_in(blue, "contents") == ["chem"]
+      and instructions(blue).json_at("no_space") == "[]"
   })
 }
 
@@ -240,7 +226,8 @@ test "a damaged title needn't leave the reserve, if the stored inventory has it 
     scenes.set_reserve("a", 5)
     expect send_inventory("a", report_bio(oyuna) - 30m, [("bio", 1, is_complete)], 0) == "accepted"
     expect is_shown_damaged() and disk_of("a") == (0, 0, if is_complete { 5 } else { 35 })
-    expect titles_in(told(pack("red")), if is_complete { "install" } else { "no_space" }) == ["bio"]
+    expect titles_in(instructions(pack("red")), if is_complete { "install" } else { "no_space" })
+      == ["bio"]
   })
 }
 
@@ -249,11 +236,11 @@ test "a new edition isn't damaged, and is sent in place of the one that is" {
     _ = report_bio(oyuna)
     publish("bio", 2, 30)
     expect status_of("a", "bio") == "waiting" and not is_shown_damaged()
-    expect_report_of(1, oyuna)
+    _ = report_bio(oyuna)
     expect pack("red").int_at("contents.0.edition") == 2
 
     expect status_of("a", "bio") == "probably_delivered"
-    expect_report_of(2, oyuna)
+    _ = report_bio(oyuna, edition: 2)
     expect pack("blue").int_at("contents.0.edition") == 2
   })
 }
@@ -267,7 +254,7 @@ test "after a new edition, the damaged one still meets no request and has no cla
     expect is_bio_urgent()
 
     request("a", "bio", is_urgent: false)
-    expect titles_in(told(pack("red")), "no_space") == ["bio"]
+    expect titles_in(instructions(pack("red")), "no_space") == ["bio"]
   })
 }
 
@@ -284,26 +271,28 @@ test "no edition is removed for one that's reported damaged, even by a drive tha
   with_copies(scene: oyuna => {
     removal = `[{"title":"bio","edition":1,"replaced_by":2}]`
     publish("bio", 2, 30)
-    scenes.take_inventory("a", none, both)
+    take_inventory("a", none, both)
     red = pack("red")
-    expect told(red).json_at("remove") == removal
+    expect instructions(red).json_at("remove") == removal
 
-    _ = report_bio(oyuna)
+    _ = report_bio(oyuna, edition: 2)
     blue = pack("blue")
-    expect titles_in(told(blue), "install") == ["bio"] and blue.int_at("stops.0.removals") == 0
-    for trip in [red, blue] { expect told(trip).json_at("remove") == "[]" }
+    expect titles_in(instructions(blue), "install") == ["bio"]
+      and blue.int_at("stops.0.removals") == 0
+    for trip in [red, blue] { expect instructions(trip).json_at("remove") == "[]" }
 
     _ = check_in(blue, [visit("a", Clock.now(), both)])
-    for trip in [red, pack("green")] { expect told(trip).json_at("remove") == removal }
+    for trip in [red, pack("green")] { expect instructions(trip).json_at("remove") == removal }
   })
 }
 
 test "an edition that works still replaces those before it, if a later one is damaged" {
   with_copies(scene: oyuna => {
     for edition in 2..=3 { publish("bio", edition, 30) }
-    scenes.take_inventory("a", none, [("bio", 1, true), ("bio", 2, true), ("bio", 3, true)])
-    _ = report_bio(oyuna)
-    expect told(pack("red")).json_at("remove") == `[{"title":"bio","edition":1,"replaced_by":2}]`
+    take_inventory("a", none, [("bio", 1, true), ("bio", 2, true), ("bio", 3, true)])
+    _ = report_bio(oyuna, edition: 3)
+    expect instructions(pack("red")).json_at("remove")
+      == `[{"title":"bio","edition":1,"replaced_by":2}]`
   })
 }
 
@@ -317,9 +306,9 @@ fn come_back(trip: Reply, items: [(Str, Int, Bool)], free_bytes: Int? = none) {
 test "a drive that repairs nothing doesn't end a report" {
   with_copies(scene: oyuna => {
     publish("bio", 2, 30)
-    scenes.take_inventory("a", none, both)
+    take_inventory("a", none, both)
     red = pack("red")
-    _ = report_bio(oyuna)
+    _ = report_bio(oyuna, edition: 2)
     come_back(red, both)
     expect status_of("a", "bio") == "waiting" and is_shown_damaged()
     kill()
@@ -327,10 +316,12 @@ test "a drive that repairs nothing doesn't end a report" {
     expect status_of("a", "bio") == "waiting" and is_shown_damaged()
 
     blue = pack("blue")
-    expect told(blue).int_at("install.0.edition") == 2 and told(blue).json_at("remove") == "[]"
+    expect instructions(blue).int_at("install.0.edition") == 2
+      and instructions(blue).json_at("remove") == "[]"
     come_back(blue, both)
     expect status_of("a", "bio") == "confirmed"
-    expect told(pack("green")).json_at("remove") == `[{"title":"bio","edition":1,"replaced_by":2}]`
+    expect instructions(pack("green")).json_at("remove")
+      == `[{"title":"bio","edition":1,"replaced_by":2}]`
   })
 }
 
@@ -347,9 +338,9 @@ test "a repair's visit ends a report if its inventory came first, and an ended r
     expect status_of("a", "bio") == "confirmed"
 
     _ = report_bio(oyuna)
-    scenes.take_inventory("a", none)
+    take_inventory("a", none)
     expect status_of("a", "bio") == "overdue" and not is_shown_damaged()
-    scenes.take_inventory("a", none, just_bio)
+    take_inventory("a", none, just_bio)
     expect status_of("a", "bio") == "confirmed"
   })
 }
@@ -361,7 +352,7 @@ test "a stop is a repair only if it's made a millisecond or more after the repor
     red = send("red", [("a", 5)])
     wait(day)
     _ = check_in(red, [visit("a", report_bio(oyuna) + offset, just_bio)])
-    scenes.take_inventory("a", none, just_bio)
+    take_inventory("a", none, just_bio)
     expect is_shown_damaged() == (offset < 1ms)
   })
 }
@@ -389,7 +380,7 @@ test "a report stands in whatever order it's saved with the check-in of an earli
       ),
     )
 
-    scenes.take_inventory("a", none, just_bio)
+    take_inventory("a", none, just_bio)
     expect reply.status() == 200 and is_shown_damaged() and status_of("a", "bio") == "overdue"
   })
 }
@@ -397,15 +388,16 @@ test "a report stands in whatever order it's saved with the check-in of an earli
 test "a copy can be reported after a new edition is published, and then replaces no older one" {
   with_copies(scene: oyuna => {
     publish("bio", 2, 30)
-    scenes.take_inventory("a", none, both)
+    take_inventory("a", none, both)
     publish("bio", 3, 30)
-    expect_report_of(2, oyuna)
+    _ = report_bio(oyuna, edition: 2)
     expect status_of("a", "bio") == "waiting" and not is_shown_damaged()
 
     red = pack("red")
-    expect told(red).int_at("install.0.edition") == 3 and told(red).json_at("remove") == "[]"
+    expect instructions(red).int_at("install.0.edition") == 3
+      and instructions(red).json_at("remove") == "[]"
     come_back(red, both + [("bio", 3, true)])
-    expect told(pack("blue")).json_at("remove")
+    expect instructions(pack("blue")).json_at("remove")
       == `[{"title":"bio","edition":1,"replaced_by":3},{"title":"bio","edition":2,"replaced_by":3}]`
   })
 }
@@ -414,7 +406,7 @@ test "a reported copy is replaced in place, on a disk with no room for a second"
   with_copies(29, oyuna => {
     request("a", "chem", is_urgent: false)
     _ = report_bio(oyuna)
-    red = told(pack("red"))
+    red = instructions(pack("red"))
     expect titles_in(red, "install") == ["bio", "chem"] and red.json_at("no_space") == "[]"
     expect disk_of("a") == (29, 9, 0) and red.json_at("discard") == "[]"
   })
@@ -422,17 +414,18 @@ test "a reported copy is replaced in place, on a disk with no room for a second"
 
 test "a partial file that leaves no room for its retry is discarded" {
   with_copies(scene: _ => {
-    scenes.take_inventory("a", 40)
+    take_inventory("a", 40)
     come_back(pack("red"), [("bio", 1, false)], 15)
     blue = pack("blue")
-    expect told(blue).json_at("install") == "[]" and told(blue).json_at("remove") == "[]"
-    expect titles_in(told(blue), "no_space") == ["bio"] and disk_of("a") == (15, 15, 15)
+    expect instructions(blue).json_at("install") == "[]"
+      and instructions(blue).json_at("remove") == "[]"
+    expect titles_in(instructions(blue), "no_space") == ["bio"] and disk_of("a") == (15, 15, 15)
     kill()
     start([])
-    expect told(blue).json_at("discard") == `[{"title":"bio","edition":1}]`
+    expect instructions(blue).json_at("discard") == `[{"title":"bio","edition":1}]`
 
     come_back(blue, [], 40)
-    green = told(pack("green"))
+    green = instructions(pack("green"))
     expect titles_in(green, "install") == ["bio"] and green.json_at("discard") == "[]"
   })
 }
@@ -442,31 +435,29 @@ test "only partial files without space are discarded, and none while it's listed
     scenes.want("a", ["zoo", "huge", "dict", "chem"])
     publish("chem", 2, 20)
     partial = ["zoo", "huge", "dict", "chem", "bio"].map(title => (title, 1, false))
-    scenes.take_inventory("a", 10, partial)
+    take_inventory("a", 10, partial)
     red = pack("red")
-    expect titles_in(told(red), "no_space") == ["bio", "chem", "zoo"]
-    expect titles_in(told(red), "discard") == ["bio", "zoo"]
+    expect titles_in(instructions(red), "no_space") == ["bio", "chem", "zoo"]
+    expect titles_in(instructions(red), "discard") == ["bio", "zoo"]
 
-    scenes.take_inventory("a", 10, [("bio", 1, true), ("chem", 2, false)])
-    expect titles_in(told(red), "discard") == ["zoo"]
+    take_inventory("a", 10, [("bio", 1, true), ("chem", 2, false)])
+    expect titles_in(instructions(red), "discard") == ["zoo"]
     _ = report_bio(oyuna)
-    expect titles_in(told(red), "discard") == ["zoo"]
-    scenes.take_inventory("a", 10, partial)
-    expect titles_in(told(red), "discard") == ["bio", "zoo"]
+    expect titles_in(instructions(red), "discard") == ["zoo"]
+    take_inventory("a", 10, partial)
+    expect titles_in(instructions(red), "discard") == ["bio", "zoo"]
   })
 }
 
-const no_inventory = `{"school":"a"}`
-
 test "a stop that was expected before a report doesn't hold back its repair" {
   with_copies(scene: oyuna => {
-    scenes.take_inventory("a", none)
+    take_inventory("a", none)
     red = send("red", [("a", 0), ("b", 180)])
-    scenes.take_inventory("a", none, just_bio)
+    take_inventory("a", none, just_bio)
     _ = report_bio(oyuna)
-    _ = check_in(red, [no_inventory])
+    _ = check_in(red, [visit_without_inventory("a")])
     expect status_of("a", "bio") == "overdue" and is_shown_damaged()
-    scenes.take_inventory("a", none, just_bio)
+    take_inventory("a", none, just_bio)
     expect status_of("a", "bio") == "overdue" and is_shown_damaged()
     expect titles_in(pack("blue"), "contents") == ["bio"]
   })
@@ -475,13 +466,13 @@ test "a stop that was expected before a report doesn't hold back its repair" {
 test "reporting again gives up on a drive that has been, and not on one that's on its way" {
   with_copies(scene: oyuna => {
     _ = report_bio(oyuna)
-    _ = check_in(pack("red"), [no_inventory])
+    _ = check_in(pack("red"), [visit_without_inventory("a")])
     expect status_of("a", "bio") == "probably_delivered"
-    expect_report_of(1, oyuna)
+    _ = report_bio(oyuna)
     expect status_of("a", "bio") == "overdue"
 
     expect titles_in(send("blue", [("a", 5)]), "contents") == ["bio"]
-    expect_report_of(1, oyuna)
+    _ = report_bio(oyuna)
     expect status_of("a", "bio") == "in_transit" and pack("green").json_at("contents") == "[]"
   })
 }
@@ -491,15 +482,15 @@ test "a copy that arrives broken can be reported, and keeps the room that it was
   scenes.with_catalog(() => {
     oyuna = teacher("oyuna", "a")
     request("a", "bio", is_urgent: false)
-    if has_inventory { scenes.take_inventory("a", 40) }
+    if has_inventory { take_inventory("a", 40) }
     expect_refusal(try_to_report(oyuna), 409, "not_installed")
 
     _ = pack("red")
-    for _ in 0..2 { expect_report_of(1, oyuna) }
+    for _ in 0..2 { _ = report_bio(oyuna) }
     disk = if has_inventory { some((40, 10, 0)) } else { none }
     expect status_of("a", "bio") == "overdue" and is_shown_damaged() and disk_of("a") == disk
     blue = pack("blue")
-    expect titles_in(told(blue), "install") == ["bio"] and disk_of("a") == disk
+    expect titles_in(instructions(blue), "install") == ["bio"] and disk_of("a") == disk
     come_back(blue, just_bio)
     expect status_of("a", "bio") == "confirmed"
   })
@@ -512,20 +503,20 @@ test "a report is about a delivery's edition only while that's probably delivere
     _ = send("red", [("a", 5)])
     publish("bio", 3, 30)
     wait(day * days)
-    expect_report_of(edition, oyuna)
+    _ = report_bio(oyuna, edition)
   })
 }
 
 test "a report lands on a later edition that's probably delivered, and the one before still works" {
   with_copies(scene: oyuna => {
     publish("bio", 2, 30)
-    scenes.take_inventory("a", none, both)
+    take_inventory("a", none, both)
     publish("bio", 3, 30)
     _ = pack("red")
-    expect_report_of(3, oyuna)
+    _ = report_bio(oyuna, edition: 3)
     expect status_of("a", "bio") == "overdue" and is_shown_damaged()
 
-    blue = told(pack("blue"))
+    blue = instructions(pack("blue"))
     expect titles_in(blue, "install") == ["bio"] and blue.int_at("install.0.edition") == 3
     expect blue.json_at("remove") == `[{"title":"bio","edition":1,"replaced_by":2}]`
   })
@@ -534,10 +525,10 @@ test "a report lands on a later edition that's probably delivered, and the one b
 test "a trip still counts a removal that a report holds back" {
   with_copies(scene: oyuna => {
     publish("bio", 2, 30)
-    scenes.take_inventory("a", none, both)
+    take_inventory("a", none, both)
     red = pack("red")
-    expect_report_of(2, oyuna)
-    expect told(red).json_at("remove") == "[]"
-    expect librarian().get("/trips/{red.text_at("id")}").int_at("stops.0.removals") == 1
+    _ = report_bio(oyuna, edition: 2)
+    expect instructions(red).json_at("remove") == "[]"
+    expect trip_of("red").int_at("stops.0.removals") == 1
   })
 }

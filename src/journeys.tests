@@ -66,7 +66,7 @@ fn World.has(self, school: Text, title: Text, edition: Int) -> Bool {
 
 // The service can't be told of a copy that no inventory has shown it, so that one is left alone.
 fn World.damage(edit self, school: Text, book: Book) {
-  reply = librarian().post("/schools/{school}/damaged/{book.name}", `{}`)
+  reply = scenes.try_to_report(librarian(), school, book.name)
   if reply.status() != 200 { return scenes.expect_refusal(reply, 409, "not_installed") }
   edition = reply.int_at("edition")
   if @has(school, book.name, edition) { @copies[(school, book.name, edition)] = :damaged }
@@ -84,7 +84,7 @@ fn World.free_bytes(self, school: Text) -> Int? {
 
 // Carries out one stop's instructions, and returns the visit's JSON.
 fn World.stop_at(edit self, school: Text, trip: Reply, installs_work: Bool) -> Text {
-  told = librarian().get("/trips/{trip.text_at("id")}/stops/{school}")
+  told = scenes.instructions(trip, school)
   for i, title in titles_in(told, "install") {
     edition = told.int_at("install.{i}.edition")
     expect titles_in(trip, "contents").has(title)

@@ -78,7 +78,7 @@ fn set_up_school(name: Str) -> Customer {
   items: List<(Str, Int, Bool)> = [("math", 1, true), ("math", 2, true)]
   _ = scenes.check_in(send(name, [(name, 1)]), [visit(name, Clock.now(), items, 60)])
   trip = send(name, [(name, 1)])
-  expect librarian().get("/trips/{trip.text_at("id")}/stops/{name}").int_at("remove.size") == 1
+  expect scenes.instructions(trip, name).int_at("remove.size") == 1
 
   Customer {
     people: [own_teacher],
@@ -125,11 +125,11 @@ test "a teacher can't tell whether another school exists, or what it has asked f
       :school => librarian().put("/schools/altai", `{"name":"Altai"}`)
       :request => librarian().put("/schools/ulaanhus/requests/math", `{"urgent":true}`)
       :inventory => scenes.check_in(trip, [visit("ulaanhus", Clock.now(), [("math", 1, true)], 60)])
-      :damage => librarian().post("/schools/ulaanhus/damaged/math", `{}`)
+      :damage => scenes.try_to_report(librarian(), "ulaanhus", "math")
     })
 
     for school in ["tsengel", "ulaanhus", "altai"] {
-      _ = oyuna.post("/schools/{school}/damaged/math", `{}`)
+      _ = scenes.try_to_report(oyuna, school, "math")
     }
   })
 }

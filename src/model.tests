@@ -264,7 +264,7 @@ fn Model.send(edit self, van: Van, route: [(Place, Int)]) {
 
   (trip, overdue_at) = (reply.text_at("id"), stops[stops.size - 1].1 + day * 30)
   for (place, expected_at) in stops {
-    told = librarian().get("/trips/{trip}/stops/{place.name}")
+    told = scenes.instructions(reply, place.name)
     no_space = @no_space(van, place, expected_at)
     expect titles_in(told, "no_space").join(" ") == no_space.map(it => it.name).sorted().join(" ")
 
@@ -346,7 +346,7 @@ fn Model.can_report(self, place: Place, book: Book, edition: Int) -> Bool {
 fn Model.report_damage(edit self, place: Place, book: Book) {
   now = Clock.now()
   editions = List.filled_by(@editions[book], i => i + 1).filter(it => @can_report(place, book, it))
-  reply = librarian().post("/schools/{place.name}/damaged/{book.name}", `{}`)
+  reply = scenes.try_to_report(librarian(), place.name, book.name)
   edition = editions.max() else return scenes.expect_refusal(reply, 409, "not_installed")
   expect reply.status() == 200 and reply.int_at("edition") == edition
   @damage[(place, book, edition)] = now
@@ -370,7 +370,7 @@ fn Model.check_in(edit self, van: Van, outcomes: [Outcome; 2]) {
         visited_at = listing.taken_at
       }
     } else if visited_at is not none {
-      visits.push("\{\"school\":\"{place.name}\"}")
+      visits.push(scenes.visit_without_inventory(place.name))
     }
 
     for edit parcel in @parcels {

@@ -1,5 +1,5 @@
 import server/scenarios
-import ./scenes { disk_of, librarian, titles_in }
+import ./scenes { disk_of, instructions, librarian, pack, titles_in, trip_of }
 
 with scenarios
 
@@ -24,9 +24,9 @@ test "an old trip keeps its order, has nothing without space, and makes promises
     expect librarian().get("/schools/a").int_at("reserve_bytes") == 0
     expect disk_of("a") is none and scenes.status_of("a", "chem") == "confirmed"
 
-    path = "/trips/{librarian().get("/drives/red").text_at("trip")}"
-    expect librarian().get(path).int_at("stops.0.no_space") == 0
-    told = librarian().get("{path}/stops/a")
+    red = trip_of("red")
+    expect red.int_at("stops.0.no_space") == 0
+    told = instructions(red)
     expect told.json_at("no_space") == "[]" and titles_in(told, "install") == ["bio", "zoo"]
 
     scenes.take_inventory("a", 85)
@@ -37,7 +37,7 @@ test "an old trip keeps its order, has nothing without space, and makes promises
 test "old data has no damage reports, and a copy in its inventory can be reported" {
   with_old_data(before_disks, () => {
     expect not librarian().get("/schools/a/status").contains("damaged")
-    expect librarian().post("/schools/a/damaged/chem", `{}`).status() == 200
+    expect scenes.try_to_report(librarian(), "a", "chem").status() == 200
     expect scenes.status_of("a", "chem") == "waiting"
   })
 }
@@ -52,7 +52,7 @@ test "an old report that had ended stays so, and one that stood waits for its re
     }
 
     scenes.add_drive("blue", 100)
-    blue = scenes.send("blue", [("a", 0)])
+    blue = pack("blue")
     _ = scenes.check_in(blue, [scenes.visit("a", Clock.now(), items)])
     for title in ["bio", "chem"] { expect scenes.status_of("a", title) == "confirmed" }
   })
@@ -60,11 +60,11 @@ test "an old report that had ended stays so, and one that stood waits for its re
 
 test "an old trip discards nothing, and the next one does" {
   with_old_data(before_repairs, () => {
-    red = librarian().get("/trips/{librarian().get("/drives/red").text_at("trip")}/stops/a")
+    red = instructions(trip_of("red"))
     expect titles_in(red, "no_space") == ["chem", "zoo"] and red.json_at("discard") == "[]"
 
     scenes.add_drive("blue", 100)
-    blue = librarian().get("/trips/{scenes.send("blue", [("a", 0)]).text_at("id")}/stops/a")
+    blue = instructions(pack("blue"))
     expect titles_in(blue, "install") == ["chem"] and titles_in(blue, "discard") == ["zoo"]
   })
 }

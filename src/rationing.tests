@@ -1,7 +1,7 @@
 import server/scenarios { Reply, day, kill, start, wait }
 import ./scenes {
-  check_in, disk_of, librarian, publish, request, send, status_of, take_inventory, titles_in, visit,
-  want, with_catalog,
+  check_in, disk_of, instructions, pack, publish, request, send, status_of, take_inventory,
+  titles_in, visit, visit_without_inventory, want, with_catalog,
 }
 
 fn refused(room: Int, reserve: Int, bids: [(Str, Group, Int)]) -> List<Text> {
@@ -29,12 +29,6 @@ test "only the third group has to leave the reserve" {
   expect refused(10, 99, [("a", :urgent, 3), ("b", :new_edition, 7)]).is_empty()
 }
 
-fn pack(drive: Str) -> Reply { send(drive, [("a", 0)]) }
-
-fn told(trip: Reply, school: Str = "a") -> Reply {
-  librarian().get("/trips/{trip.text_at("id")}/stops/{school}")
-}
-
 fn carried(trip: Reply) -> List<Text> { titles_in(trip, "contents").sorted() }
 
 test "a school is sent what fits, and each promised edition keeps its room" with scenarios {
@@ -46,10 +40,10 @@ test "a school is sent what fits, and each promised edition keeps its room" with
 
     red = send("red", [("a", 5)])
     expect carried(red) == ["dict", "zoo"] and red.json_at("left_out") == "[]"
-    expect titles_in(told(red), "install") == ["zoo", "dict"]
+    expect titles_in(instructions(red), "install") == ["zoo", "dict"]
     no_space = `[{"title":"bio","edition":1,"bytes":30,"urgent":false},`
       + `{"title":"chem","edition":1,"bytes":20,"urgent":false}]`
-    expect told(red).json_at("no_space") == no_space and red.int_at("stops.0.no_space") == 2
+    expect instructions(red).json_at("no_space") == no_space and red.int_at("stops.0.no_space") == 2
     expect status_of("a", "bio") == "waiting" and status_of("a", "chem") == "waiting"
     expect disk_of("a") == (65, 5, 45)
 
@@ -66,7 +60,7 @@ test "a school is sent what fits, and each promised edition keeps its room" with
 
     publish("bio", 2, 1)
     take_inventory("a", 500)
-    expect told(red).json_at("no_space") == no_space
+    expect instructions(red).json_at("no_space") == no_space
   })
 }
 
@@ -79,11 +73,12 @@ test "a title counts only at the stops that chose it, and only they install it" 
     want("b", ["bio", "chem", "dict"])
 
     trip = send(drive, [("a", 0), ("b", 0)])
-    expect told(trip).json_at("no_space")
+    expect instructions(trip).json_at("no_space")
       == `[{"title":"bio","edition":1,"bytes":30,"urgent":true}]`
-    expect titles_in(told(trip), "install") == ["chem"]
-    expect told(trip, "b").json_at("no_space") == "[]" and trip.int_at("stops.1.no_space") == 0
-    expect titles_in(told(trip, "b"), "install") == carried(trip)
+    expect titles_in(instructions(trip), "install") == ["chem"]
+    expect instructions(trip, "b").json_at("no_space") == "[]"
+      and trip.int_at("stops.1.no_space") == 0
+    expect titles_in(instructions(trip, "b"), "install") == carried(trip)
     if drive == "small" {
       expect carried(trip) == ["chem", "dict"]
       expect trip.json_at("left_out")
@@ -100,7 +95,7 @@ test "the reserve is kept for urgent titles and new editions" with scenarios {
     scenes.set_reserve("a", 40)
     want("a", ["bio", "chem", "dict"])  // This saves the school again, without a reserve.
     take_inventory("a", 80, [("bio", 1, true)])
-    red = told(pack("red"))
+    red = instructions(pack("red"))
     expect titles_in(red, "install") == ["bio", "dict"] and titles_in(red, "no_space") == ["chem"]
     expect disk_of("a") == (80, 40, 20)
 
@@ -127,8 +122,8 @@ test "a removal gives no room until an inventory shows it" with scenarios {
     want("a", ["chem"])
     take_inventory("a", 19, [("bio", 1, true), ("bio", 2, true)])
     red = pack("red")
-    expect carried(red).is_empty() and titles_in(told(red), "no_space") == ["chem"]
-    expect told(red).json_at("remove") == `[{"title":"bio","edition":1,"replaced_by":2}]`
+    expect carried(red).is_empty() and titles_in(instructions(red), "no_space") == ["chem"]
+    expect instructions(red).json_at("remove") == `[{"title":"bio","edition":1,"replaced_by":2}]`
     expect disk_of("a") == (19, 19, 1)
 
     _ = check_in(red, [visit("a", Clock.now(), [("bio", 2, true)], 49)])
@@ -143,18 +138,18 @@ test "an overdue title keeps its room until an inventory shows that it's missing
     take_inventory("a", 50)
     red = pack("red")
     expect carried(red) == ["zoo"]
-    _ = check_in(red, [`{"school":"a"}`])
+    _ = check_in(red, [visit_without_inventory("a")])
     request("a", "dict", is_urgent: true)
     wait(day * 31)
     expect status_of("a", "zoo") == "overdue" and disk_of("a") == (50, 0, 10)
 
     blue = pack("blue")
-    expect carried(blue) == ["zoo"] and titles_in(told(blue), "no_space") == ["dict"]
+    expect carried(blue) == ["zoo"] and titles_in(instructions(blue), "no_space") == ["dict"]
     _ = check_in(blue, [visit("a", Clock.now(), [], 50)])
     expect disk_of("a") == (50, 50, 10)
 
     green = pack("green")
-    expect carried(green) == ["dict"] and titles_in(told(green), "no_space") == ["zoo"]
+    expect carried(green) == ["dict"] and titles_in(instructions(green), "no_space") == ["zoo"]
     expect status_of("a", "zoo") == "overdue"
   })
 }
@@ -165,7 +160,7 @@ test "a title that's larger than the drive takes no room, and is left out" with 
     request("a", "huge", is_urgent: true)
     take_inventory("a", 160)
     red = pack("red")
-    expect carried(red) == ["bio"] and told(red).json_at("no_space") == "[]"
+    expect carried(red) == ["bio"] and instructions(red).json_at("no_space") == "[]"
     expect red.json_at("left_out")
       == `[{"title":"huge","bytes":150,"urgent":true,"reason":"larger_than_drive"}]`
     expect disk_of("a") == (160, 130, 20)
@@ -181,7 +176,8 @@ test "room that's taken by a title that's left out isn't given to another" with 
 
     red = send("red", [("a", 0), ("b", 0)])
     expect carried(red) == ["bio", "chem", "dict"] and titles_in(red, "left_out") == ["zoo"]
-    expect told(red).json_at("install") == "[]" and titles_in(told(red), "no_space") == ["dict"]
+    expect instructions(red).json_at("install") == "[]"
+      and titles_in(instructions(red), "no_space") == ["dict"]
     expect disk_of("a") == (55, 55, 5)
   })
 }
@@ -193,11 +189,11 @@ test "a drive that's written off and then turns up can overfill a disk" with sce
     red = pack("red")
     _ = check_in(red, [])
     request("a", "chem", is_urgent: true)
-    blue = told(pack("blue"))
+    blue = instructions(pack("blue"))
     expect titles_in(blue, "install") == ["chem"] and titles_in(blue, "no_space") == ["bio"]
 
     wait(1s)
-    _ = check_in(red, [`{"school":"a"}`])
+    _ = check_in(red, [visit_without_inventory("a")])
     for title in ["bio", "chem"] { expect status_of("a", title) == "probably_delivered" }
     expect disk_of("a") == (30, 0, 20)
   })

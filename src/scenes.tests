@@ -124,6 +124,20 @@ pub fn send(drive: Str, route: [(Str, Int)]) -> Reply {
   trip
 }
 
+// Packs a drive for "a" alone, which it reaches today.
+pub fn pack(drive: Str) -> Reply { send(drive, [("a", 0)]) }
+
+// Returns the trip that a drive is out on.
+pub fn trip_of(drive: Str) -> Reply {
+  librarian().get("/trips/{librarian().get("/drives/{drive}").text_at("trip")}")
+}
+
+pub fn stop_path(trip: Reply, school: Str) -> Text { "/trips/{trip.text_at("id")}/stops/{school}" }
+
+pub fn instructions(trip: Reply, school: Str = "a") -> Reply {
+  librarian().get(stop_path(trip, school))
+}
+
 // Returns the `title` of each item in one of a reply's lists.
 pub fn titles_in(reply: Reply, list: Str) -> List<Text> {
   List.filled_by(reply.int_at("{list}.size"), i => reply.text_at("{list}.{i}.title"))
@@ -155,6 +169,8 @@ pub fn visit(
   inventory = inventory_of(taken_at, items, free_bytes)
   json.object().put("school", school).put("inventory", inventory).finish()
 }
+
+pub fn visit_without_inventory(school: Str) -> Text { json.object().put("school", school).finish() }
 
 pub fn try_to_send_inventory(
   school: Str,
@@ -203,4 +219,8 @@ pub fn check_in(trip: Reply, visits: List<Text>) -> Reply {
   reply = try_to_check_in(trip, visits)
   expect reply.status() == 200
   reply
+}
+
+pub fn try_to_report(by: TestClient, school: Str = "a", title: Str = "bio") -> Reply {
+  by.post("/schools/{school}/damaged/{title}", `{}`)
 }

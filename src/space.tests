@@ -1,7 +1,7 @@
 import server/scenarios { day, kill, start, wait }
 import ./scenes {
-  check_in, disk_of, librarian, publish, send, send_inventory, status_of, take_inventory, visit,
-  want, with_catalog,
+  check_in, disk_of, librarian, pack, publish, send, send_inventory, status_of, take_inventory,
+  visit, visit_without_inventory, want, with_catalog,
 }
 
 with scenarios
@@ -60,7 +60,7 @@ test "an edition is promised once, at its own size, even if it's no longer curre
 test "a promise outlasts time, and any inventory that's from before its checked-in visit" {
   with_catalog(() => {
     want("a", ["zoo"])
-    red = send("red", [("a", 0)])
+    red = pack("red")
     wait(day * 400)
     take_inventory("a", 60)
     expect status_of("a", "zoo") == "overdue" and disk_of("a") == (60, 10, 0)
@@ -72,7 +72,7 @@ test "a promise outlasts time, and any inventory that's from before its checked-
     wait(day)
     visited = Clock.now() - 1h
     expect send_inventory("a", visited - 1ms, [], 61) == "accepted"
-    _ = check_in(red, [`{"school":"a"}`])
+    _ = check_in(red, [visit_without_inventory("a")])
     kill()
     start([])
     expect disk_of("a") == (61, 11, 0)

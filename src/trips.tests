@@ -1,8 +1,8 @@
 import tasks
 import server/scenarios { Reply, day, kill, start, wait }
 import ./scenes {
-  add_collection, add_drive, assign, courier, expect_refusal, librarian, publish, request, send,
-  status_of, titles_in, try_to_send, want, with_server,
+  add_collection, add_drive, assign, courier, expect_refusal, instructions, librarian, publish,
+  request, send, status_of, stop_path, titles_in, try_to_send, want, with_server,
 }
 
 with scenarios
@@ -24,11 +24,11 @@ test "a drive takes the urgent title and then the shared one, once, and says wha
     expect trip.text_at("left_out.0.reason") == "no_room"
     expect trip.text_at("left_out.1.reason") == "larger_than_drive"
 
-    (bat, path) = (courier("bat"), "/trips/{trip.text_at("id")}")
-    expect bat.get(path).body == trip.body
-    expect titles_in(bat.get("{path}/stops/tsengel"), "install") == ["math"]
-    expect titles_in(bat.get("{path}/stops/ulaanhus"), "install") == ["exam", "math"]
-    expect bat.get("{path}/stops/elsewhere").status() == 404
+    bat = courier("bat")
+    expect bat.get("/trips/{trip.text_at("id")}").body == trip.body
+    expect titles_in(bat.get(stop_path(trip, "tsengel")), "install") == ["math"]
+    expect titles_in(bat.get(stop_path(trip, "ulaanhus")), "install") == ["exam", "math"]
+    expect bat.get(stop_path(trip, "elsewhere")).status() == 404
     expect bat.get("/trips").text_at("items.0.id") == bat.get("/drives/red").text_at("trip")
   })
 }
@@ -38,11 +38,11 @@ test "each stop installs its own urgent titles first, and each part by id" {
     add_drive("red", 110)
     for school in ["a", "b"] { want(school, ["zoo", "dict", "chem", "bio"]) }
     for title in ["zoo", "chem"] { request("a", title, is_urgent: true) }
-    path = "/trips/{send("red", [("a", 0), ("b", 0)]).text_at("id")}/stops"
+    trip = send("red", [("a", 0), ("b", 0)])
     kill()
     start([])
-    expect titles_in(librarian().get("{path}/a"), "install") == ["chem", "zoo", "bio", "dict"]
-    expect titles_in(librarian().get("{path}/b"), "install") == ["bio", "chem", "dict", "zoo"]
+    expect titles_in(instructions(trip, "a"), "install") == ["chem", "zoo", "bio", "dict"]
+    expect titles_in(instructions(trip, "b"), "install") == ["bio", "chem", "dict", "zoo"]
   })
 }
 
@@ -50,7 +50,7 @@ test "a stop installs, deletes, checks its clock and then takes an inventory" {
   with_server(() => {
     want("tsengel", [])
     add_drive("red", 100)
-    told = librarian().get("/trips/{send("red", [("tsengel", 2)]).text_at("id")}/stops/tsengel")
+    told = instructions(send("red", [("tsengel", 2)]), "tsengel")
     expect told.int_at("steps.size") == 5
     expect told.text_at("steps.0")
       == "Install each file in `install` unless the copy here matches its sha256, first deleting a bad copy of that same edition, and check it afterwards."
@@ -88,7 +88,7 @@ test "a title that always fails to install is sent every time, and keeps another
     request("a", "bio", is_urgent: true)
     request("a", "chem", is_urgent: false)
     for _ in 0..3 {
-      small = send("small", [("a", 0)])
+      small = scenes.pack("small")
       expect titles_in(small, "contents") == ["bio"] and titles_in(small, "left_out") == ["chem"]
       expect small.text_at("left_out.0.reason") == "no_room"
       wait(1s)
@@ -188,7 +188,7 @@ test "a copy that's reported damaged while a drive is being packed goes on that 
   scenes.with_catalog(() => {
     want("tsengel", ["bio"])
     scenes.take_inventory("tsengel", none, [("bio", 1, true)])
-    later = pack_during(() => _ = librarian().post("/schools/tsengel/damaged/bio", `{}`))
+    later = pack_during(() => _ = scenes.try_to_report(librarian(), "tsengel"))
     if later is some(trip) { expect titles_in(trip, "contents") == ["bio"] }
   })
 }
