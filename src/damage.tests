@@ -41,6 +41,19 @@ fn is_shown_damaged(school: Str = "a") -> Bool {
   true
 }
 
+fn is_bio_urgent() -> Bool {
+  librarian().get("/schools/a/status").json_at("titles.0.urgent") == "true"
+}
+
+// Checks in with a new inventory from "a", at a time that's apart from the steps around it.
+fn come_back(trip: Reply, items: [(Str, Int, Bool)], free_bytes: Int? = none) {
+  wait(1s)
+  _ = check_in(trip, [visit("a", Clock.now(), items, free_bytes)])
+  wait(1s)
+}
+
+// Making a report.
+
 test "a teacher or a librarian reports the current edition, at that school alone" {
   is_teacher = each(true, false)
   with_copies(scene: oyuna => {
@@ -78,18 +91,12 @@ test "a copy that's incomplete, or that no inventory has shown, can't be reporte
   })
 }
 
-test "an inventory that shows the copy incomplete ends a report if it's a millisecond later" {
-  is_complete = each(true, false)
-  items: List<(Str, Int, Bool)> = [("bio", 1, is_complete)]
+test "a report doesn't request the title" {
   with_copies(scene: oyuna => {
-    reported_at = report_bio(oyuna)
-    for (offset, answer) in [(-30m, "accepted"), (day, "dated_in_future"), (999us, "accepted")] {
-      expect send_inventory("a", reported_at + offset, items) == answer
-      expect is_shown_damaged() and status_of("a", "bio") == "waiting"
-    }
-
-    expect send_inventory("a", reported_at + 1ms, items) == "accepted"
-    expect is_shown_damaged() == is_complete and status_of("a", "bio") == "waiting"
+    expect librarian().delete("/schools/a/requests/bio").status() == 204
+    _ = report_bio(oyuna)
+    expect oyuna.get("/schools/a/status").json_at("titles") == "[]"
+    expect pack("red").json_at("contents") == "[]"
   })
 }
 
@@ -99,31 +106,6 @@ test "reporting again renews the report's time" {
     wait(1h)
     expect report_bio(oyuna) >= first + 1h
     expect send_inventory("a", first + 30m, just_bio) == "accepted"
-    expect is_shown_damaged() and status_of("a", "bio") == "waiting"
-  })
-}
-
-test "an older inventory that lacks the title doesn't end its report" {
-  with_copies(scene: oyuna => {
-    expect send_inventory("a", report_bio(oyuna) - 30m, []) == "accepted"
-    expect is_shown_damaged()
-    _ = report_bio(oyuna)
-  })
-}
-
-test "a report stands in whatever order it's saved with another, and with an older inventory" {
-  with_copies(scene: oyuna => {
-    (dorj, taken_at) = (teacher("dorj", "a"), Clock.now())
-    (first, second, answer) = simulate(
-      only: [],
-      () => tasks.all(
-        () => try_to_report(oyuna),
-        () => try_to_report(dorj),
-        () => send_inventory("a", taken_at, just_bio),
-      ),
-    )
-
-    expect first.status() == 200 and second.status() == 200 and answer == "accepted"
     expect is_shown_damaged() and status_of("a", "bio") == "waiting"
   })
 }
@@ -144,9 +126,71 @@ test "setting the server's clock back doesn't let an older inventory end a repor
   })
 }
 
-fn is_bio_urgent() -> Bool {
-  librarian().get("/schools/a/status").json_at("titles.0.urgent") == "true"
+// Which edition a report is about.
+
+test "a copy can be reported after a new edition is published, and then replaces no older one" {
+  with_copies(scene: oyuna => {
+    publish("bio", 2, 30)
+    take_inventory("a", none, both)
+    publish("bio", 3, 30)
+    _ = report_bio(oyuna, edition: 2)
+    expect status_of("a", "bio") == "waiting" and not is_shown_damaged()
+
+    red = pack("red")
+    expect instructions(red).int_at("install.0.edition") == 3
+      and instructions(red).json_at("remove") == "[]"
+    come_back(red, both + [("bio", 3, true)])
+    expect instructions(pack("blue")).json_at("remove")
+      == `[{"title":"bio","edition":1,"replaced_by":3},{"title":"bio","edition":2,"replaced_by":3}]`
+  })
 }
+
+test "a copy that arrives broken can be reported, and keeps the room that it was promised" {
+  has_inventory = each(true, false)
+  scenes.with_catalog(() => {
+    oyuna = teacher("oyuna", "a")
+    request("a", "bio", is_urgent: false)
+    if has_inventory { take_inventory("a", 40) }
+    expect_refusal(try_to_report(oyuna), 409, "not_installed")
+
+    _ = pack("red")
+    for _ in 0..2 { _ = report_bio(oyuna) }
+    disk = if has_inventory { some((40, 10, 0)) } else { none }
+    expect status_of("a", "bio") == "overdue" and is_shown_damaged() and disk_of("a") == disk
+    blue = pack("blue")
+    expect titles_in(instructions(blue), "install") == ["bio"] and disk_of("a") == disk
+    come_back(blue, just_bio)
+    expect status_of("a", "bio") == "confirmed"
+  })
+}
+
+test "a report is about a delivery's edition only while that's probably delivered" {
+  (days, edition) = each((4, 1), (5, 2), (34, 2), (35, 1))
+  with_copies(scene: oyuna => {
+    publish("bio", 2, 30)
+    _ = send("red", [("a", 5)])
+    publish("bio", 3, 30)
+    wait(day * days)
+    _ = report_bio(oyuna, edition)
+  })
+}
+
+test "a report lands on a later edition that's probably delivered, and the one before still works" {
+  with_copies(scene: oyuna => {
+    publish("bio", 2, 30)
+    take_inventory("a", none, both)
+    publish("bio", 3, 30)
+    _ = pack("red")
+    _ = report_bio(oyuna, edition: 3)
+    expect status_of("a", "bio") == "overdue" and is_shown_damaged()
+
+    blue = instructions(pack("blue"))
+    expect titles_in(blue, "install") == ["bio"] and blue.int_at("install.0.edition") == 3
+    expect blue.json_at("remove") == `[{"title":"bio","edition":1,"replaced_by":2}]`
+  })
+}
+
+// Sending the title again.
 
 test "the next drive brings a damaged title, to the school that reported it" {
   with_copies(scene: oyuna => {
@@ -194,6 +238,34 @@ test "a copy that a drive brought is overdue once it's reported" {
   })
 }
 
+test "a stop that was expected before a report doesn't hold back its repair" {
+  with_copies(scene: oyuna => {
+    take_inventory("a", none)
+    red = send("red", [("a", 0), ("b", 180)])
+    take_inventory("a", none, just_bio)
+    _ = report_bio(oyuna)
+    _ = check_in(red, [visit_without_inventory("a")])
+    expect status_of("a", "bio") == "overdue" and is_shown_damaged()
+    take_inventory("a", none, just_bio)
+    expect status_of("a", "bio") == "overdue" and is_shown_damaged()
+    expect titles_in(pack("blue"), "contents") == ["bio"]
+  })
+}
+
+test "reporting again gives up on a drive that has been, and not on one that's on its way" {
+  with_copies(scene: oyuna => {
+    _ = report_bio(oyuna)
+    _ = check_in(pack("red"), [visit_without_inventory("a")])
+    expect status_of("a", "bio") == "probably_delivered"
+    _ = report_bio(oyuna)
+    expect status_of("a", "bio") == "overdue"
+
+    expect titles_in(send("blue", [("a", 5)]), "contents") == ["bio"]
+    _ = report_bio(oyuna)
+    expect status_of("a", "bio") == "in_transit" and pack("green").json_at("contents") == "[]"
+  })
+}
+
 test "an urgent request is urgent again once its copy is reported" {
   with_copies(scene: oyuna => {
     request("a", "chem", is_urgent: false)
@@ -204,30 +276,6 @@ test "an urgent request is urgent again once its copy is reported" {
     expect is_bio_urgent()
     small = pack("small")
     expect titles_in(small, "contents") == ["bio"] and titles_in(small, "left_out") == ["chem"]
-  })
-}
-
-test "a damaged title takes no room" {
-  with_copies(45, oyuna => {
-    _ = report_bio(oyuna)
-    expect titles_in(pack("red"), "contents") == ["bio"] and disk_of("a") == (45, 45, 0)
-    request("a", "chem", is_urgent: false)
-    expect disk_of("a") == (45, 45, 0)
-
-    blue = pack("blue")
-    expect titles_in(blue, "contents") == ["chem"]
-      and instructions(blue).json_at("no_space") == "[]"
-  })
-}
-
-test "a damaged title needn't leave the reserve, if the stored inventory has it complete" {
-  is_complete = each(true, false)
-  with_copies(scene: oyuna => {
-    scenes.set_reserve("a", 5)
-    expect send_inventory("a", report_bio(oyuna) - 30m, [("bio", 1, is_complete)], 0) == "accepted"
-    expect is_shown_damaged() and disk_of("a") == (0, 0, if is_complete { 5 } else { 35 })
-    expect titles_in(instructions(pack("red")), if is_complete { "install" } else { "no_space" })
-      == ["bio"]
   })
 }
 
@@ -258,14 +306,7 @@ test "after a new edition, the damaged one still meets no request and has no cla
   })
 }
 
-test "a report doesn't request the title" {
-  with_copies(scene: oyuna => {
-    expect librarian().delete("/schools/a/requests/bio").status() == 204
-    _ = report_bio(oyuna)
-    expect oyuna.get("/schools/a/status").json_at("titles") == "[]"
-    expect pack("red").json_at("contents") == "[]"
-  })
-}
+// Removals while a report stands.
 
 test "no edition is removed for one that's reported damaged, even by a drive that's packed" {
   with_copies(scene: oyuna => {
@@ -286,6 +327,17 @@ test "no edition is removed for one that's reported damaged, even by a drive tha
   })
 }
 
+test "a trip still counts a removal that a report holds back" {
+  with_copies(scene: oyuna => {
+    publish("bio", 2, 30)
+    take_inventory("a", none, both)
+    red = pack("red")
+    _ = report_bio(oyuna, edition: 2)
+    expect instructions(red).json_at("remove") == "[]"
+    expect trip_of("red").int_at("stops.0.removals") == 1
+  })
+}
+
 test "an edition that works still replaces those before it, if a later one is damaged" {
   with_copies(scene: oyuna => {
     for edition in 2..=3 { publish("bio", edition, 30) }
@@ -296,11 +348,102 @@ test "an edition that works still replaces those before it, if a later one is da
   })
 }
 
-// Checks in with a new inventory from "a", at a time that's apart from the steps around it.
-fn come_back(trip: Reply, items: [(Str, Int, Bool)], free_bytes: Int? = none) {
-  wait(1s)
-  _ = check_in(trip, [visit("a", Clock.now(), items, free_bytes)])
-  wait(1s)
+// Room for a bad copy's replacement.
+
+test "a damaged title takes no room" {
+  with_copies(45, oyuna => {
+    _ = report_bio(oyuna)
+    expect titles_in(pack("red"), "contents") == ["bio"] and disk_of("a") == (45, 45, 0)
+    request("a", "chem", is_urgent: false)
+    expect disk_of("a") == (45, 45, 0)
+
+    blue = pack("blue")
+    expect titles_in(blue, "contents") == ["chem"]
+      and instructions(blue).json_at("no_space") == "[]"
+  })
+}
+
+test "a damaged title needn't leave the reserve, if the stored inventory has it complete" {
+  is_complete = each(true, false)
+  with_copies(scene: oyuna => {
+    scenes.set_reserve("a", 5)
+    expect send_inventory("a", report_bio(oyuna) - 30m, [("bio", 1, is_complete)], 0) == "accepted"
+    expect is_shown_damaged() and disk_of("a") == (0, 0, if is_complete { 5 } else { 35 })
+    expect titles_in(instructions(pack("red")), if is_complete { "install" } else { "no_space" })
+      == ["bio"]
+  })
+}
+
+test "a reported copy is replaced in place, on a disk with no room for a second" {
+  with_copies(29, oyuna => {
+    request("a", "chem", is_urgent: false)
+    _ = report_bio(oyuna)
+    red = instructions(pack("red"))
+    expect titles_in(red, "install") == ["bio", "chem"] and red.json_at("no_space") == "[]"
+    expect disk_of("a") == (29, 9, 0) and red.json_at("discard") == "[]"
+  })
+}
+
+test "a partial file that leaves no room for its retry is discarded" {
+  with_copies(scene: _ => {
+    take_inventory("a", 40)
+    come_back(pack("red"), [("bio", 1, false)], 15)
+    blue = pack("blue")
+    expect instructions(blue).json_at("install") == "[]"
+      and instructions(blue).json_at("remove") == "[]"
+    expect titles_in(instructions(blue), "no_space") == ["bio"] and disk_of("a") == (15, 15, 15)
+    kill()
+    start([])
+    expect instructions(blue).json_at("discard") == `[{"title":"bio","edition":1}]`
+
+    come_back(blue, [], 40)
+    green = instructions(pack("green"))
+    expect titles_in(green, "install") == ["bio"] and green.json_at("discard") == "[]"
+  })
+}
+
+test "only partial files without space are discarded, and none while it's listed as complete" {
+  with_copies(scene: oyuna => {
+    scenes.want("a", ["zoo", "huge", "dict", "chem"])
+    publish("chem", 2, 20)
+    partial = ["zoo", "huge", "dict", "chem", "bio"].map(title => (title, 1, false))
+    take_inventory("a", 10, partial)
+    red = pack("red")
+    expect titles_in(instructions(red), "no_space") == ["bio", "chem", "zoo"]
+    expect titles_in(instructions(red), "discard") == ["bio", "zoo"]
+
+    take_inventory("a", 10, [("bio", 1, true), ("chem", 2, false)])
+    expect titles_in(instructions(red), "discard") == ["zoo"]
+    _ = report_bio(oyuna)
+    expect titles_in(instructions(red), "discard") == ["zoo"]
+    take_inventory("a", 10, partial)
+    expect titles_in(instructions(red), "discard") == ["bio", "zoo"]
+  })
+}
+
+// What ends a report.
+
+test "an inventory that shows the copy incomplete ends a report if it's a millisecond later" {
+  is_complete = each(true, false)
+  items: List<(Str, Int, Bool)> = [("bio", 1, is_complete)]
+  with_copies(scene: oyuna => {
+    reported_at = report_bio(oyuna)
+    for (offset, answer) in [(-30m, "accepted"), (day, "dated_in_future"), (999us, "accepted")] {
+      expect send_inventory("a", reported_at + offset, items) == answer
+      expect is_shown_damaged() and status_of("a", "bio") == "waiting"
+    }
+
+    expect send_inventory("a", reported_at + 1ms, items) == "accepted"
+    expect is_shown_damaged() == is_complete and status_of("a", "bio") == "waiting"
+  })
+}
+
+test "an older inventory that lacks the title doesn't end its report" {
+  with_copies(scene: oyuna => {
+    expect send_inventory("a", report_bio(oyuna) - 30m, []) == "accepted"
+    expect is_shown_damaged()
+    _ = report_bio(oyuna)
+  })
 }
 
 test "a drive that repairs nothing doesn't end a report" {
@@ -366,6 +509,25 @@ test "a check-in's inventories count in turn, so one that lacks the copy ends it
   })
 }
 
+// Callers who act at once.
+
+test "a report stands in whatever order it's saved with another, and with an older inventory" {
+  with_copies(scene: oyuna => {
+    (dorj, taken_at) = (teacher("dorj", "a"), Clock.now())
+    (first, second, answer) = simulate(
+      only: [],
+      () => tasks.all(
+        () => try_to_report(oyuna),
+        () => try_to_report(dorj),
+        () => send_inventory("a", taken_at, just_bio),
+      ),
+    )
+
+    expect first.status() == 200 and second.status() == 200 and answer == "accepted"
+    expect is_shown_damaged() and status_of("a", "bio") == "waiting"
+  })
+}
+
 test "a report stands in whatever order it's saved with the check-in of an earlier repair" {
   with_copies(scene: oyuna => {
     _ = report_bio(oyuna)
@@ -382,153 +544,5 @@ test "a report stands in whatever order it's saved with the check-in of an earli
 
     take_inventory("a", none, just_bio)
     expect reply.status() == 200 and is_shown_damaged() and status_of("a", "bio") == "overdue"
-  })
-}
-
-test "a copy can be reported after a new edition is published, and then replaces no older one" {
-  with_copies(scene: oyuna => {
-    publish("bio", 2, 30)
-    take_inventory("a", none, both)
-    publish("bio", 3, 30)
-    _ = report_bio(oyuna, edition: 2)
-    expect status_of("a", "bio") == "waiting" and not is_shown_damaged()
-
-    red = pack("red")
-    expect instructions(red).int_at("install.0.edition") == 3
-      and instructions(red).json_at("remove") == "[]"
-    come_back(red, both + [("bio", 3, true)])
-    expect instructions(pack("blue")).json_at("remove")
-      == `[{"title":"bio","edition":1,"replaced_by":3},{"title":"bio","edition":2,"replaced_by":3}]`
-  })
-}
-
-test "a reported copy is replaced in place, on a disk with no room for a second" {
-  with_copies(29, oyuna => {
-    request("a", "chem", is_urgent: false)
-    _ = report_bio(oyuna)
-    red = instructions(pack("red"))
-    expect titles_in(red, "install") == ["bio", "chem"] and red.json_at("no_space") == "[]"
-    expect disk_of("a") == (29, 9, 0) and red.json_at("discard") == "[]"
-  })
-}
-
-test "a partial file that leaves no room for its retry is discarded" {
-  with_copies(scene: _ => {
-    take_inventory("a", 40)
-    come_back(pack("red"), [("bio", 1, false)], 15)
-    blue = pack("blue")
-    expect instructions(blue).json_at("install") == "[]"
-      and instructions(blue).json_at("remove") == "[]"
-    expect titles_in(instructions(blue), "no_space") == ["bio"] and disk_of("a") == (15, 15, 15)
-    kill()
-    start([])
-    expect instructions(blue).json_at("discard") == `[{"title":"bio","edition":1}]`
-
-    come_back(blue, [], 40)
-    green = instructions(pack("green"))
-    expect titles_in(green, "install") == ["bio"] and green.json_at("discard") == "[]"
-  })
-}
-
-test "only partial files without space are discarded, and none while it's listed as complete" {
-  with_copies(scene: oyuna => {
-    scenes.want("a", ["zoo", "huge", "dict", "chem"])
-    publish("chem", 2, 20)
-    partial = ["zoo", "huge", "dict", "chem", "bio"].map(title => (title, 1, false))
-    take_inventory("a", 10, partial)
-    red = pack("red")
-    expect titles_in(instructions(red), "no_space") == ["bio", "chem", "zoo"]
-    expect titles_in(instructions(red), "discard") == ["bio", "zoo"]
-
-    take_inventory("a", 10, [("bio", 1, true), ("chem", 2, false)])
-    expect titles_in(instructions(red), "discard") == ["zoo"]
-    _ = report_bio(oyuna)
-    expect titles_in(instructions(red), "discard") == ["zoo"]
-    take_inventory("a", 10, partial)
-    expect titles_in(instructions(red), "discard") == ["bio", "zoo"]
-  })
-}
-
-test "a stop that was expected before a report doesn't hold back its repair" {
-  with_copies(scene: oyuna => {
-    take_inventory("a", none)
-    red = send("red", [("a", 0), ("b", 180)])
-    take_inventory("a", none, just_bio)
-    _ = report_bio(oyuna)
-    _ = check_in(red, [visit_without_inventory("a")])
-    expect status_of("a", "bio") == "overdue" and is_shown_damaged()
-    take_inventory("a", none, just_bio)
-    expect status_of("a", "bio") == "overdue" and is_shown_damaged()
-    expect titles_in(pack("blue"), "contents") == ["bio"]
-  })
-}
-
-test "reporting again gives up on a drive that has been, and not on one that's on its way" {
-  with_copies(scene: oyuna => {
-    _ = report_bio(oyuna)
-    _ = check_in(pack("red"), [visit_without_inventory("a")])
-    expect status_of("a", "bio") == "probably_delivered"
-    _ = report_bio(oyuna)
-    expect status_of("a", "bio") == "overdue"
-
-    expect titles_in(send("blue", [("a", 5)]), "contents") == ["bio"]
-    _ = report_bio(oyuna)
-    expect status_of("a", "bio") == "in_transit" and pack("green").json_at("contents") == "[]"
-  })
-}
-
-test "a copy that arrives broken can be reported, and keeps the room that it was promised" {
-  has_inventory = each(true, false)
-  scenes.with_catalog(() => {
-    oyuna = teacher("oyuna", "a")
-    request("a", "bio", is_urgent: false)
-    if has_inventory { take_inventory("a", 40) }
-    expect_refusal(try_to_report(oyuna), 409, "not_installed")
-
-    _ = pack("red")
-    for _ in 0..2 { _ = report_bio(oyuna) }
-    disk = if has_inventory { some((40, 10, 0)) } else { none }
-    expect status_of("a", "bio") == "overdue" and is_shown_damaged() and disk_of("a") == disk
-    blue = pack("blue")
-    expect titles_in(instructions(blue), "install") == ["bio"] and disk_of("a") == disk
-    come_back(blue, just_bio)
-    expect status_of("a", "bio") == "confirmed"
-  })
-}
-
-test "a report is about a delivery's edition only while that's probably delivered" {
-  (days, edition) = each((4, 1), (5, 2), (34, 2), (35, 1))
-  with_copies(scene: oyuna => {
-    publish("bio", 2, 30)
-    _ = send("red", [("a", 5)])
-    publish("bio", 3, 30)
-    wait(day * days)
-    _ = report_bio(oyuna, edition)
-  })
-}
-
-test "a report lands on a later edition that's probably delivered, and the one before still works" {
-  with_copies(scene: oyuna => {
-    publish("bio", 2, 30)
-    take_inventory("a", none, both)
-    publish("bio", 3, 30)
-    _ = pack("red")
-    _ = report_bio(oyuna, edition: 3)
-    expect status_of("a", "bio") == "overdue" and is_shown_damaged()
-
-    blue = instructions(pack("blue"))
-    expect titles_in(blue, "install") == ["bio"] and blue.int_at("install.0.edition") == 3
-    expect blue.json_at("remove") == `[{"title":"bio","edition":1,"replaced_by":2}]`
-  })
-}
-
-test "a trip still counts a removal that a report holds back" {
-  with_copies(scene: oyuna => {
-    publish("bio", 2, 30)
-    take_inventory("a", none, both)
-    red = pack("red")
-    _ = report_bio(oyuna, edition: 2)
-    expect instructions(red).json_at("remove") == "[]"
-    expect trip_of("red").int_at("stops.0.removals") == 1
   })
 }
