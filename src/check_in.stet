@@ -218,6 +218,7 @@ fn receive(edit state: State, school: Str, sent: InventoryInput, now: Moment) ->
         and identical(state.unrepaired.row(other), (old state).unrepaired.row(other)))
   }
 
+  // That its time isn't refused follows from the rest, and is said to help `record`'s proof.
   claim if result.result is :accepted {
     state.inventories.row(school) is some(kept)
       and is_copy_of(kept, sent, state)
@@ -227,8 +228,17 @@ fn receive(edit state: State, school: Str, sent: InventoryInput, now: Moment) ->
     state.differs_only_by_refusals(old state)
   }
 
-  // No school's inventory goes back, and only a refused time leaves this one older than what was
-  // sent.
+  // A damage report is ended by an inventory that's accepted and answers it, and no other. One that
+  // has ended stays so.
+  claim every key: (Text, Int) {
+    state.is_damaged(school, key)
+      == ((old state).is_damaged(school, key)
+        and not (result.result is :accepted and state.is_report_answered(school, key)))
+  }
+
+  // These two follow from the claims above, and are only here to spare `record`'s proof a long
+  // search. No school's inventory goes back, and only a refused time leaves this one older than
+  // what was sent.
   claim every other: Text {
     if (old state).inventories.row(other) is some(was) {
       state.inventories.row(other) is some(kept) and kept.taken_at >= was.taken_at
@@ -237,14 +247,6 @@ fn receive(edit state: State, school: Str, sent: InventoryInput, now: Moment) ->
 
   claim if sent.time() <= now and not is_refused(old state, school, sent.time()) {
     state.inventories.row(school) is some(kept) and sent.taken_at - kept.taken_at < 1ms
-  }
-
-  // A damage report is ended by an inventory that's accepted and answers it, and no other. One that
-  // has ended stays so.
-  claim every key: (Text, Int) {
-    state.is_damaged(school, key)
-      == ((old state).is_damaged(school, key)
-        and not (result.result is :accepted and state.is_report_answered(school, key)))
   }
 
   (taken, unknown_items) = read_inventory(sent, state)

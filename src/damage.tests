@@ -54,7 +54,7 @@ fn come_back(trip: Reply, items: [(Str, Int, Bool)], free_bytes: Int? = none) {
 
 // Making a report.
 
-test "a teacher or a librarian reports the current edition, at that school alone" {
+test "a teacher or a librarian reports a school's copy, and no other school's" {
   is_teacher = each(true, false)
   with_copies(scene: oyuna => {
     began = Clock.now()
@@ -83,7 +83,7 @@ test "a report that's refused changes no status" {
   })
 }
 
-test "a copy that's incomplete, or that no inventory has shown, can't be reported" {
+test "with no delivery, a copy that no inventory has complete can't be reported" {
   scenes.with_catalog(() => {
     expect_refusal(try_to_report(librarian()), 409, "not_installed")
     take_inventory("a", none, [("bio", 1, false)])

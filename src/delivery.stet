@@ -76,23 +76,9 @@ pub fn Stop.progress(
   spec is_no_repair = reported_at is some(reported)
     and (@expected_at.ms() <= reported.ms()
       or (visit is :made(visited) and visited.ms() <= reported.ms()))
-  claim if is_no_repair { result is :overdue }
 
-  // No school waits forever for a drive that's lost, passed it by or failed to install.
-  claim if now >= @overdue_at or visit is :skipped { result is :overdue }
-  claim if visit is :made(visited) and seen_at is some(seen) and seen >= visited {
-    result is :overdue
-  }
-
-  // Nothing else is given up on while its drive is still on the way.
-  claim if not is_no_repair
-      and visit is :awaited
-      and now < @expected_at < @overdue_at
-      and (seen_at else now) <= now {
-    result is :in_transit
-  }
-
-  // Nor is it given up on for any other reason, or called delivered before the drive is due.
+  // No school waits forever for a drive that's lost, passed it by or failed to install. Nor is a
+  // delivery given up on for any other reason, or called delivered before the drive is due.
   spec due_at = if visit is :made(visited) { visited } else { @expected_at }
   claim (result is :overdue)
     == (is_no_repair

@@ -64,7 +64,8 @@ fn World.has(self, school: Text, title: Text, edition: Int) -> Bool {
   @copies.get((school, title, edition)) is some(:works)
 }
 
-// The service can't be told of a copy that no inventory has shown it, so that one is left alone.
+// A teacher can't name the edition, so the copy that breaks is the one that the service says the
+// report is about. If it refuses the report, nothing breaks.
 fn World.damage(edit self, school: Text, book: Book) {
   reply = scenes.try_to_report(librarian(), school, book.name)
   if reply.status() != 200 { return scenes.expect_refusal(reply, 409, "not_installed") }
