@@ -6,6 +6,7 @@ import server/http { Request, Response }
 import server/verbs { Verbs }
 import ./access { CourierOrLibrarian }
 import ./catalog { DiskBytes }
+import ./delivery { Visit }
 import ./inventory { Inventory, Verdict }
 import ./names { Id }
 import ./state { database, State, Trip }
@@ -303,6 +304,19 @@ fn close(edit state: State, id: Str, trip: Trip, now: Moment) -> List<Text> {
   if trip.checked_in_at is none { state.trips.put(id, Trip { ..trip, checked_in_at: now }) }
 
   skipped = trip.schools.filter(school => state.visit(school, id) is not :made(_))
-  for school in skipped { state.skip_visit(school, id) }
+  prove every school in trip.schools { skipped.has(school) == not was_made(old state, school, id) }
+  for at, school in skipped {
+    invariant every other: Text {
+      state.visits.row((other, id))
+        == if skipped[..at].has(other) {
+          some(Visit.skipped)
+        } else {
+          (old state).visits.row((other, id))
+        }
+    }
+
+    state.skip_visit(school, id)
+  }
+
   skipped
 }
