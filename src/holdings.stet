@@ -14,8 +14,7 @@ pub spec fn Holdings.is_working(self, key: (Text, Int)) -> Bool {
 pub fn Holdings.has_working(self, title: Text, edition: Int) -> Bool {
   claim result == @is_working((title, edition))
 
-  key = (title, edition)
-  @stored.editions.get(key) == true and not @reports.has(key)
+  @stored.has_complete(title, edition) and not @reports.has((title, edition))
 }
 
 // Returns the latest edition of each title that works.

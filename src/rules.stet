@@ -199,8 +199,8 @@ fn discards_are_partial(before: State, after: State) -> Bool {
     stop = later else return true
     if earlier is some(was) { return stop.discard == was.discard }
     stop.discard.all(file => {
-      key = (file.title, file.edition)
-      after.inventories.read(school, stored => stored.editions.get(key) == false) == true
+      after.inventories.read(school, it => it.editions.get((file.title, file.edition)) == false)
+        == true
     })
   })
 }
