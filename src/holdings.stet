@@ -11,10 +11,15 @@ pub spec fn Holdings.is_working(self, key: (Text, Int)) -> Bool {
   @stored.editions.get(key) == true and not @reports.has(key)
 }
 
+// Most schools have no report, and then there's no need to hash each title.
+fn Holdings.is_reported(self, title: Text, edition: Int) -> Bool {
+  not @reports.is_empty() and @reports.has((title, edition))
+}
+
 pub fn Holdings.has_working(self, title: Text, edition: Int) -> Bool {
   claim result == @is_working((title, edition))
 
-  @stored.has_complete(title, edition) and not @reports.has((title, edition))
+  @stored.has_complete(title, edition) and not @is_reported(title, edition)
 }
 
 // Returns the latest edition of each title that works.
@@ -25,10 +30,9 @@ pub fn Holdings.latest_working(self) -> Map<Text, Int> {
   }
 
   var latest = Map<Text, Int>()
-  for key, is_complete in @stored.editions {
-    (title, edition) = key
+  for (title, edition), is_complete in @stored.editions {
     is_later = is_complete and edition >= (latest.get(title) else edition)
-    if is_later and not @reports.has(key) { latest[title] = edition }
+    if is_later and not @is_reported(title, edition) { latest[title] = edition }
   }
 
   latest
