@@ -5,7 +5,14 @@ connection. Librarians assign collections, and teachers request titles. The serv
 for its route, writes instructions for each stop, and learns what arrived from the inventories that
 come back, however late. It keeps the plans, and not the files themselves.
 
+A librarian can rely on a drive holding what's packed for it, on a late inventory never replacing a
+newer one, and on a school being told to remove an edition only once it has a later one that works.
+[What's proved, and what's tested](#whats-proved-and-whats-tested) has the whole list, and
+[Limits](#limits) says what the service can't know or put right.
+
 ## Running it
+
+Build the server and start it, with a token of your own in place of this one:
 
     stet build
     LIBRARIAN_TOKENS=saraa:[REDACTED] tmp/main
@@ -16,7 +23,9 @@ the names that it answers to.
 
 ## A first trip
 
-In another shell, with curl and Python:
+This publishes a textbook, assigns it to a school and packs a drive for it. The drive then checks in
+with the school's *inventory*, which is the list of files on its server, and the next drive has the
+old edition removed. Run it in another shell, with curl and Python, and the same token.
 
 ```sh
 api() {
@@ -37,13 +46,13 @@ pack() {
 }
 
 trip=$(pack)
-api GET /trips/$trip/stops/tsengel    # install edition 2
+api GET /trips/$trip/stops/tsengel    # The school is told to install edition 2.
 api POST /trips/$trip/check-in '{"visits": [{"school": "tsengel", "inventory": {
   "taken_at": "'$(date -u +%FT%TZ)'",
   "items": [{"title": "math-5", "edition": 1, "complete": true},
             {"title": "math-5", "edition": 2, "complete": true}]}}]}'
-api GET /schools/tsengel/status       # confirmed
-api GET /trips/$(pack)/stops/tsengel  # remove edition 1
+api GET /schools/tsengel/status       # The title is confirmed.
+api GET /trips/$(pack)/stops/tsengel  # The school is told to remove edition 1.
 ```
 
 ## Routes
@@ -78,6 +87,8 @@ reaches only their own school.
 A list is `{items, next}`, and takes `?limit=` and `?from=NEXT`. An error is `{error, message,
 field?}`. Send an `idempotency-key` header to make a retry safe. `GET /healthz` needs no token.
 
+## Trips and check-ins
+
 A stop that a check-in doesn't list was skipped. So to call off a trip, or to write off a lost
 drive, check in with `{"visits": []}`. A trip can be checked in again, if its drive turns up or its
 inventories don't fit in one request. Each inventory's `result` is `accepted`, `not_newer` or
@@ -85,6 +96,8 @@ inventories don't fit in one request. Each inventory's `result` is `accepted`, `
 
 Once an inventory has been answered `dated_in_future`, so is every inventory for that school with
 the same time, to the millisecond. That's for good, on any trip and whatever its items.
+
+The service keeps each school's newest inventory, and gives each title that it wants a status.
 
 | Status | Meaning | Packed? |
 |-|-|-|
@@ -189,142 +202,106 @@ There can be 5,000 each of titles, schools and drives, 1,000 collections and 100
 has up to 100 collections and 10,000 requests, and a route 30 stops within 180 days. A check-in has
 up to 16 MiB and 100 visits, with 20,000 items in each inventory. An inventory without a trip may be
 as large. Packing the largest route takes about two seconds, or up to four if the needs change
-meanwhile and it's planned again. Other writes then wait for over a second.
+meanwhile and it's planned again. Other writes then wait for over a second. All data is held in
+memory as well as on disk.
 
 ## What's proved, and what's tested
 
-The rules are numbered as in NOTES.md. The proofs assume that the store's own code works, and cover
-calls that don't panic. A *working* edition is one that the school's stored inventory has complete,
-and on which no damage report stands. The proofs take the school's word for what's complete, and go
-by its clock for when an inventory was taken.
+What's *proved* has been checked by the compiler for every possible input. What's *only tested* has
+been tried on chosen and generated cases. The numbers are those of the rules in NOTES.md.
 
-### Proved for every route
-These hold for any change to the stored data, including one by a route that's added later.
-- A drive that's out can hold what its trip carries, and no title is on it twice (1, 2). Its load
-  and its capacity don't change until it has checked in, and that trip never goes out again.
-- A school's stored inventory is only ever replaced by one with a later time (3).
-- A time that has been refused for a school stays refused, and no inventory with that time ever
-  becomes the school's (3).
-- A stop is stored with a removal only if, when the drive is packed, that school has a later edition
-  of the title working (4). It's stored with a discard only if the school's inventory then lists
-  that edition as incomplete (4).
-- A damage report is never dropped, and its time never goes back. So only an inventory with a later
-  time can end it (9).
-- A title's edition never goes back, and never comes to mean another file.
-- No title, collection, school, drive or trip is deleted.
+The proofs take a school's word for which files are complete, and go by its clock for when an
+inventory was taken. A copy *works* if the school's stored inventory has it complete and no damage
+report on it stands. They assume that the store's own code is right, and cover calls that don't
+panic.
 
-### Proved of the functions that the routes call
-**Publishing** (`titles.save`, rule 4). A later edition makes its own number count as published, and
-none that it skips. This assumes that nothing else changes a title's edition or its history.
+### What a librarian can rely on
+**A drive can hold what's packed for it, and has each title once (1, 2).** It's proved that its load
+and its capacity don't change until it checks in, that a trip that has ended never goes out again,
+and that the list that you fill the drive from is that load.
 
-**A check-in** (`check_in.record`, rules 3 to 6). package.stet lets no other module make
-an inventory.
-- It's accepted exactly when its trip and its schools are known.
-- A school's inventory stays as it was, or becomes one that was sent for that school, under that
-  one's own time to the millisecond and with its free space. It has just the published editions that
-  were listed, and one is complete exactly when every item for it says so. Editions from before a
-  title entered the catalog count as published.
-- An inventory from the future isn't stored, and its time is refused for that school. No other time
-  is newly refused.
-- An inventory is judged `dated_in_future` exactly when it's from the future or its time has been
-  refused, and then it isn't stored. Any other leaves the stored one at least as new.
-- The trip ends, and each stop is made if a check-in has listed it, or else skipped.
+**A late inventory never replaces a newer one (3).** It's proved that an inventory is accepted
+exactly when it's newer than the stored one, isn't from the future and has a time that was never
+refused. A time is refused only for being in the future, and then for good. What's stored is what
+was sent for that school: its time, its free space and the published editions that it lists.
+Publishing an edition makes that number count, and none that it skips, as long as nothing else edits
+the catalog.
 
-**An inventory by either route** (`check_in.receive`, rule 3). It's accepted and stored
-exactly when it isn't from the future, its time was never refused and it's newer than the stored
-one. It changes no visit, and nothing of another school's.
+**A school isn't told to delete its only working copy (4).** It's proved that a stop removes an
+edition only if a later one works there, both when the drive is packed and whenever the instructions
+are fetched. A stop discards exactly the partial files of editions that it has no space for, and
+isn't shown one that a newer inventory has complete. An inventory can be weeks old, and instructions
+on a drive can't be recalled, so if a file has changed since, only the check in the stop's own
+`steps` protects it. That every replaced edition is removed in the end is only tested.
 
-**The end of a report** (`check_in.receive` and `check_in.save_visit`, rule 9). Storing an
-inventory or a visit ends a report exactly when the stored inventory is then from after it, and
-either doesn't have that edition complete, or is from a repair's checked-in visit or later. Neither
-brings back a report that had ended. That a check-in saves each visit that way is only tested.
+**Confirmed means that the school has it (5).** It's proved that a title is confirmed exactly when
+its current edition works there. A school's needs have each assigned or requested title once, and
+it's urgent exactly when an assignment, or a request that hasn't been met, says so. A title that
+isn't confirmed has the status of its most hopeful delivery, or is waiting if there's none.
 
-**A damage report** (`damage.record` and `trips.damaged_copies_are_chosen`, rules 6 and 9).
-- For a known title, it's accepted exactly when some edition is complete in the stored inventory, is
-  probably delivered or has a report standing, and it's about the latest of those. It then stands,
-  is dated no earlier than the service's clock, and reports no other copy.
-- While it stands on the current edition, and the school wants the title, a new stop there chooses
-  it, unless it has no space or an earlier delivery is still open. It always has space if the stored
-  inventory lists it as complete (6). A delivery is *open* until its deadline passes, its stop is
-  skipped, or the stored inventory is from its checked-in visit or later. While a report stands, only
-  a repair is open.
+**A title that doesn't arrive is sent again (6).** It's proved that a title is in transit or
+probably delivered only until its deadline, which is 30 days after the route's last stop, or until
+its stop is skipped or an inventory from that visit or later lacks it. It's then due. A check-in for
+a known trip and schools frees the drive, and marks each stop as made or skipped. A title that a
+stop chooses is installed there or is listed as left out, and nothing is packed that no stop chose.
+That a stop chooses just the titles that are due and have space is only tested, and so is the date
+that a check-in gives each visit.
 
-**A school's needs** (`needs.of_school`, rules 5 to 7).
-- Each assigned or requested title is there once, in its current edition. It's urgent exactly when
-  an assignment, or a request that hasn't been met, says so.
-- It's confirmed exactly when that edition is working.
-- Otherwise it has the status of the most hopeful stop that brings that edition to that school, or
-  is waiting if there's none. It's in transit or probably delivered only while such a delivery is
-  open.
-
-**A school's disk** (`space.of_school`, `trips.plan` and `trips.stops_fit_their_disks`, rules 7 and
-8). These are about one packing, and go by the stored inventory and the damage reports.
-- A school has a limit exactly when that has `free_bytes`. Its promised editions are just those
-  described above, each once and at the size that a trip packed it with.
-- What a stop installs, beyond what was promised or is replaced in place, fits in its school's room.
-  If any of that is neither urgent nor a new edition, it also leaves the reserve.
-- A title has no space only if it's due, isn't promised, replaced in place or larger than the drive,
-  and wouldn't fit even without the later groups. So an urgent title only loses room to other urgent
-  ones, and to promised editions. At a school with no limit, every title has space.
-
-**A trip** (`trips.plan` and `trips.save`, rules 2, 6 and 7).
-- A route can be planned exactly when its drive and its schools are known, each school is there once
-  and its days are in order. Each stop then has that school's needs.
-- A title is packed only if some stop chose it. Each has the right count of stops that chose it, and
-  of those that need it urgently. That a stop chooses just the titles that are due and have space
-  there is only tested, apart from the rule for damaged copies above.
-- A title that a stop chose is installed there, or is listed as left out. One that's left out
-  wouldn't fit even without all the less urgent and less needed ones. So a title that's urgent where
-  it was chosen only loses its place to other urgent ones.
-- A stop installs just those titles on the drive that its school wants, hasn't confirmed and has
-  space for. Its deadline is 30 days after the route's last stop.
-
-**Removals** (`trips.save` and `planning.stop_for`, rule 4). A stop removes an edition only if the
-school has a later one working, and never removes the replacement for another. That it removes every
-such edition is proved of the function that lists them. Giving that function the school's inventory
+**Urgent titles come first (7).** It's proved that a title is left off a drive only if it wouldn't
+fit even without all the less urgent and less needed ones. At a school, an urgent title loses room
+only to other urgent ones and to promised editions. That the smaller of two equal titles goes first
 is only tested.
 
-**Discards** (`trips.save` and `trip_views.instructions`, rules 4 and 6). A stop discards just the
-editions in its `no_space` that the stored inventory lists as incomplete, and is shown just those of
-them that the newest one doesn't have complete. If a file has been completed since, only the stop's
-own check protects it, as it does a good copy that's in `install`.
+**A school isn't sent more than its disk has room for (8).** It's proved, for each packing, that
+what a stop installs fits in the school's room, apart from what was already promised or is replaced
+in place. It leaves the reserve unless all of it is urgent or a new edition. A title is held back
+only if it wouldn't fit even without those that choose after it, and never at a school with no
+limit. The number in `short_bytes` is only tested.
 
-**Replies** (`trip_views`, `tracking.need_view`). A trip's `contents` are its stored load, and a
-stop's `install` is its stored one. Its `remove` has just those stored removals whose replacement is
-working (4). The inventory can be weeks old, so if the copy has broken since and nobody reported it
-before the instructions were saved on the drive, only the stop's own check protects the old edition.
-A title is shown with its need's status and urgency.
+**A damaged copy is sent again, and isn't trusted until it's repaired (6, 9).** It's proved that a
+report is about the latest edition that's complete, probably delivered or already reported. It ends
+exactly when an inventory from after it follows a repair, or shows the copy missing or incomplete,
+and no later inventory or visit brings it back. While it stands on a current edition that the school
+wants, the next stop there chooses that title, unless it has no space or a repair may yet turn out
+to have brought it. A copy that's listed as complete always has space. That a check-in as a whole
+ends the right reports, that a report isn't dated too late, and that a status shows the right ones
+are only tested.
 
-**Access** (`access.school_to_read`, `access.requester_name`). These admit a teacher to their own
-school alone, and the first's refusal doesn't depend on what's stored about another school.
+**Nothing in the catalog is lost or quietly changed.** It's proved that a title's edition never goes
+back or comes to mean another file, and that no title, collection, school, drive or trip is deleted.
 
-### Checked at run time
+**A teacher reaches only their own school.** It's proved that the checks for this admit a teacher to
+no other, and that a refused read says the same whatever is stored about that school. That each
+route makes its check is only tested, as are signing in, the other roles and who may withdraw a
+request. Tests also check that no reply tells a teacher whether another school exists, or what it
+wants, holds or has reported. That's with no trip packed in between, since what other schools need
+does affect what a drive brings.
+
+### What else is only tested
+- Most proofs are about the functions that the routes call. That each route gives them the right
+  request, caller and time, and sends what they return, is tested by comparing generated runs of the
+  real server with a plain model. That covers saving assignments and requests, JSON, the counts by
+  status, the order of lists, `left_out` and `no_space`, and a check-in's reply.
+- A trip is planned again if the needs, a disk or the drive's capacity change, or a copy is reported
+  damaged, while it's being packed.
+- Every school ends up with the latest editions and never loses its working copy, in generated
+  journeys with failed installs, damaged copies, lost drives, tight disks and unpublished drafts.
+- Data from earlier builds still opens, with its trips as they were packed and its ended reports
+  still ended.
+- The service copes with crashes, callers who act at once and the largest inputs.
+
 The limits on how many titles, collections, schools, drives, keys, assignments and requests there
-may be are checked at every change. So is the rule that a drive is out on one trip at a time.
+may be are checked at every change, and so is the rule that a drive is out on one trip at a time.
 
-### Only tested
-- That each handler gives those functions the right request, caller and time, and sends what they
-  return. That includes saving assignments and requests, reading and writing JSON, and the counts by
-  status. Generated runs compare loads, instructions, inventories' results, statuses and each disk's
-  numbers with a plain model.
-- That a check-in dates each visit by the right time, and never by a refused one. That date decides
-  when a failed delivery is overdue, and when its promise ends.
-- That a check-in's reply gives the right `result`, `unknown_items` and `skipped`.
-- That a trip is planned again if the needs, a disk or the drive's capacity change, or a copy is
-  reported damaged, while it's being packed.
-- That a report is dated no later than it should be, and that a status shows that school's reports
-  as `damaged`.
-- That the smaller of two equally needed titles goes first, on a drive and within a stop's groups.
-- `short_bytes`, the order of `install` and `discard`, showing `left_out`, and saving and showing
-  `no_space`.
-- That data from before disks were planned for, or reports waited for a repair, still opens, and
-  that its ended reports stay ended.
-- Signing in, which roles may use each route, and who may withdraw a request. A test in two worlds
-  checks that no reply tells a teacher whether another school exists, or what it has requested,
-  holds or has reported. That's with no trip packed in between, since what other schools need does
-  affect what a drive brings.
-- Crashes, races and the largest inputs.
-- That every school ends up with the latest editions and never loses its working copy, in generated
-  journeys with failed installs, damaged copies, lost drives and drafts that are never published.
-  Their damaged copies look complete in inventories, and some have disks that only just hold the
-  titles (6, 9).
+### Where the proofs are
+`stet prove --thorough` checks the proofs, and `stet test --thorough --scripts` runs the tests. The
+rules in src/rules.stet hold for every change to the data, even by a route that's added later.
+
+| Rules | Files in src/ |
+|-|-|
+| 1, 2 | rules.stet, packing.stet, trip_views.stet |
+| 3 | rules.stet, check_in.stet, titles.stet |
+| 4 | rules.stet, holdings.stet, instructions.stet, dispatch.stet, trip_views.stet |
+| 5, 6 | needs.stet, delivery.stet, legs.stet, planning.stet, planning_proofs.stet, dispatch.stet |
+| 7, 8 | demand.stet, packing.stet, space.stet, rationing.stet, planning_proofs.stet |
+| 9 | rules.stet, damage_reports.stet, damage.stet |
